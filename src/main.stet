@@ -1,0 +1,42 @@
+// cats
+//
+// Plays Where the Cats Settle on the terminal.
+import cli
+import io
+import screen_io { ScreenIo }
+import terminal
+import extra/term_ui as ui
+import ./cafe { Weather }
+import ./view
+
+// Where the Cats Settle: a café puzzle.
+data Options is cli.Cli {}
+
+// How long the program has to finish after a signal such as SIGTERM.
+const time_to_stop = 5s
+
+// Takes over the terminal, runs the view until it ends, and then puts the terminal back.
+fn run_on_screen(edit weather: Weather) -> ui.Ending {
+  (ending, received) = terminal.full_screen(time_to_stop, screen => with ScreenIo = screen.io() {
+    ui.run(edit weather, (edit draft, edit provider) => with ui.View = edit provider {
+      view.show(draft)
+    })
+  })
+
+  // If a signal stopped the program, it exits by that signal once main has returned.
+  if received is some(signal) { Signals.exit_with_signal(signal) }
+  ending
+}
+
+fn main() -> u8 {
+  _ = cli.read<Options>("cats") catch e { return cli.report(e) }
+  var weather = Weather.clear
+  ending = run_on_screen(edit weather) catch e {
+    return io.report(1, "cats: can't use the terminal: {e}")
+  }
+
+  match ending {
+    :quit => 0
+    :interrupted => 130  // as a shell reports Ctrl-C
+  }
+}
