@@ -1,7 +1,8 @@
-// The café itself: its spots, its opening hours and where the sun falls.
+// The café itself: its spots, its opening hours, its cats and where the sun falls.
 
 pub const spot_count = 6
 pub const hour_count = 6
+pub const cat_count = 5
 
 // The spots stand in one row from east to west, and each has room for one cat.
 pub table Spot | title: Str {
@@ -13,6 +14,9 @@ pub table Spot | title: Str {
   balcony      | "Balcony"
 }
 
+// The loft is the quiet retreat. It has room for every cat, and nothing can be put in it.
+pub type Place = spot(Spot) | loft
+
 // Hours are counted from opening time.
 pub type Hour = Int where 0 <= it < hour_count
 
@@ -22,6 +26,23 @@ pub fn clock_time(hour: Hour) -> Text { "{opening_hour + hour}:00" }
 
 // One square of the table of spots by hour.
 pub data Cell { spot: Spot, hour: Hour }
+
+// In order of seniority.
+pub table Cat | title: Str {
+  ah_ma       | "Ah-Ma"
+  oolong      | "Oolong"
+  taro        | "Taro"
+  mochi       | "Mochi"
+  boba        | "Boba"
+}
+
+pub type Supply = cushion | fish | cream
+
+// What one spot has to offer for one hour.
+pub data Seat { is_sunny: Bool = false, supply: Supply? = none, has_guest: Bool = false }
+
+// A seat for each spot.
+pub type Seats = [Seat; spot_count]
 
 pub table Weather | title: Str {
   clear           | "Clear skies"

@@ -1,0 +1,98 @@
+// A cat's preferences, and how it chooses a place by them.
+import ./cafe { Cat, Place, Seat, Seats, Spot, cat_count }
+
+pub type Lure = sun | cushion | fish | cream | lap
+
+pub fn Lure.is_at(self, seat: Seat) -> Bool {
+  match self {
+    :sun => seat.is_sunny
+    :cushion => seat.supply == :cushion
+    :fish => seat.supply == :fish
+    :cream => seat.supply == :cream
+    :lap => seat.has_guest
+  }
+}
+
+pub const love_count = 3
+pub const longest_nap = 2
+
+pub type NapHours = Int where 1 <= it <= longest_nap
+
+// The player's guesses are Tastes too, which is why most of one can be left blank.
+pub data Taste {
+  loves: [Lure?; love_count] = [none, none, none],  // the dearest first
+  haunt: Spot? = none,                              // where it goes when nothing better is on offer
+  rival: Cat? = none,                               // it won't settle next to this cat
+  is_shy: Bool = false,                             // it won't settle where there's a guest
+  nap_hours: NapHours = 1,
+}
+
+// What a cat sees when its turn comes.
+pub data Scene {
+  seats: Seats,
+  // For each cat, the spot that it has already taken this hour.
+  taken: [Spot?; cat_count],
+}
+
+pub fn Scene.is_free(self, spot: Spot) -> Bool { not @taken.has(spot) }
+
+pub fn Scene.sitter(self, spot: Spot) -> Cat? {
+  Cat.all.first_where(cat => @taken[Int(cat)] == spot)
+}
+
+// Returns whether the cat keeps away from a spot, whatever it offers.
+pub fn Taste.shuns(self, scene: Scene, spot: Spot) -> Bool {
+  is_by_rival = @rival is some(rival)
+    and scene.taken[Int(rival)] is some(rival_spot)
+    and (Int(rival_spot) - Int(spot)).abs() == 1
+  is_by_rival or (@is_shy and scene.seats[Int(spot)].has_guest)
+}
+
+fn Taste.finds(self, rank: Size, seat: Seat) -> Bool {
+  require rank < love_count
+
+  @loves[rank] is some(lure) and lure.is_at(seat)
+}
+
+// Each love outweighs all the lesser ones together. A spot that scores 0 isn't worth coming down
+// for.
+pub fn Taste.appeal(self, seats: Seats, spot: Spot) -> Int {
+  seat = seats[Int(spot)]
+  var score = 0
+  if @finds(0, seat) { score += 8 }
+  if @finds(1, seat) { score += 4 }
+  if @finds(2, seat) { score += 2 }
+  if @haunt == spot { score += 1 }
+  score
+}
+
+pub spec fn Taste.would_take(self, scene: Scene, spot: Spot) -> Bool {
+  scene.is_free(spot) and not @shuns(scene, spot) and @appeal(scene.seats, spot) > 0
+}
+
+// Returns the most appealing spot that's open to the cat. In a tie, it's the one nearest the
+// window.
+pub fn Taste.choose(self, scene: Scene) -> Place {
+  // The cat retreats exactly when there's no spot that it wants.
+  claim (result is :loft) == every spot: Spot { not @would_take(scene, spot) }
+  claim if result is :spot(chosen) {
+    @would_take(scene, chosen) and every other: Spot {
+      if @would_take(scene, other) { @appeal(scene.seats, other) <= @appeal(scene.seats, chosen) }
+    }
+  }
+
+  var best = Place.loft, best_appeal = 0
+  for spot in Spot.all {
+    appeal = @appeal(scene.seats, spot)
+    if appeal > best_appeal and scene.is_free(spot) and not @shuns(scene, spot) {
+      (best, best_appeal) = (:spot(spot), appeal)
+    }
+  }
+
+  best
+}
+
+// A cat leaves a snack alone unless it loves that kind.
+pub fn Taste.eats_at(self, seat: Seat) -> Bool {
+  (seat.supply == :fish and @loves.has(:fish)) or (seat.supply == :cream and @loves.has(:cream))
+}
