@@ -1,0 +1,83 @@
+// One day at the café: what's asked for, the plan that the player makes, and what comes of it.
+import arrays
+import ./cafe { Cell, Hour, Seat, Seats, Spot, Supply, Weather, hour_count }
+import ./guests { Guest, Request }
+import ./seating { Seating, Tastes }
+
+pub data Day { weather: Weather, requests: List<Request>, stock: List<Supply> }
+
+// The table that the player fills in. A cell can hold one supply and one guest.
+pub data Plan { supplies: Map<Cell, Supply> = Map(), arrivals: Map<Guest, Cell> = Map() }
+
+pub type Refusal = none_left(Supply) | not_booked(Guest) | outside_area(Request) | spot_in_use
+
+pub fn Day.supplies_left(self, plan: Plan, supply: Supply) -> Int {
+  @stock.count(stocked => stocked == supply) - plan.supplies.count((_, used) => used == supply)
+}
+
+// Returns why the plan can't be carried out, if it can't. It may leave guests and supplies out.
+pub fn Day.refusal(self, plan: Plan) -> Refusal? {
+  for supply in Supply.all {
+    if @supplies_left(plan, supply) < 0 { return :none_left(supply) }
+  }
+
+  for guest, arrival in plan.arrivals {
+    request = @requests.first_where(booked => booked.guest == guest) else return :not_booked(guest)
+    if not request.can_start_at(arrival) { return :outside_area(request) }
+  }
+
+  // If two visits overlap, one of them begins during the other.
+  for _, arrival in plan.arrivals {
+    if @requests.count(request => plan.has_guest_at(request, arrival)) > 1 { return :spot_in_use }
+  }
+
+  none
+}
+
+pub fn Plan.has_guest_at(self, request: Request, cell: Cell) -> Bool {
+  @arrivals.get(request.guest) is some(arrival) and request.covers(arrival, cell)
+}
+
+// Returns what each spot offers at each hour.
+pub fn Day.lay_out(self, plan: Plan) -> [Seats; hour_count] {
+  var layout: [Seats; hour_count] = arrays.filled_by(hour => @bare_seats(hour))
+  for cell, supply in plan.supplies { layout[cell.hour][Int(cell.spot)].supply = supply }
+
+  for request in @requests {
+    arrival = plan.arrivals.get(request.guest) else continue
+    for hour in arrival.hour..arrival.hour + request.wish.hours() {
+      layout[hour][Int(arrival.spot)].has_guest = true
+    }
+  }
+
+  layout
+}
+
+fn Day.bare_seats(self, hour: Hour) -> Seats {
+  arrays.filled_by(i => Seat { is_sunny: @weather.shines_on(Cell { spot: Spot.all[i], hour }) })
+}
+
+// Returns where the cats are at each hour. It depends on nothing but its arguments.
+pub fn run_day(tastes: Tastes, layout: [Seats; hour_count]) -> List<Seating> uses nothing {
+  // Every cat has a place at every hour.
+  claim result.size == hour_count and every seating in result { seating.stays.size == tastes.size }
+
+  var seating = Seating.overnight(tastes), hours = List<Seating>()
+  for seats in layout {
+    seating = seating.next(tastes, seats)
+    hours.push(seating)
+  }
+
+  hours
+}
+
+// A guest who was left out of the plan goes without.
+pub fn Plan.pleases(self, request: Request, hours: [Seating]) -> Bool {
+  @arrivals.get(request.guest) is some(arrival) and request.wish.is_met(arrival, hours)
+}
+
+pub fn Day.is_solved_by(self, plan: Plan, tastes: Tastes) -> Bool {
+  if @refusal(plan) is not none { return false }
+  hours = run_day(tastes, @lay_out(plan))
+  @requests.all(request => plan.pleases(request, hours))
+}

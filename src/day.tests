@@ -1,0 +1,75 @@
+import ./guests { Area, Wish }
+import ./taste { Taste }
+
+const cats: Tastes = [
+  Taste { loves: [:cushion, :lap, none], haunt: :window },
+  Taste { loves: [:fish, :cushion, none], haunt: :sofa, is_shy: true },
+]
+
+fn at(spot: Spot, hour: Hour) -> Cell { Cell { spot, hour } }
+
+// Both guests will sit on the sofa or the tatami, in the second to fourth hours.
+fn day_for(wishes: [Wish]) -> Day {
+  area = Area { first: at(:sofa, 1), last: at(:tatami, 3) }
+  var requests = List<Request>()
+  for i, wish in wishes { requests.push(Request { guest: Guest.all[i], wish, area }) }
+  Day { weather: :plum_rain, requests, stock: [:cushion, :fish] }
+}
+
+fn plan_of(supplies: [(Cell, Supply)], arrivals: [(Guest, Cell)]) -> Plan {
+  Plan { supplies: Map.of_pairs(supplies), arrivals: Map.of_pairs(arrivals) }
+}
+
+// Lin sits down on the tatami in the third hour.
+fn is_granted(wish: Wish, supplies: List<(Cell, Supply)>) -> Bool {
+  day_for([wish]).is_solved_by(plan_of(supplies, [(:lin, at(:tatami, 2))]), cats)
+}
+
+test is_granted {
+  :company(:ah_ma), []                              => true
+  :company(:oolong), []                             => false
+  :long_visit(:ah_ma), []                           => true
+  :long_visit(:ah_ma), [(at(:window, 3), :cushion)] => false
+  :peace, []                                        => false
+  :peace, [(at(:window, 2), :cushion)]              => true
+  :sketch(:ah_ma), []                               => false
+  :sketch(:oolong), [(at(:tatami, 1), :fish)]       => true
+  :treat(:oolong), [(at(:tatami, 1), :fish)]        => false
+  :treat(:ah_ma), [(at(:tatami, 2), :fish)]         => false
+  :two_cats(:oolong, :ah_ma), [(at(:tatami, 1), :fish)] => true
+  :two_cats(:ah_ma, :oolong), [(at(:tatami, 1), :fish)] => false
+  :two_cats(:oolong, :ah_ma), [(at(:tatami, 1), :fish), (at(:sofa, 3), :cushion)] => false
+}
+
+test "a guest can watch a cat eat" {
+  plan = plan_of([(at(:sofa, 1), :fish)], [(:lin, at(:sofa, 1))])
+  expect day_for([:treat(:ah_ma)]).is_solved_by(plan, [Taste { loves: [:fish, none, none] }])
+}
+
+test "a guest who isn't seated isn't pleased, even one who wanted no cat" {
+  expect not day_for([:peace]).is_solved_by(Plan {}, cats)
+}
+
+test "a plan can't use more than the stock, even if that would please everyone" {
+  day = day_for([:company(:ah_ma)])
+  seated = [(Guest.lin, at(:sofa, 1))]
+  greedy = plan_of([(at(:sofa, 0), :cushion), (at(:sofa, 1), :cushion)], seated)
+  expect day.refusal(greedy) == :none_left(:cushion) and not day.is_solved_by(greedy, cats)
+  expect day.refusal(plan_of([(at(:sofa, 0), :cream)], seated)) == :none_left(:cream)
+}
+
+test "a whole visit has to fall within the guest's spots and hours" {
+  day = day_for([:long_visit(:ah_ma)])
+  arrival = at(each(Spot.all), each(0..6))
+  fits = arrival.spot is :sofa | :tatami and arrival.hour is 1 | 2
+  expected: Refusal? = if fits { none } else { :outside_area(day.requests[0]) }
+  expect day.refusal(plan_of([], [(:lin, arrival)])) == expected
+}
+
+test "guests can follow one another in a spot, but can't share it" {
+  day = day_for([:long_visit(:ah_ma), :peace])
+  lin = (Guest.lin, at(:sofa, 1))
+  expect day.refusal(plan_of([], [lin, (:chen, at(:sofa, each(1, 2)))])) == :spot_in_use
+  expect day.refusal(plan_of([], [lin, (:chen, each(at(:sofa, 3), at(:tatami, 1)))])) is none
+  expect day.refusal(plan_of([], [(:su, at(:sofa, 1))])) == :not_booked(:su)
+}

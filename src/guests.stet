@@ -1,0 +1,66 @@
+// The guests, and what they ask for.
+import ./cafe { Cat, Cell }
+import ./seating { Seating }
+
+pub table Guest | title: Str | full_title: Str {
+  lin           | "Lin"      | "Mrs Lin"
+  chen          | "Chen"     | "Dr Chen"
+  wang          | "Wang"     | "Old Wang"
+  mei           | "Mei"      | "Little Mei"
+  hao           | "Hao"      | "Ah-Hao"
+  tsai          | "Tsai"     | "Prof Tsai"
+  wu            | "Wu"       | "Auntie Wu"
+  kuo           | "Kuo"      | "Uncle Kuo"
+  yeh           | "Yeh"      | "Nurse Yeh"
+  su            | "Su"       | "Ms Su"
+}
+
+pub type Wish =
+  | company(Cat)        // an hour with this cat
+  | long_visit(Cat)     // two hours with it
+  | sketch(Cat)         // an hour with it while it's asleep
+  | treat(Cat)          // an hour with it while it eats
+  | two_cats(Cat, Cat)  // an hour with each, in this order
+  | peace               // an hour with no cat at all
+
+pub fn Wish.hours(self) -> Size {
+  match self {
+    :long_visit(_) | :two_cats(_, _) => 2
+    :company(_) | :sketch(_) | :treat(_) | :peace => 1
+  }
+}
+
+// Returns whether a guest who sits down in this cell gets the wish. `hours` has the whole day.
+pub fn Wish.is_met(self, arrival: Cell, hours: [Seating]) -> Bool {
+  require arrival.hour + @hours() <= hours.size
+
+  first = hours[arrival.hour]
+  sitter = first.sitter(arrival.spot)
+  match self {
+    :company(cat) => sitter == cat
+    :long_visit(cat) => sitter == cat and hours[arrival.hour + 1].sitter(arrival.spot) == cat
+    :sketch(cat) => sitter == cat and first.stay_of(cat).activity is :napping
+    :treat(cat) => sitter == cat and first.stay_of(cat).activity is :eating
+    :two_cats(cat, next) => sitter == cat and hours[arrival.hour + 1].sitter(arrival.spot) == next
+    :peace => sitter is none
+  }
+}
+
+// A rectangle of the table, including both corners.
+pub data Area { first: Cell, last: Cell }
+
+pub fn Area.has(self, cell: Cell) -> Bool {
+  Int(@first.spot) <= Int(cell.spot) <= Int(@last.spot) and @first.hour <= cell.hour <= @last.hour
+}
+
+// `area` has the spots that the guest will sit in, and the hours when they're free.
+pub data Request { guest: Guest, wish: Wish, area: Area }
+
+// Returns whether the whole visit would fall within the guest's spots and hours.
+pub fn Request.can_start_at(self, arrival: Cell) -> Bool {
+  @area.has(arrival) and arrival.hour + @wish.hours() - 1 <= @area.last.hour
+}
+
+pub fn Request.covers(self, arrival: Cell, cell: Cell) -> Bool {
+  cell.spot == arrival.spot and arrival.hour <= cell.hour < arrival.hour + @wish.hours()
+}
