@@ -45,13 +45,13 @@ pub fn deal_tastes(seed: Seed) -> Tastes {
 
 // The help screen tells the player what's dealt here, so keep the two in step.
 fn deal_taste(edit rng: random.Rng, rank: Size, is_shy: Bool) -> Taste {
-  comforts: List<Lure> = if is_shy {
-    [:sun, :cushion]
-  } else {
-    rng.sample([:sun, :cushion, :lap], 2)
-  }
+  (snack, other_snack) = if rng.below(2) == 0 { (Lure.fish, Lure.cream) } else { (:cream, :fish) }
+  var others: List<Lure> = [:sun, :cushion, other_snack]
 
-  var loves: [Lure?; 3] = [comforts[0], comforts[1], pick(edit rng, [Lure.fish, :cream])]
+  // If the eldest loved laps she would take every guest, and every day would be about her.
+  if rank > 0 and not is_shy { others.push(:lap) }
+  rng.shuffle(edit others)
+  var loves: [Lure?; 3] = [snack, others[0], others[1]]
   rng.shuffle(edit loves)
 
   // A cat can only avoid one that has chosen before it.

@@ -3,8 +3,8 @@ test "the cats are as the help screen describes them" (seed: Seed) {
   expect tastes.count(taste => taste.is_shy) == 1
   for rank, taste in tastes {
     expect Lure.all.count(lure => taste.loves.has(lure)) == 3 and taste.haunt is not none
-    expect taste.loves.has(:fish) != taste.loves.has(:cream)
-    expect not (taste.is_shy and taste.loves.has(:lap))
+    expect taste.loves.has(:fish) or taste.loves.has(:cream)
+    expect not ((taste.is_shy or rank == 0) and taste.loves.has(:lap))
     if taste.rival is some(rival) { expect Int(rival) < rank }
   }
 }
