@@ -1,5 +1,5 @@
 // The guests, and what they ask for.
-import ./cafe { Cat, Cell }
+import ./cafe { Cat, Cell, Spot, hour_count }
 import ./seating { Seating }
 
 pub table Guest | title: Str | full_title: Str {
@@ -27,6 +27,14 @@ pub fn Wish.hours(self) -> Size {
   match self {
     :long_visit(_) | :two_cats(_, _) => 2
     :company(_) | :sketch(_) | :treat(_) | :peace => 1
+  }
+}
+
+pub fn Wish.cats(self) -> List<Cat> {
+  match self {
+    :company(cat) | :long_visit(cat) | :sketch(cat) | :treat(cat) => [cat]
+    :two_cats(cat, next) => [cat, next]
+    :peace => []
   }
 }
 
@@ -59,6 +67,18 @@ pub data Request { guest: Guest, wish: Wish, area: Area }
 // Returns whether the whole visit would fall within the guest's spots and hours.
 pub fn Request.can_start_at(self, arrival: Cell) -> Bool {
   @area.has(arrival) and arrival.hour + @wish.hours() - 1 <= @area.last.hour
+}
+
+// Returns every cell where the visit can start.
+pub fn Request.starts(self) -> List<Cell> {
+  var cells = List<Cell>()
+  for spot in Spot.all {
+    for hour in 0..hour_count {
+      if @can_start_at(Cell { spot, hour }) { cells.push(Cell { spot, hour }) }
+    }
+  }
+
+  cells
 }
 
 pub fn Request.covers(self, arrival: Cell, cell: Cell) -> Bool {
