@@ -61,9 +61,13 @@ fn Day.bare_seats(self, hour: Hour) -> Seats {
 pub fn run_day(tastes: Tastes, layout: [Seats; hour_count]) -> List<Seating> uses nothing {
   // Every cat has a place at every hour.
   claim result.size == hour_count and every seating in result { seating.stays.size == tastes.size }
+  claim every hour, seating in result { seating.was_chosen_by(tastes, layout[hour]) }
 
   var seating = Seating.overnight(tastes), hours = List<Seating>()
-  for seats in layout {
+  for hour, seats in layout {
+    invariant hours.size == hour and seating.stays.size == tastes.size
+    invariant every done, past in hours { past.was_chosen_by(tastes, layout[done]) }
+
     seating = seating.next(tastes, seats)
     hours.push(seating)
   }

@@ -29,13 +29,7 @@ fn Sighting.repeats(self, other: Sighting) -> Bool {
   @cat == other.cat and @scene == other.scene and (@slept is none or @slept == other.slept)
 }
 
-pub fn sighting_of(
-  cat: Cat,
-  day: DayNumber,
-  hour: Hour,
-  seats: Seats,
-  seating: Seating,
-) -> Sighting {
+fn sighting_of(cat: Cat, day: DayNumber, hour: Hour, seats: Seats, seating: Seating) -> Sighting {
   stay = seating.stay_of(cat)
   did_eat = stay.activity is :eating
   Sighting {
@@ -58,6 +52,12 @@ pub fn Notebook.new() -> Notebook { Notebook {} }
 
 // Writes down the choice of each cat that was awake, unless it's one that the notebook has already.
 pub fn Notebook.record(edit self, day: DayNumber, hour: Hour, seats: Seats, seating: Seating) {
+  claim every seen in @sightings {
+    (old @sightings).has(seen)
+      or (seating.is_awake(Int(seen.cat))
+        and seen == sighting_of(seen.cat, day, hour, seats, seating))
+  }
+
   for cat in seating.cats() {
     if seating.stay_of(cat).activity is :napping { continue }
     sighting = sighting_of(cat, day, hour, seats, seating)

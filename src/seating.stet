@@ -59,8 +59,17 @@ fn spot_held(stays: [Stay], cat: Size, turn: Size) -> Spot? {
   if cat < turn or stay.activity is :napping { spot } else { none }
 }
 
-spec fn Seating.is_awake(self, i: Int) -> Bool {
+pub spec fn Seating.is_awake(self, i: Int) -> Bool {
   0 <= i < @stays.size and @stays[i].activity is not :napping
+}
+
+// Whether each cat that's awake did what its taste says, given what it saw.
+pub spec fn Seating.was_chosen_by(self, tastes: [Taste], seats: Seats) -> Bool {
+  @stays.size == tastes.size and every cat: Cat {
+    if @is_awake(Int(cat)) {
+      @stay_of(cat) == settle(tastes[Int(cat)], @scene_for(cat, seats))
+    }
+  }
 }
 
 // Whether a cat has no reason to avoid a spot: no guest that it's shy of, and no rival beside it
@@ -113,11 +122,7 @@ pub fn Seating.next(self, tastes: Tastes, seats: Seats) -> Seating {
   }
 
   // The scene that the notebook records is the one that the cat chose from.
-  claim every cat: Cat {
-    if result.is_awake(Int(cat)) {
-      result.stay_of(cat) == settle(tastes[Int(cat)], result.scene_for(cat, seats))
-    }
-  }
+  claim result.was_chosen_by(tastes, seats)
 
   var stays = @stays.map(carried_over)
   for turn in 0..stays.size {

@@ -1,0 +1,117 @@
+// A season in play. The cats' tastes and each day's solution are private to this module, so the
+// screen can't give them away.
+import ./cafe { Cat, Seats, cat_count, hour_count }
+import ./day { Day, Plan, run_day }
+import ./dealer { deal_day }
+import ./notebook { Notebook }
+import ./puzzle { Puzzle }
+import ./season { DayNumber, Seed, day_count, deal_tastes, level_of }
+import ./seating { Seating, Tastes }
+import ./taste { Taste }
+
+pub const most_stars = 3
+
+pub type Game {
+  pub readonly seed: Seed,
+  tastes: Tastes,
+  pub readonly number: DayNumber = 1,
+  puzzle: Puzzle,
+  pub readonly plan: Plan = Plan {},
+  pub readonly tries: Size = 0,
+  pub readonly had_help: Bool = false,
+  // The stars for each day that has been solved.
+  pub readonly stars: List<Int> = [],
+  pub readonly notebook: Notebook,
+  pub readonly is_over: Bool = false,
+}
+  // The cats' tastes never change, and each day is played by them.
+  claim every method { @tastes == old @tastes }
+  claim @tastes.size == cat_count
+  claim every i, taste in @puzzle.tastes { taste == @tastes[i] }
+  // The real tastes explain everything in the notebook.
+  claim every sighting in @notebook.sightings { sighting.fits(@tastes[Int(sighting.cat)]) }
+
+pub fn Game.new(seed: Seed) -> Game {
+  tastes = deal_tastes(seed)
+  Game { seed, puzzle: puzzle_for(seed, 1, tastes), tastes, notebook: Notebook.new() }
+}
+
+fn puzzle_for(seed: Seed, number: DayNumber, tastes: Tastes) -> Puzzle {
+  deal_day(seed, number, copy tastes[..level_of(number).cats])
+}
+
+pub fn Game.day(self) -> read Day { @puzzle.day }
+
+// The cats that have moved in.
+pub fn Game.cats(self) -> [Cat] { Cat.all[..@puzzle.tastes.size] }
+
+pub fn Game.is_solved(self) -> Bool { @stars.size == @number }
+
+// Fails with a Refusal, and keeps the old plan, if the new one can't be carried out.
+pub fn Game.set_plan(edit self, take plan: Plan) {
+  if @puzzle.day.refusal(plan) is some(refusal) { fail refusal }
+  @plan = plan
+}
+
+pub fn Game.set_guess(edit self, cat: Cat, guess: Taste) { @notebook.guesses[Int(cat)] = guess }
+
+// Returns how the plan would go if the player's guesses were right.
+pub fn Game.forecast(self) -> List<Seating> {
+  run_day(copy @notebook.guesses[..@puzzle.tastes.size], @puzzle.day.lay_out(@plan))
+}
+
+// Runs the plan, and returns where the cats were at each hour. The player can go on experimenting
+// once the day is solved, and that doesn't change its stars.
+pub fn Game.open(edit self) -> List<Seating> {
+  layout = @puzzle.day.lay_out(@plan)
+  hours = run_day(@puzzle.tastes, layout)
+  for hour in 0..hour_count {
+    invariant every seen in @notebook.sightings { seen.fits(@tastes[Int(seen.cat)]) }
+
+    @notebook.record(@number, hour, layout[hour], hours[hour])
+  }
+
+  if not @is_solved() {
+    @tries += 1
+    if @puzzle.day.is_solved_by(@plan, @puzzle.tastes) { @stars.push(stars_for(@tries, @had_help)) }
+  }
+
+  hours
+}
+
+// Two tries cost nothing, since the first is partly an experiment.
+pub table stars_for(tries: Size, had_help: Bool) -> Int {
+  _     | true => 0
+  0..=2 | _    => most_stars
+  3..=4 | _    => 2
+  _     | _    => 1
+}
+
+// Replaces the plan with one that works.
+pub fn Game.ask_owner(edit self) {
+  claim @puzzle.day.is_solved_by(@plan, @puzzle.tastes)
+
+  @plan = @puzzle.solution
+  @had_help = true
+}
+
+pub type NotSolved {}
+
+pub fn Game.next_day(edit self) {
+  if not @is_solved() { fail NotSolved {} }
+  if @number == day_count {
+    @is_over = true
+    return
+  }
+
+  @number += 1
+  @puzzle = puzzle_for(@seed, @number, @tastes)
+  (@plan, @tries, @had_help) = (Plan {}, 0, false)
+}
+
+// The cats keep their secrets until the season is over.
+pub fn Game.revealed_tastes(self) -> Tastes? {
+  claim (result is not none) == @is_over
+
+  if @is_over { @tastes } else { none }
+}
