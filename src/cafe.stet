@@ -22,7 +22,7 @@ pub type Hour = Int where 0 <= it < hour_count
 
 const opening_hour = 11
 
-pub fn clock_time(hour: Hour) -> Text { "{opening_hour + hour}:00" }
+pub fn clock_time(hour: Int) -> Text { "{opening_hour + hour}:00" }
 
 // One square of the table of spots by hour.
 pub data Cell { spot: Spot, hour: Hour }

@@ -1,5 +1,81 @@
-test "the screen shows the spots by hour" {
-  var session = ui.Session.new((80, 24))
-  screen = session.render((edit provider) => with ui.View = edit provider { show(:clear) }).text()
-  expect screen.contains("16:00") and screen.contains("Window     ☼")
+import ./game { Game }
+
+type Player { app: App, session: ui.Session }
+
+fn Player.new(take game: Game) -> Player {
+  Player { app: App { game }, session: ui.Session.new((80, 24)) }
+}
+
+// Returns the screen after these keys are typed.
+fn Player.press(edit self, keys: Str) -> Text {
+  @session.send_keys(keys, uses_alt: false)
+  @session.render((edit provider) => with ui.View = edit provider { show(edit @app) }).text()
+}
+
+// In café 1, the first day's guest is Old Wang. He wants Ah-Ma, on the bookcase or the sofa, in the
+// last two hours.
+fn first_day() -> Player { Player(Game(1)) }
+
+fn on_day(number: Int) -> Player {
+  var game = Game(1)
+  while game.number < number {
+    game.ask_owner()
+    _ = game.open()
+    game.next_day()
+  }
+
+  Player(game)
+}
+
+test "the screen shows the table, the stock and the requests" {
+  screen = first_day().press("")
+  expect screen.contains("Bookcase │          │☼         │          │          │     1    │")
+  expect screen.contains(`c ≈≈≈ cushion ×1   f ><> fish ×1   m \_/ cream ×1`)
+  expect screen.contains(
+    "Old Wang   wants Ah-Ma's company             Bookcase/Sofa    15:00-17:00"
+  )
+}
+
+test "a supply is put down, replaced and picked up again" {
+  var player = first_day()
+  expect player.press("c").contains("┏☼≈≈≈ ")
+  expect player.press("f").contains("cushion ×1   f ><> fish ×0")
+  expect player.press(each("f", "x", "lX")).contains("fish ×1")
+}
+
+test "a supply that has run out is refused, until the next key" {
+  var player = first_day()
+  expect player.press("clc").contains("There's no cushion left")
+  expect not player.press("l").contains("There's no") and player.app.game.plan.supplies.size == 1
+}
+
+test "a guest is seated only where they'll sit, and moves when seated again" {
+  var player = first_day()
+  expect player.press("1").contains("Old Wang will only sit at Bookcase/Sofa, 15:00-17:00.")
+  expect player.press("jh1").contains("│     1    ┏     Wang ┓")
+  expect player.press("\x1b[D1").contains("┏     Wang ┓     1    │")
+  _ = player.press(each("1", "x"))
+  expect player.app.game.plan.arrivals.is_empty()
+}
+
+test "a number that no guest has does nothing" {
+  expect first_day().press("9") == first_day().press("")
+}
+
+test "a long visit that's put in the guest's last hour ends there" {
+  var player = on_day(4)
+  requests = player.app.game.day().requests
+  index = requests.find_where(request => request.wish.hours() == 2) else panic("no long visit")
+  last = requests[index].area.last
+  player.app.cursor = last
+  _ = player.press("{index + 1}")
+  expect player.app.game.plan.arrivals.values().map(cell => cell.hour) == [last.hour - 1]
+}
+
+test "a small terminal is told what the game needs, and a large one has it in the middle" {
+  var player = first_day()
+  player.session.resize(each((79, 24), (80, 23)))
+  expect player.press("").contains("80 columns by 24 rows")
+  player.session.resize((100, 30))
+  expect player.press("").lines()[3].starts_with("{" ".repeat(11)}Where the Cats Settle")
 }

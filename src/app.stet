@@ -1,0 +1,63 @@
+// The state of the interface, and what the player can do to it.
+import ./cafe { Cell, Spot, Supply, hour_count, spot_count }
+import ./day { Plan }
+import ./game { Game }
+import ./words
+
+pub data App {
+  game: Game,
+  cursor: Cell = Cell { spot: :window, hour: 0 },
+  // Why the last key did nothing.
+  warning: Text = "",
+}
+
+// The cursor wraps around the table's edges.
+pub fn App.move_cursor(edit self, rows: Int, columns: Int) {
+  @cursor = Cell {
+    spot: Spot.all[(Int(@cursor.spot) + rows).floor_mod(spot_count)],
+    hour: (@cursor.hour + columns).floor_mod(hour_count),
+  }
+}
+
+pub fn App.toggle_supply(edit self, supply: Supply) {
+  var plan = copy @game.plan
+  if plan.supplies.get(@cursor) == supply {
+    _ = plan.supplies.swap_remove(@cursor)
+  } else {
+    plan.supplies[@cursor] = supply
+  }
+
+  @propose(plan)
+}
+
+// Seats a guest at the cursor, or takes them out of the plan if they're there already.
+pub fn App.toggle_guest(edit self, index: Size) {
+  request = @game.day().requests.get(index) else return
+  var arrival = @cursor, plan = copy @game.plan
+
+  // A long visit that's put in the guest's last free hour ends there.
+  if request.area.has(arrival) and not request.can_start_at(arrival) { arrival.hour -= 1 }
+  if plan.arrivals.get(request.guest) == arrival {
+    _ = plan.arrivals.swap_remove(request.guest)
+  } else {
+    plan.arrivals[request.guest] = arrival
+  }
+
+  @propose(plan)
+}
+
+pub fn App.clear_cell(edit self) {
+  var plan = copy @game.plan
+  _ = plan.supplies.swap_remove(@cursor)
+  for request in @game.day().requests {
+    if plan.has_guest_at(request, @cursor) { _ = plan.arrivals.swap_remove(request.guest) }
+  }
+
+  @propose(plan)
+}
+
+pub fn App.clear_table(edit self) { @propose(Plan {}) }
+
+fn App.propose(edit self, take plan: Plan) {
+  @game.set_plan(plan) catch refusal { @warning = words.refusal_text(refusal) }
+}
