@@ -2,10 +2,22 @@
 import ./cafe { Cell, Spot, Supply, hour_count, spot_count }
 import ./day { Plan }
 import ./game { Game }
+import ./guests { Request }
+import ./seating { Seating }
+import ./story { Turn }
 import ./words
+
+pub type Screen = planning | watching(Turn)
+
+// A plan, and where the cats were at each hour.
+pub data Outcome { plan: Plan, hours: List<Seating> }
+
+pub fn Outcome.pleases(self, request: Request) -> Bool { @plan.pleases(request, @hours) }
 
 pub data App {
   game: Game,
+  screen: Screen = :planning,
+  last_try: Outcome? = none,
   cursor: Cell = Cell { spot: :window, hour: 0 },
   // Why the last key did nothing.
   warning: Text = "",
@@ -60,4 +72,23 @@ pub fn App.clear_table(edit self) { @propose(Plan {}) }
 
 fn App.propose(edit self, take plan: Plan) {
   @game.set_plan(plan) catch refusal { @warning = words.refusal_text(refusal) }
+}
+
+pub fn App.open(edit self) {
+  @last_try = Outcome { hours: @game.open(), plan: @game.plan }
+  @screen = :watching(story.first_turn)
+}
+
+pub fn App.show_next_turn(edit self) {
+  :watching(turn) = @screen else return
+  @screen = if turn.next(@game.cats().size) is some(next) { :watching(next) } else { :planning }
+}
+
+pub fn App.next_day(edit self) {
+  @game.next_day() catch _ {
+    @warning = "The guests won't leave until they all get their wishes."
+    return
+  }
+
+  @last_try = none
 }

@@ -1,10 +1,12 @@
 // Draws the café: the table of spots by hour, with the supplies and the guests below it.
 import extra/tui { Color, Frame, Style, wrap }
-import ./app { App }
-import ./cafe { Cell, Spot, Supply, clock_time, hour_count }
+import ./app { App, Outcome }
+import ./cafe { Cat, Cell, Hour, Spot, Supply, clock_time, hour_count }
 import ./game { Game }
-import ./paint { bad, faint, gold, over, plain, strong }
+import ./paint { bad, faint, gold, good, over, plain, strong }
 import ./season { day_count }
+import ./seating { Activity, Seating, Stay }
+import ./story { Turn }
 import ./words
 
 const cell_width = 10
@@ -23,24 +25,70 @@ pub table key_for(supply: Supply) -> Char {
   :cream   => 'm'
 }
 
-pub fn draw(edit page: Frame, app: App) {
-  draw_heading(edit page, app.game)
-  draw_grid(edit page)
-  for spot in Spot.all {
-    for hour in 0..hour_count { draw_cell(edit page, app.game, Cell { spot, hour }) }
+pub fn draw_planning(edit page: Frame, app: App) {
+  draw_cafe(edit page, app.game)
+  if app.last_try is some(outcome) {
+    // Once the plan has changed, the last try is only a reminder.
+    is_faded = outcome.plan != app.game.plan
+    for hour in 0..hour_count {
+      draw_hour(edit page, app.game, outcome.hours, hour, is_faded)
+    }
+
+    draw_verdicts(edit page, app.game, outcome, is_faded, hour_count)
   }
 
+  page.put(74, 0, "★ {app.game.stars.sum()}", gold)
   draw_cursor(edit page, app.cursor)
-  draw_supplies(edit page, app.game)
-  draw_guests(edit page, app.game)
-  paint.put_prose(edit page, message_row, app.warning, bad)
-  paint.put_keys(edit page, [("c f m", "supply"), ("1-4", "guest"), ("x", "clear"), ("q", "quit")])
+  draw_message(edit page, app)
+  paint.put_keys(edit page, [
+    ("c f m", "supply"),
+    ("1-4", "guest"),
+    ("x", "clear"),
+    ("Enter", "open"),
+    ("q", "quit"),
+  ])
 }
 
-fn draw_heading(edit page: Frame, game: Game) {
+// Shows the day as far as this turn. Cats that have yet to choose are faded in their old places,
+// until a senior takes those.
+pub fn draw_watching(edit page: Frame, game: Game, outcome: Outcome, turn: Turn) {
+  draw_cafe(edit page, game)
+  for hour in 0..turn.hour {
+    draw_hour(edit page, game, outcome.hours, hour, is_faded: false)
+  }
+
+  for cat in reverse game.cats() {
+    stay = outcome.hours[turn.hour].stay_of(cat)
+    is_waiting = Int(cat) > Int(turn.cat) and stay.activity is not :napping
+    shown = if is_waiting {
+      Stay { place: Turn { ..turn, cat }.came_from(outcome.hours) }
+    } else {
+      stay
+    }
+
+    draw_cat(edit page, game, turn.hour, cat, shown, is_faded: is_waiting)
+  }
+
+  page.put(column_of(turn.hour) + 1, 1, " {clock_time(turn.hour)} ", over(paint.highlight, strong))
+  draw_verdicts(edit page, game, outcome, is_faded: false, hours_past: turn.hour)
+  page.put(1, message_row, turn.tell(outcome.hours), paint.coat(turn.cat))
+  paint.put_keys(edit page, [("Space", "next cat"), ("Enter", "skip to closing time")])
+}
+
+fn draw_cafe(edit page: Frame, game: Game) {
   page.put(1, 0, "Where the Cats Settle", strong)
   page.append("   Day {game.number} of {day_count} · {game.day().weather.title}", plain)
-  page.put(73, 0, "★ {game.stars.sum()}", gold)
+  if game.tries > 0 {
+    page.append(" · {game.tries.with_noun("try", "tries")}", faint)
+  }
+
+  draw_grid(edit page)
+  for spot in Spot.all {
+    for hour in 0..hour_count { draw_cell(edit page, game, Cell { spot, hour }) }
+  }
+
+  draw_supplies(edit page, game)
+  draw_guests(edit page, game)
 }
 
 fn draw_grid(edit page: Frame) {
@@ -89,6 +137,41 @@ fn draw_cell(edit page: Frame, game: Game, cell: Cell) {
   }
 }
 
+table face(activity: Activity) -> Str {
+  :sitting => "^.^"
+  :eating  => "^o^"
+  :napping => "-.-"
+}
+
+fn draw_hour(edit page: Frame, game: Game, hours: [Seating], hour: Hour, is_faded: Bool) {
+  for cat in game.cats() {
+    draw_cat(edit page, game, hour, cat, hours[hour].stay_of(cat), is_faded)
+  }
+}
+
+fn draw_cat(edit page: Frame, game: Game, hour: Hour, cat: Cat, stay: Stay, is_faded: Bool) {
+  style = if is_faded { faint } else { paint.coat(cat) }
+  match stay.place {
+    :spot(spot) => {
+      text = "{face(stay.activity)} {cat.title}".pad_end(cell_width)
+      page.put(
+        column_of(hour),
+        row_of(spot) + 1,
+        text,
+        over(ground(game, Cell { spot, hour }), style),
+      )
+    }
+    :loft => {
+      page.put(
+        column_of(hour) + 2 * Int(cat),
+        loft_row,
+        cat.initial(),
+        over(paint.stripe(0), style),
+      )
+    }
+  }
+}
+
 fn draw_cursor(edit page: Frame, cell: Cell) {
   style = over(paint.highlight, strong)
   for line, (left, right) in [("┏", "┓"), ("┗", "┛")] {
@@ -117,4 +200,56 @@ fn draw_guests(edit page: Frame, game: Game) {
     page.put(48, row, words.spots_text(request.area), faint)
     page.put(65, row, words.hours_text(request.area), faint)
   }
+}
+
+// Marks each guest whose visit is over.
+fn draw_verdicts(edit page: Frame, game: Game, outcome: Outcome, is_faded: Bool, hours_past: Int) {
+  for i, request in game.day().requests {
+    arrival = outcome.plan.arrivals.get(request.guest)
+    end = if arrival is some(cell) { cell.hour + request.wish.hours() } else { hour_count }
+    if end > hours_past { continue }
+
+    (mark, style) = if outcome.pleases(request) { ("♥", good) } else { ("✗", bad) }
+    page.put(78, guests_row + i, mark, if is_faded { faint } else { style })
+    if arrival is some(cell) and not is_faded {
+      page.put(
+        column_of(end - 1) + 9,
+        row_of(cell.spot),
+        mark,
+        over(ground(game, Cell { ..cell, hour: end - 1 }), style),
+      )
+    }
+  }
+}
+
+// The first line says how the day stands, and the second what happened at the cursor.
+fn draw_message(edit page: Frame, app: App) {
+  if not app.warning.is_empty() {
+    return paint.put_prose(edit page, message_row, app.warning, bad)
+  }
+
+  page.put(1, message_row, status(app), if app.game.is_solved() { good } else { plain })
+  if app.last_try is some(outcome)
+      and outcome.hours[app.cursor.hour].sitter(app.cursor.spot) is some(cat) {
+    page.put(1, message_row + 1, Turn { hour: app.cursor.hour, cat }.tell(outcome.hours), faint)
+  }
+}
+
+fn status(app: App) -> Text {
+  game = app.game
+  if game.is_solved() {
+    return "{words.stars_text(game.stars[game.number - 1])} You've pleased every guest. Press n to close for the night."
+  }
+
+  if app.last_try is some(outcome) {
+    requests = game.day().requests
+    pleased = requests.count(request => outcome.pleases(request))
+    return "Wishes granted last time: {pleased} of {requests.size}. Change the plan, and open again."
+  }
+
+  if season.newcomer(game.number) is some(cat) {
+    return "{cat.title} has moved in, and chooses after all the others."
+  }
+
+  "Seat the guests, set out the supplies, and press Enter to open."
 }

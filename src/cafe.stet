@@ -36,6 +36,8 @@ pub table Cat | title: Str {
   boba        | "Boba"
 }
 
+pub fn Cat.initial(self) -> Str { @title.first_bytes(1) }
+
 pub type Supply = cushion | fish | cream
 
 // What one spot has to offer for one hour.

@@ -30,6 +30,12 @@ const levels: [Level; day_count] = [
 
 pub fn level_of(number: DayNumber) -> Level { levels[number - 1] }
 
+// Returns the cat that moves in on this day, other than those that were there from the start.
+pub fn newcomer(number: DayNumber) -> Cat? {
+  cats = level_of(number).cats
+  if number > 1 and cats > level_of(number - 1).cats { Cat.all[cats - 1] } else { none }
+}
+
 // The tastes use stream 0 of the seed, and each day uses the stream of its own number.
 pub fn deal_tastes(seed: Seed) -> Tastes {
   claim result.size == cat_count

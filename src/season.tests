@@ -12,3 +12,5 @@ test "the cats are as the help screen describes them" (seed: Seed) {
 test "no cat moves out, and all have moved in by the end" {
   expect levels.map(level => level.cats).is_sorted() and level_of(day_count).cats == cat_count
 }
+
+expect newcomer(4) == :mochi and newcomer(7) == :boba and newcomer(each(1, 5, 12)) is none

@@ -1,10 +1,13 @@
 // Which screen is shown, and what each key does.
 import extra/term_ui as ui
 import extra/tui { Frame, Key }
-import ./app { App }
+import ./app { App, Outcome }
 import ./board
 import ./cafe { Supply }
 import ./paint { page_columns, page_rows }
+
+const eventful_turn = 900ms
+const quiet_turn = 200ms
 
 // This runs again after every key or timer, so the state only changes inside a handler.
 pub fn show(edit app: App) {
@@ -12,11 +15,24 @@ pub fn show(edit app: App) {
     // Keys such as Ctrl-C and Ctrl-Z are left to the library.
     :key(key, :plain) = event else return false
     app.warning.clear()
-    plan_key(edit app, key)
+    match app.screen {
+      :planning => plan_key(edit app, key)
+      :watching(_) => watch_key(edit app, key)
+    }
+
     true
   })
 
+  if app.screen is :watching(turn) {
+    pause = if turn.is_eventful(watched(app).hours) { eventful_turn } else { quiet_turn }
+    if ui.after("turn {turn}", pause) { app.show_next_turn() }
+  }
+
   ui.canvas((edit frame) => draw(edit frame, app))
+}
+
+fn watched(app: App) -> Outcome {
+  app.last_try else panic("a day is opened before it's watched")
 }
 
 fn draw(edit frame: Frame, app: App) {
@@ -27,7 +43,11 @@ fn draw(edit frame: Frame, app: App) {
   }
 
   var page = paint.blank((page_columns, page_rows))
-  board.draw(edit page, app)
+  match app.screen {
+    :planning => board.draw_planning(edit page, app)
+    :watching(turn) => board.draw_watching(edit page, app.game, watched(app), turn)
+  }
+
   frame.put_frame(0, 0, paint.blank((frame.columns, frame.rows)))
   frame.put_frame((frame.columns - page_columns) / 2, (frame.rows - page_rows) / 2, page)
 }
@@ -41,9 +61,19 @@ fn plan_key(edit app: App, key: Key) {
     :char(digit) if digit is '1'..='9' => app.toggle_guest(Int(digit) - Int('1'))
     :char('x') | :backspace | :delete => app.clear_cell()
     :char('X') => app.clear_table()
+    :enter => app.open()
+    :char('n') => app.next_day()
     :char('q') => ui.quit()
     else => for supply in Supply.all {
       if key == :char(board.key_for(supply)) { app.toggle_supply(supply) }
     }
+  }
+}
+
+fn watch_key(edit app: App, key: Key) {
+  match key {
+    :char(' ') | :right => app.show_next_turn()
+    :enter | :escape | :char('q') => app.screen = :planning
+    else => {}
   }
 }

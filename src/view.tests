@@ -79,3 +79,44 @@ test "a small terminal is told what the game needs, and a large one has it in th
   player.session.resize((100, 30))
   expect player.press("").lines()[3].starts_with("{" ".repeat(11)}Where the Cats Settle")
 }
+
+// Seats Old Wang on the sofa at 15:00, with a fish.
+const winning_keys = "jjhh1f"
+
+test "the cats take their turns one at a time, and then the table can be changed again" {
+  var player = first_day()
+  opening = player.press("jjc\r")
+  expect opening.contains("11:00  Ah-Ma pads over to the window.")
+    and not opening.contains("^.^ Oolong")
+  player.session.advance(900ms)
+  expect player.press("").contains("11:00  Oolong pads over to the sofa.")
+  expect player.press(" ").contains("11:00  Taro stays put.")
+
+  for _ in 0..16 {
+    expect player.app.screen is :watching(_)
+    player.session.advance(900ms)
+    _ = player.press("")
+  }
+
+  expect player.press("").contains("Wishes granted last time: 0 of 1.")
+}
+
+test "a guest's verdict isn't shown until their visit is over" {
+  var player = first_day()
+  expect not player.press("{winning_keys}\r{" ".repeat(14)}").contains("♥")
+  expect player.press(" ").contains("Wang♥")
+}
+
+test "the next day comes only after every wish is granted" {
+  var player = first_day()
+  expect player.press("\r\r").contains("✗")
+  expect player.press("n").contains("won't leave") and player.app.game.number == 1
+
+  solved = player.press("{winning_keys}\r\r")
+  expect solved.contains("★★★")
+    and solved.contains("15:00  Ah-Ma pads over to the sofa, and tucks in.")
+  tomorrow = player.press("n")
+  expect tomorrow.contains("Day 2 of 12") and not tomorrow.contains("^.^")
+}
+
+test "a new cat is announced" { expect on_day(4).press("").contains("Mochi has moved in") }

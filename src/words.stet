@@ -1,6 +1,7 @@
 // What the game says to the player.
 import ./cafe { Supply, clock_time }
 import ./day { Refusal }
+import ./game { most_stars }
 import ./guests { Area, Wish }
 
 pub fn wish_text(wish: Wish) -> Text {
@@ -31,3 +32,5 @@ pub fn refusal_text(refusal: Refusal) -> Text {
     :spot_in_use => "Another guest has that spot then."
   }
 }
+
+pub fn stars_text(stars: Int) -> Text { "★".repeat(stars) + "☆".repeat(most_stars - stars) }
