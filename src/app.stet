@@ -2,12 +2,14 @@
 import ./cafe { Cell, Spot, Supply, hour_count, spot_count }
 import ./day { Plan }
 import ./game { Game }
+import ./guess { Blank }
 import ./guests { Request }
+import ./notebook_page { Bookmark }
 import ./seating { Seating }
 import ./story { Turn }
 import ./words
 
-pub type Screen = planning | watching(Turn)
+pub type Screen = planning | watching(Turn) | notebook
 
 // A plan, and where the cats were at each hour.
 pub data Outcome { plan: Plan, hours: List<Seating> }
@@ -19,6 +21,7 @@ pub data App {
   screen: Screen = :planning,
   last_try: Outcome? = none,
   cursor: Cell = Cell { spot: :window, hour: 0 },
+  bookmark: Bookmark = Bookmark {},
   // Why the last key did nothing.
   warning: Text = "",
 }
@@ -91,4 +94,25 @@ pub fn App.next_day(edit self) {
   }
 
   @last_try = none
+}
+
+pub fn App.turn_to_cat(edit self, step: Int) {
+  cats = @game.cats()
+  @bookmark = Bookmark { cat: cats[(Int(@bookmark.cat) + step).floor_mod(cats.size)] }
+}
+
+pub fn App.turn_sheet(edit self, step: Int) {
+  sheets = notebook_page.sheet_count(@game.notebook, @bookmark.cat)
+  @bookmark.sheet = (@bookmark.sheet + step).floor_mod(sheets)
+}
+
+pub fn App.move_to_blank(edit self, step: Int) {
+  @bookmark.blank = Blank.all[(Int(@bookmark.blank) + step).floor_mod(Blank.all.size)]
+}
+
+// What the new guess can't explain is on the first sheet, so this turns back to that.
+pub fn App.change_guess(edit self, step: Int) {
+  cat = @bookmark.cat
+  @game.set_guess(cat, @bookmark.blank.turned(cat, @game.notebook.guesses[Int(cat)], step))
+  @bookmark.sheet = 0
 }

@@ -45,6 +45,7 @@ pub fn draw_planning(edit page: Frame, app: App) {
     ("1-4", "guest"),
     ("x", "clear"),
     ("Enter", "open"),
+    ("b", "notebook"),
     ("q", "quit"),
   ])
 }

@@ -4,6 +4,7 @@ import extra/tui { Frame, Key }
 import ./app { App, Outcome }
 import ./board
 import ./cafe { Supply }
+import ./notebook_page
 import ./paint { page_columns, page_rows }
 
 const eventful_turn = 900ms
@@ -13,11 +14,14 @@ const quiet_turn = 200ms
 pub fn show(edit app: App) {
   ui.intercept_keys(event => {
     // Keys such as Ctrl-C and Ctrl-Z are left to the library.
-    :key(key, :plain) = event else return false
+    :key(key, mods) = event else return false
+    if mods == :shift and key is :tab and app.screen is :notebook { app.turn_to_cat(-1) }
+    if mods != :plain { return false }
     app.warning.clear()
     match app.screen {
       :planning => plan_key(edit app, key)
       :watching(_) => watch_key(edit app, key)
+      :notebook => notebook_key(edit app, key)
     }
 
     true
@@ -46,6 +50,7 @@ fn draw(edit frame: Frame, app: App) {
   match app.screen {
     :planning => board.draw_planning(edit page, app)
     :watching(turn) => board.draw_watching(edit page, app.game, watched(app), turn)
+    :notebook => notebook_page.draw(edit page, app.game, app.bookmark)
   }
 
   frame.put_frame(0, 0, paint.blank((frame.columns, frame.rows)))
@@ -62,6 +67,7 @@ fn plan_key(edit app: App, key: Key) {
     :char('x') | :backspace | :delete => app.clear_cell()
     :char('X') => app.clear_table()
     :enter => app.open()
+    :char('b') => app.screen = :notebook
     :char('n') => app.next_day()
     :char('q') => ui.quit()
     else => for supply in Supply.all {
@@ -74,6 +80,20 @@ fn watch_key(edit app: App, key: Key) {
   match key {
     :char(' ') | :right => app.show_next_turn()
     :enter | :escape | :char('q') => app.screen = :planning
+    else => {}
+  }
+}
+
+fn notebook_key(edit app: App, key: Key) {
+  match key {
+    :tab => app.turn_to_cat(1)
+    :left | :char('h') => app.move_to_blank(-1)
+    :right | :char('l') => app.move_to_blank(1)
+    :up | :char('k') => app.change_guess(-1)
+    :down | :char('j') => app.change_guess(1)
+    :char(' ') | :page_down => app.turn_sheet(1)
+    :page_up => app.turn_sheet(-1)
+    :char('b' | 'q') | :escape => app.screen = :planning
     else => {}
   }
 }

@@ -120,3 +120,26 @@ test "the next day comes only after every wish is granted" {
 }
 
 test "a new cat is announced" { expect on_day(4).press("").contains("Mochi has moved in") }
+
+test "the notebook starts empty" { expect first_day().press("b").contains("Nothing yet") }
+
+test "the notebook shows what a cat chose from, and where the guess would have sent it" {
+  var player = first_day()
+  page = player.press("jjcllmll1f\r\rbj")
+  expect page.contains("sun 3/4  cushion 0/1  fish 1/1  cream 1/1  lap 1/1")
+  expect page.contains(
+    "✗   1  15:00      ·        ·    [  ><> ☺]    ·    ?☼           ·           ate"
+  )
+  expect page.contains("Your guess explains 2 of 4.")
+
+  // Guess that she loves fish, then cream, and then the sun.
+  expect player.press("jjljjjjlj").contains("Your guess explains 4 of 4.")
+  expect player.press("\t").contains("[Oolong]✗") and player.press("\x1b[Z").contains("[Ah-Ma]  ")
+  expect player.press("b").contains("Day 1 of 12")
+}
+
+test "a long page is turned a sheet at a time" {
+  var player = on_day(8)
+  expect player.press("b").contains("Sheet 1 of 2") and player.press(" ").contains("Sheet 2 of 2")
+  expect player.press(each(" ", "j", "\x1b[5~")).contains("Sheet 1 of 2")
+}

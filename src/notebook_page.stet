@@ -1,0 +1,176 @@
+// Draws one cat's page of the notebook: the player's guess, and below it the evidence.
+import extra/tui { Color, Frame }
+import ./cafe { Cat, Seat, Spot, clock_time }
+import ./game { Game }
+import ./guess { Blank }
+import ./notebook { Notebook, Sighting }
+import ./paint { bad, faint, gold, good, over, plain, strong }
+import ./seating { settle }
+import ./taste { Lure, Scene, Taste }
+
+// Where the notebook is open. `sheet` counts screenfuls of sightings.
+pub data Bookmark { cat: Cat = :ah_ma, blank: Blank = :first_love, sheet: Size = 0 }
+
+const first_sighting_row = 9
+const sightings_per_sheet = 12
+const spot_width = 9
+const loft_column = 69
+const nap_column = 76
+
+pub fn sheet_count(notebook: Notebook, cat: Cat) -> Size {
+  max(notebook.page(cat).size.ceil_div(sightings_per_sheet), 1)
+}
+
+pub fn draw(edit page: Frame, game: Game, bookmark: Bookmark) {
+  draw_tabs(edit page, game, bookmark.cat)
+  draw_guess(edit page, game.notebook.guesses[Int(bookmark.cat)], bookmark.blank)
+  draw_tallies(edit page, game.notebook, bookmark.cat)
+  draw_sightings(edit page, game.notebook, bookmark)
+  paint.put_keys(edit page, [
+    ("Tab", "next cat"),
+    ("←→", "blank"),
+    ("↑↓", "change guess"),
+    ("Space", "more sightings"),
+    ("b", "back"),
+  ])
+}
+
+fn draw_tabs(edit page: Frame, game: Game, open_at: Cat) {
+  page.put(1, 0, "Notebook  ", strong)
+  for cat in game.cats() {
+    if cat == open_at {
+      page.append("[{cat.title}]", over(paint.highlight, paint.coat(cat)))
+    } else {
+      page.append(" {cat.title} ", paint.coat(cat))
+    }
+
+    if game.notebook.unexplained_count(cat) > 0 {
+      page.append("✗ ", bad)
+    } else {
+      page.append("  ", plain)
+    }
+  }
+}
+
+fn draw_guess(edit page: Frame, guess: Taste, selected: Blank) {
+  for i, blank in Blank.all {
+    column = 1 + 11 * i
+    page.put(column + 1, 2, blank.title, faint)
+    text = blank.text(guess).pad_end(8)
+    if blank == selected {
+      page.put(column, 3, "[{text}]", over(paint.highlight, strong))
+    } else {
+      page.put(column, 3, " {text} ", over(paint.stripe(0), plain))
+    }
+  }
+
+  page.put(2, 4, selected.meaning, faint)
+}
+
+fn draw_tallies(edit page: Frame, notebook: Notebook, cat: Cat) {
+  page.put(1, 6, "Taken when free:", faint)
+  for lure in Lure.all {
+    tally = notebook.tally(cat, lure)
+    page.append("  {lure.name} ", plain)
+    page.append("{tally.taken}/{tally.offered}", gold)
+  }
+}
+
+fn spot_column(spot: Spot) -> Int { 15 + spot_width * Int(spot) }
+
+fn draw_sightings(edit page: Frame, notebook: Notebook, bookmark: Bookmark) {
+  sightings = notebook.page(bookmark.cat)
+  if sightings.is_empty() {
+    return page.put(
+      1,
+      first_sighting_row,
+      "Nothing yet. Open the café, and see what happens.",
+      plain,
+    )
+  }
+
+  page.put(3, first_sighting_row - 1, "Day", faint)
+  page.put(loft_column + 1, first_sighting_row - 1, "Loft", faint)
+  page.put(nap_column, first_sighting_row - 1, "Nap", faint)
+  for spot in Spot.all {
+    page.put(spot_column(spot) + 1, first_sighting_row - 1, spot.title, faint)
+  }
+
+  guess = notebook.guesses[Int(bookmark.cat)]
+  for i, sighting in sightings[bookmark.sheet * sightings_per_sheet..].first_items(
+    sightings_per_sheet
+  ) {
+    draw_sighting(edit page, first_sighting_row + i, sighting, guess)
+  }
+
+  unexplained = notebook.unexplained_count(bookmark.cat)
+  page.put(
+    1,
+    21,
+    "Your guess explains {sightings.size - unexplained} of {sightings.size}.",
+    if unexplained == 0 { good } else { bad },
+  )
+  page.put(65, 21, "Sheet {bookmark.sheet + 1} of {sheet_count(notebook, bookmark.cat)}", faint)
+  page.put(1, 22, "[ ] where it went   ? where your guess would send it   ☺ a guest", faint)
+}
+
+// A row shows the café as the cat found it, with a name in each spot that was already taken.
+fn draw_sighting(edit page: Frame, row: Int, sighting: Sighting, guess: Taste) {
+  stripe = paint.stripe(row + 1)
+  page.put(1, row, " ".repeat(paint.page_columns - 2), over(stripe, plain))
+  if sighting.fits(guess) {
+    page.put(1, row, "✓", over(stripe, good))
+  } else {
+    page.put(1, row, "✗", over(stripe, bad))
+  }
+
+  page.append("  {"{sighting.day}".pad_start(2)}  {clock_time(sighting.hour)}", over(stripe, faint))
+
+  expected = settle(guess, sighting.scene).place
+  for spot in Spot.all {
+    is_chosen = sighting.place == :spot(spot)
+    background = if is_chosen { paint.highlight } else { stripe }
+    (left, right) = if is_chosen {
+      ("[", "]")
+    } else if expected == :spot(spot) {
+      ("?", " ")
+    } else {
+      (" ", " ")
+    }
+
+    page.put(
+      spot_column(spot),
+      row,
+      "{left}{" ".repeat(spot_width - 2)}{right}",
+      over(background, strong),
+    )
+    draw_spot(edit page, row, sighting.scene, spot, background)
+  }
+
+  if sighting.place is :loft {
+    page.put(loft_column, row, "[ · ]", over(paint.highlight, strong))
+  } else if expected is :loft {
+    page.put(loft_column, row, "? ·", over(stripe, strong))
+  }
+
+  if sighting.did_eat {
+    meal = if sighting.slept is some(hours) { "{hours}h" } else { "ate" }
+    page.put(nap_column, row, meal, over(stripe, plain))
+  }
+}
+
+fn draw_spot(edit page: Frame, row: Int, scene: Scene, spot: Spot, background: Color) {
+  column = spot_column(spot) + 1
+  if scene.sitter(spot) is some(sitter) {
+    return page.put(column, row, sitter.title, over(background, paint.coat(sitter)))
+  }
+
+  seat = scene.seats[Int(spot)]
+  if seat == Seat {} { page.put(column + 3, row, "·", over(background, faint)) }
+  if seat.is_sunny { page.put(column, row, "☼", over(background, gold)) }
+  if seat.has_guest { page.put(column + 6, row, "☺", over(background, strong)) }
+  if seat.supply is some(supply) {
+    icon = paint.icon(supply)
+    page.put(column + 2, row, icon.text, over(background, icon.style))
+  }
+}
