@@ -21,6 +21,7 @@ pub data App {
   screen: Screen = :planning,
   last_try: Outcome? = none,
   cursor: Cell = Cell { spot: :window, hour: 0 },
+  shows_forecast: Bool = false,
   bookmark: Bookmark = Bookmark {},
   // Why the last key did nothing.
   warning: Text = "",
@@ -77,8 +78,14 @@ fn App.propose(edit self, take plan: Plan) {
   @game.set_plan(plan) catch refusal { @warning = words.refusal_text(refusal) }
 }
 
+// Returns the cats to draw in the table while the player plans.
+pub fn App.shown_outcome(self) -> Outcome? {
+  if @shows_forecast { Outcome { plan: @game.plan, hours: @game.forecast() } } else { @last_try }
+}
+
 pub fn App.open(edit self) {
   @last_try = Outcome { hours: @game.open(), plan: @game.plan }
+  @shows_forecast = false
   @screen = :watching(story.first_turn)
 }
 

@@ -27,7 +27,8 @@ pub table key_for(supply: Supply) -> Char {
 
 pub fn draw_planning(edit page: Frame, app: App) {
   draw_cafe(edit page, app.game)
-  if app.last_try is some(outcome) {
+  shown = app.shown_outcome()
+  if shown is some(outcome) {
     // Once the plan has changed, the last try is only a reminder.
     is_faded = outcome.plan != app.game.plan
     for hour in 0..hour_count {
@@ -39,13 +40,15 @@ pub fn draw_planning(edit page: Frame, app: App) {
 
   page.put(74, 0, "★ {app.game.stars.sum()}", gold)
   draw_cursor(edit page, app.cursor)
-  draw_message(edit page, app)
+  if app.shows_forecast { page.put(1, 1, " FORECAST ", over(paint.highlight, strong)) }
+  draw_message(edit page, app, shown)
   paint.put_keys(edit page, [
     ("c f m", "supply"),
     ("1-4", "guest"),
     ("x", "clear"),
     ("Enter", "open"),
     ("b", "notebook"),
+    ("Tab", "forecast"),
     ("q", "quit"),
   ])
 }
@@ -224,28 +227,33 @@ fn draw_verdicts(edit page: Frame, game: Game, outcome: Outcome, is_faded: Bool,
 }
 
 // The first line says how the day stands, and the second what happened at the cursor.
-fn draw_message(edit page: Frame, app: App) {
+fn draw_message(edit page: Frame, app: App, shown: Outcome?) {
   if not app.warning.is_empty() {
     return paint.put_prose(edit page, message_row, app.warning, bad)
   }
 
-  page.put(1, message_row, status(app), if app.game.is_solved() { good } else { plain })
-  if app.last_try is some(outcome)
+  page.put(1, message_row, status(app, shown), if app.game.is_solved() { good } else { plain })
+  if shown is some(outcome)
       and outcome.hours[app.cursor.hour].sitter(app.cursor.spot) is some(cat) {
     page.put(1, message_row + 1, Turn { hour: app.cursor.hour, cat }.tell(outcome.hours), faint)
   }
 }
 
-fn status(app: App) -> Text {
+fn status(app: App, shown: Outcome?) -> Text {
   game = app.game
-  if game.is_solved() {
-    return "{words.stars_text(game.stars[game.number - 1])} You've pleased every guest. Press n to close for the night."
+  if game.is_solved() and not app.shows_forecast {
+    stars = words.stars_text(game.stars[game.number - 1])
+    return "{stars} You've pleased every guest. Press n to close for the night."
   }
 
-  if app.last_try is some(outcome) {
+  if shown is some(outcome) {
     requests = game.day().requests
-    pleased = requests.count(request => outcome.pleases(request))
-    return "Wishes granted last time: {pleased} of {requests.size}. Change the plan, and open again."
+    score = "{requests.count(request => outcome.pleases(request))} of {requests.size}"
+    if app.shows_forecast {
+      return "Wishes granted if your notebook's guesses are right: {score}."
+    }
+
+    return "Wishes granted last time: {score}. Check the notebook, and try another plan."
   }
 
   if season.newcomer(game.number) is some(cat) {

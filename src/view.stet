@@ -67,6 +67,7 @@ fn plan_key(edit app: App, key: Key) {
     :char('x') | :backspace | :delete => app.clear_cell()
     :char('X') => app.clear_table()
     :enter => app.open()
+    :tab => app.shows_forecast = not app.shows_forecast
     :char('b') => app.screen = :notebook
     :char('n') => app.next_day()
     :char('q') => ui.quit()

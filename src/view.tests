@@ -143,3 +143,16 @@ test "a long page is turned a sheet at a time" {
   expect player.press("b").contains("Sheet 1 of 2") and player.press(" ").contains("Sheet 2 of 2")
   expect player.press(each(" ", "j", "\x1b[5~")).contains("Sheet 1 of 2")
 }
+
+test "the forecast follows the guesses and the plan, and gives way to what really happens" {
+  var player = first_day()
+  expect player.press("\t").contains("Loft     │A O T     │")
+
+  // Guess that Ah-Ma loves cushions, which she doesn't.
+  forecast = player.press("bjjbjjhh1c")
+  expect forecast.contains("FORECAST") and forecast.contains("guesses are right: 1 of 1.")
+  expect player.app.game.tries == 0 and player.app.game.notebook.sightings.is_empty()
+
+  real = player.press("\r\r")
+  expect not real.contains("FORECAST") and real.contains("last time: 0 of 1.")
+}
