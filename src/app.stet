@@ -9,7 +9,10 @@ import ./seating { Seating }
 import ./story { Turn }
 import ./words
 
-pub type Screen = planning | watching(Turn) | notebook
+pub type Screen = rules | keys | planning | watching(Turn) | notebook
+
+// What the player is asked to confirm.
+pub type Question = ask_owner | quit
 
 // A plan, and where the cats were at each hour.
 pub data Outcome { plan: Plan, hours: List<Seating> }
@@ -23,6 +26,7 @@ pub data App {
   cursor: Cell = Cell { spot: :window, hour: 0 },
   shows_forecast: Bool = false,
   bookmark: Bookmark = Bookmark {},
+  question: Question? = none,
   // Why the last key did nothing.
   warning: Text = "",
 }

@@ -45,10 +45,11 @@ pub fn draw_planning(edit page: Frame, app: App) {
   paint.put_keys(edit page, [
     ("c f m", "supply"),
     ("1-4", "guest"),
-    ("x", "clear"),
+
     ("Enter", "open"),
     ("b", "notebook"),
     ("Tab", "forecast"),
+    ("?", "help"),
     ("q", "quit"),
   ])
 }
@@ -228,6 +229,10 @@ fn draw_verdicts(edit page: Frame, game: Game, outcome: Outcome, is_faded: Bool,
 
 // The first line says how the day stands, and the second what happened at the cursor.
 fn draw_message(edit page: Frame, app: App, shown: Outcome?) {
+  if app.question is some(question) {
+    return page.put(1, message_row, words.question_text(question), gold)
+  }
+
   if not app.warning.is_empty() {
     return paint.put_prose(edit page, message_row, app.warning, bad)
   }
@@ -243,6 +248,10 @@ fn status(app: App, shown: Outcome?) -> Text {
   game = app.game
   if game.is_solved() and not app.shows_forecast {
     stars = words.stars_text(game.stars[game.number - 1])
+    if game.number == day_count {
+      return "{stars} That's the last day! Finish your notebook, then press n to check it."
+    }
+
     return "{stars} You've pleased every guest. Press n to close for the night."
   }
 

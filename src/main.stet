@@ -40,7 +40,7 @@ fn run_on_screen(edit app: App) -> ui.Ending {
 
 fn main() -> u8 {
   options = cli.read<Options>("cats") catch e { return cli.report(e) }
-  var app = App { game: Game(options.seed else Random.below(random_seeds)) }
+  var app = App { game: Game(options.seed else Random.below(random_seeds)), screen: :rules }
   ending = run_on_screen(edit app) catch e {
     return io.report(1, "cats: can't use the terminal: {e}")
   }

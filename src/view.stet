@@ -5,6 +5,7 @@ import ./app { App, Outcome }
 import ./board
 import ./cafe { Supply }
 import ./notebook_page
+import ./pages
 import ./paint { page_columns, page_rows }
 
 const eventful_turn = 900ms
@@ -17,13 +18,7 @@ pub fn show(edit app: App) {
     :key(key, mods) = event else return false
     if mods == :shift and key is :tab and app.screen is :notebook { app.turn_to_cat(-1) }
     if mods != :plain { return false }
-    app.warning.clear()
-    match app.screen {
-      :planning => plan_key(edit app, key)
-      :watching(_) => watch_key(edit app, key)
-      :notebook => notebook_key(edit app, key)
-    }
-
+    handle_key(edit app, key)
     true
   })
 
@@ -47,14 +42,48 @@ fn draw(edit frame: Frame, app: App) {
   }
 
   var page = paint.blank((page_columns, page_rows))
+  draw_screen(edit page, app)
+  frame.put_frame(0, 0, paint.blank((frame.columns, frame.rows)))
+  frame.put_frame((frame.columns - page_columns) / 2, (frame.rows - page_rows) / 2, page)
+}
+
+fn draw_screen(edit page: Frame, app: App) {
+  if app.game.revealed_tastes() is some(tastes) {
+    return pages.draw_ending(edit page, app.game, tastes)
+  }
+
   match app.screen {
+    :rules => pages.draw_rules(edit page, app.game)
+    :keys => pages.draw_keys(edit page)
     :planning => board.draw_planning(edit page, app)
     :watching(turn) => board.draw_watching(edit page, app.game, watched(app), turn)
     :notebook => notebook_page.draw(edit page, app.game, app.bookmark)
   }
+}
 
-  frame.put_frame(0, 0, paint.blank((frame.columns, frame.rows)))
-  frame.put_frame((frame.columns - page_columns) / 2, (frame.rows - page_rows) / 2, page)
+fn handle_key(edit app: App, key: Key) {
+  app.warning.clear()
+  if app.game.is_over {
+    if key == :char('q') { ui.quit() }
+    return
+  }
+
+  // Any key but y means no.
+  if app.question.take() is some(question) {
+    if key != :char('y') { return }
+    return match question {
+      :ask_owner => app.game.ask_owner()
+      :quit => ui.quit()
+    }
+  }
+
+  match app.screen {
+    :rules => app.screen = :keys
+    :keys => app.screen = :planning
+    :planning => plan_key(edit app, key)
+    :watching(_) => watch_key(edit app, key)
+    :notebook => notebook_key(edit app, key)
+  }
 }
 
 fn plan_key(edit app: App, key: Key) {
@@ -70,7 +99,9 @@ fn plan_key(edit app: App, key: Key) {
     :tab => app.shows_forecast = not app.shows_forecast
     :char('b') => app.screen = :notebook
     :char('n') => app.next_day()
-    :char('q') => ui.quit()
+    :char('o') => app.question = :ask_owner
+    :char('?') => app.screen = :rules
+    :char('q') => app.question = :quit
     else => for supply in Supply.all {
       if key == :char(board.key_for(supply)) { app.toggle_supply(supply) }
     }

@@ -156,3 +156,49 @@ test "the forecast follows the guesses and the plan, and gives way to what reall
   real = player.press("\r\r")
   expect not real.contains("FORECAST") and real.contains("last time: 0 of 1.")
 }
+
+test "the help has two pages, and leads back to the table" {
+  var player = first_day()
+  expect player.press("?").contains("even Ah-Ma will move a sleeping cat.")
+  expect player.press("x").contains("Keys and symbols") and player.press("x").contains("Day 1")
+}
+
+test "quitting and asking the owner both need a y" {
+  var player = first_day()
+  expect player.press("q").contains("Quit?") and not player.press("n").contains("Quit?")
+  _ = player.press("o\r")
+  expect not player.session.has_quit() and not player.app.game.had_help
+
+  expect player.press("oy\r\r").contains("☆☆☆ You've pleased every guest")
+  _ = player.press("qy")
+  expect player.session.has_quit()
+}
+
+test "the season ends by setting the guesses beside the truth" {
+  var player = on_day(12)
+  expect player.press("oy\r\r").contains("That's the last day!")
+  ending = player.press("bjjjljbn")
+  expect ending.contains("You earned 0 of 36 stars") and ending.contains("had 9 of 35 right")
+  expect ending.contains("Ah-Ma   fish        cream     sun       Window    -         no ")
+  expect ending.contains("\n                     ✗ sun     ✗ -       ✗ -\n")
+
+  expect player.press("c\r") == ending and not player.session.has_quit()
+  _ = player.press("q")
+  expect player.session.has_quit()
+}
+
+const all_keys = [
+  "h", "j", "k", "l", "c", "f", "m", "1", "2", "3", "4", "x", "X", "\r", "\t", "\x1b[Z", " ", "b",
+  "?", "n", "o", "y", "\x1b[5~", "oy\r\rn",
+]
+
+type Presses = List<u8> where it.size <= 60
+
+test "no keys break the screen, or make a plan that can't be carried out" (presses: Presses) {
+  set_time_limit(120s)
+  var player = first_day()
+  for press in presses {
+    _ = player.press(all_keys[press % all_keys.size])
+    expect player.app.game.day().refusal(player.app.game.plan) is none
+  }
+}

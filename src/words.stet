@@ -1,4 +1,5 @@
 // What the game says to the player.
+import ./app { Question }
 import ./cafe { Supply, clock_time }
 import ./day { Refusal }
 import ./game { most_stars }
@@ -34,3 +35,8 @@ pub fn refusal_text(refusal: Refusal) -> Text {
 }
 
 pub fn stars_text(stars: Int) -> Text { "★".repeat(stars) + "☆".repeat(most_stars - stars) }
+
+pub table question_text(question: Question) -> Str {
+  :ask_owner => "Swap your plan for the owner's? A day solved that way earns no stars. (y/n)"
+  :quit      => "Quit? This season will be lost. (y/n)"
+}

@@ -29,8 +29,10 @@ fn main() {
   :started(child) = exec.start(program, options) else panic("it didn't start")
   terminal = Exec.stream(child, :input) else panic("it has no terminal")
   var screen = tui.Pane.new(80, 24, 0)
-  wait_for(terminal, edit screen, "Balcony")
-  terminal.add("q".bytes)
+  wait_for(terminal, edit screen, "You run a cat café")
+  terminal.add("  ".bytes)
+  wait_for(terminal, edit screen, "Day 1 of 12")
+  terminal.add("qy".bytes)
 
   // Read to the end, since it can't end while the terminal's buffer is full.
   while tasks.limit_waits(10s, () => terminal.next()) is not none {}
