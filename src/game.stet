@@ -11,6 +11,9 @@ import ./taste { Taste }
 
 pub const most_stars = 3
 
+// What the player has done that can't be taken back.
+pub type Move = open(Plan) | ask_owner | next_day
+
 pub type Game {
   pub readonly seed: Seed,
   tastes: Tastes,
@@ -22,6 +25,7 @@ pub type Game {
   // The stars for each day that has been solved.
   pub readonly stars: List<Int> = [],
   pub readonly notebook: Notebook,
+  pub readonly moves: List<Move> = [],
   pub readonly is_over: Bool = false,
 }
   // The cats' tastes never change, and each day is played by them.
@@ -63,6 +67,7 @@ pub fn Game.forecast(self) -> List<Seating> {
 // Runs the plan, and returns where the cats were at each hour. The player can go on experimenting
 // once the day is solved, and that doesn't change its stars.
 pub fn Game.open(edit self) -> List<Seating> {
+  @moves.push(:open(@plan))
   layout = @puzzle.day.lay_out(@plan)
   hours = run_day(@puzzle.tastes, layout)
   for hour in 0..hour_count {
@@ -91,6 +96,7 @@ pub table stars_for(tries: Size, had_help: Bool) -> Int {
 pub fn Game.ask_owner(edit self) {
   claim @puzzle.day.is_solved_by(@plan, @puzzle.tastes)
 
+  @moves.push(:ask_owner)
   @plan = @puzzle.solution
   @had_help = true
 }
@@ -99,6 +105,7 @@ pub type NotSolved {}
 
 pub fn Game.next_day(edit self) {
   if not @is_solved() { fail NotSolved {} }
+  @moves.push(:next_day)
   if @number == day_count {
     @is_over = true
     return

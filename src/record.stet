@@ -1,0 +1,43 @@
+// A season as it's saved: the seed and the player's moves. Loading plays those again, so a file
+// holds no tastes to peek at, and can't lead to a state that play couldn't.
+import bytes { Bytes }
+import ./cafe { Cat, cat_count }
+import ./day { Plan }
+import ./game { Game, Move }
+import ./season { Seed }
+import ./taste { Taste }
+
+data Record { seed: Seed, moves: List<Move>, plan: Plan, guesses: [Taste; cat_count] }
+Record is Bytes { is_saved = true }
+
+pub fn encode(game: Game) -> List<u8> {
+  bytes.encode(Record {
+    seed: game.seed,
+    moves: game.moves,
+    plan: game.plan,
+    guesses: game.notebook.guesses,
+  })
+}
+
+// Returns none unless the bytes hold a season that was played by the rules.
+pub fn decode(saved: [u8]) -> Game? {
+  replay(try bytes.try_decode<Record>(saved)) catch _ { none }
+}
+
+fn replay(record: Record) -> Game {
+  var game = Game(record.seed)
+  for move in record.moves {
+    match move {
+      :open(plan) => {
+        game.set_plan(plan)
+        _ = game.open()
+      }
+      :ask_owner => game.ask_owner()
+      :next_day => game.next_day()
+    }
+  }
+
+  game.set_plan(record.plan)
+  for cat in Cat.all { game.set_guess(cat, record.guesses[Int(cat)]) }
+  game
+}
