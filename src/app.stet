@@ -27,7 +27,8 @@ pub data App {
   shows_forecast: Bool = false,
   bookmark: Bookmark = Bookmark {},
   question: Question? = none,
-  // Why the last key did nothing.
+  is_saved: Bool = false,
+  // Why the last key did nothing, or why the season couldn't be saved.
   warning: Text = "",
 }
 

@@ -1,4 +1,4 @@
-// cats
+// cats [FILE] [--seed N]
 //
 // Plays Where the Cats Settle on the terminal.
 import cli
@@ -8,43 +8,95 @@ import terminal
 import extra/term_ui as ui
 import ./app { App }
 import ./game { Game }
+import ./record
+import ./save_file { SaveFile }
 import ./season { Seed }
 import ./view
 
 // Where the Cats Settle: a café puzzle.
 data Options {
-  seed: Seed?,  // play café number N, whose cats and days are always the same
+  file: cli.File?,  // keep the season in this file, and carry on from it if it's there
+  seed: Seed?,      // play café number N, whose cats and days are always the same
 }
 
-Options is cli.Cli { seed as "--seed N" }
+Options is cli.Cli { file as "FILE", seed as "--seed N" }
 
 // A random café gets a number that's short enough to pass on to a friend.
 const random_seeds = 1_000_000
 
+const save_interval = 500ms
+
 // How long the program has to finish after a signal such as SIGTERM.
 const time_to_stop = 5s
 
+type State { app: App, file: SaveFile? }
+
+type Failure { message: LogLine }
+
+fn new_season(seed: Seed?) -> App {
+  App { game: Game(seed else Random.below(random_seeds)), screen: :rules }
+}
+
+fn start(options: Options) -> State {
+  name = options.file else return State { app: new_season(options.seed), file: none }
+  (file, saved) = save_file.open(name.path()) catch e {
+    fail Failure { message: "can't load: {e}" }
+  }
+
+  contents = saved else return State { app: new_season(options.seed), file }
+  game = record.decode(contents)
+    else fail Failure { message: "that file doesn't hold a season of this game" }
+  if options.seed is some(seed) and seed != game.seed {
+    fail Failure { message: "that file holds café no. {game.seed}, and not no. {seed}" }
+  }
+
+  State { app: App { game }, file }
+}
+
+fn State.save(edit self) {
+  edit file = @file else return
+  @app.is_saved = false
+  file.save(record.encode(@app.game)) catch e { fail Failure { message: "can't save: {e}" } }
+  @app.is_saved = true
+}
+
+// Play goes on after a failure, and the save is tried again.
+fn State.autosave(edit self) {
+  if @file is not none and ui.every("save", save_interval) {
+    @save() catch failure { @app.warning = "{failure.message}" }
+  }
+}
+
 // Takes over the terminal, runs the view until it ends, and then puts the terminal back.
-fn run_on_screen(edit app: App) -> ui.Ending {
+fn run_on_screen(edit state: State) -> ui.Ending {
   (ending, received) = terminal.full_screen(time_to_stop, screen => with ScreenIo = screen.io() {
     options = ui.Options { uses_mouse: false, uses_alt: false }
-    ui.run(edit app, options, (edit draft, edit provider) => with ui.View = edit provider {
-      view.show(edit draft)
+    ui.run(edit state, options, (edit draft, edit provider) => with ui.View = edit provider {
+      view.show(edit draft.app)
+      draft.autosave()
     })
-  })
+  }) catch e {
+    fail Failure { message: "can't use the terminal: {e}" }
+  }
 
   // If a signal stopped the program, it exits by that signal once main has returned.
   if received is some(signal) { Signals.exit_with_signal(signal) }
   ending
 }
 
+fn play(options: Options) -> ui.Ending {
+  var state = start(options)
+
+  // A file that can't be written is reported before there's anything to lose.
+  state.save()
+  ending = run_on_screen(edit state)
+  state.save()
+  ending
+}
+
 fn main() -> u8 {
   options = cli.read<Options>("cats") catch e { return cli.report(e) }
-  var app = App { game: Game(options.seed else Random.below(random_seeds)), screen: :rules }
-  ending = run_on_screen(edit app) catch e {
-    return io.report(1, "cats: can't use the terminal: {e}")
-  }
-
+  ending = play(options) catch failure { return io.report(1, "cats: {failure.message}") }
   match ending {
     :quit => 0
     :interrupted => 130  // as a shell reports Ctrl-C

@@ -1,38 +1,116 @@
-// These tests run the real main on a fake terminal. Time is simulated, so waiting takes no time.
+// These tests run the real main on a simulated machine, so waiting takes no time.
 import sockets { FakeSignals }
 import system { FakeEnv, FakeLog, FakeStdin, FakeStdout }
+import tasks
 import unix { FakeTerminal }
-
-with Env = FakeEnv.new(),
-  Log = FakeLog.new(),
-  Signals = FakeSignals.new(),
-  Stdin = FakeStdin { input: [], stays_open: true },
-  Stdout, Console = FakeStdout.new(),
-  Terminal = FakeTerminal.new()
-
-test "q quits, and the terminal is put back" {
-  // If the q were lost, the program would rightly keep running.
-  run_as_written()
-  Stdin.after(1s, "  ")
-  Stdin.after(2s, "qy")
-  expect main() == 0 and Terminal.mode is :normal
-  expect Stdout.out.contains("Balcony")
+import extra/tui
+import server/scenarios {
+  HostProcess, becomes_true, read_file, run_command, start_command, write_file,
 }
 
-test "Ctrl-C isn't a success" {
-  run_as_written()
-  Stdin.after(1s, "\x03")
-  expect main() == 130
+fn screen(program: HostProcess) -> Text {
+  var pane = tui.Pane.new(80, 24, 0)
+  _ = pane.push(program.terminal_output().bytes)
+  pane.frame(0).text()
 }
 
-test "the terminal is put back after SIGTERM" {
-  run_as_written()  // If the signal were lost, the program would rightly keep running.
-  Signals.after(1s, :term)
-  _ = main()
-  expect Terminal.mode is :normal and Signals.exit_signal == :term
+// Types the keys, and waits for the screen to show the text.
+fn press(program: HostProcess, keys: Str, expected: Str) {
+  program.type_text(keys)
+  expect becomes_true(2s, () => screen(program).contains(expected))
 }
 
-test "it says so if there's no terminal" {
-  Terminal.attached = false
-  expect main() == 1 and Log.lines.any(line => line.contains("can't use the terminal"))
+fn launch(arguments: Str, expected: Str) -> HostProcess {
+  program = start_command(arguments, has_terminal: true)
+  press(program, "", expected)
+  program
+}
+
+test "with no file, quitting needs a y, and Ctrl-C isn't a success" with scenarios {
+  scenarios.run(main, autostart: false, () => {
+    (keys, code) = each(("y", 0), ("\x03", 130))
+    program = launch("", "You run a cat café")
+    press(program, "  q", "This season isn't saved")
+    program.type_text(keys)
+    expect program.wait_for_exit(1s) == code
+  })
+}
+
+test "a season carries on from its file, however the last run ended" with scenarios {
+  scenarios.run(main, autostart: false, () => {
+    first = launch("season --seed 1", "Café no. 1")
+    press(first, "  jjhh1f\r\rnm", "Day 2 of 12")
+    match each(0..4) {
+      0 => first.type_text("q")
+      1 => first.type_text("\x03")
+      2 => first.signal(:term)
+      else => {
+        _ = tasks.sleep(1s)
+        first.signal(:kill)
+      }
+    }
+
+    _ = tasks.sleep(1s)
+    second = launch("season", "Day 2 of 12")
+    expect screen(second).contains("★ 3") and screen(second).contains(`\_/    `)
+    press(second, "b", "fish 1/1")
+  })
+}
+
+test "two runs on one file don't overwrite each other" with scenarios {
+  scenarios.run(main, autostart: false, () => {
+    first = launch("season --seed 1", "Café no. 1")
+    second = launch("season", "Day 1 of 12")
+    press(first, "  cq", "")
+    expect first.wait_for_exit(1s) == 0
+
+    press(second, "f", "another program has changed the file")
+    press(second, "q", "This season isn't saved")
+    second.type_text("y")
+    expect second.wait_for_exit(1s) == 1
+    _ = launch("season", "cushion ×0   f ><> fish ×1")
+  })
+}
+
+test "a file that isn't a season is left alone" with scenarios {
+  scenarios.run(main, autostart: false, () => {
+    write_file("diary", "Dear diary")
+    ended = run_command("diary")
+    expect ended.exit_code == 1 and ended.stderr.contains("doesn't hold a season")
+    expect read_file("diary") == "Dear diary"
+  })
+}
+
+test "it says why it can't start" with scenarios {
+  scenarios.run(main, autostart: false, () => {
+    _ = launch("season --seed 1", "Café no. 1")
+    (arguments, code, reason) = each(
+      ("", 1, "can't use the terminal"),
+      ("missing/season", 1, "can't save"),
+      ("season --seed 2", 1, "holds café no. 1, and not no. 2"),
+      ("--seed -1", 2, "--seed"),
+    )
+    ended = run_command(arguments)
+    expect ended.exit_code == code and ended.stderr.contains(reason)
+  })
+}
+
+test "the terminal is put back after a quit or SIGTERM"
+    with Env = FakeEnv.new(),
+      Log = FakeLog.new(),
+      Signals = FakeSignals.new(),
+      Stdin = FakeStdin { input: [], stays_open: true },
+      Stdout, Console = FakeStdout.new(),
+      Terminal = FakeTerminal.new() {
+  run_as_written()  // If the key or the signal were lost, the program would rightly keep running.
+  if each(true, false) {
+    Stdin.after(1s, "  qy")
+    expect main() == 0
+  } else {
+    Signals.after(1s, :term)
+    _ = main()
+    expect Signals.exit_signal == :term
+  }
+
+  expect Terminal.mode is :normal
 }

@@ -101,7 +101,7 @@ fn plan_key(edit app: App, key: Key) {
     :char('n') => app.next_day()
     :char('o') => app.question = :ask_owner
     :char('?') => app.screen = :rules
-    :char('q') => app.question = :quit
+    :char('q') => if app.is_saved { ui.quit() } else { app.question = :quit }
     else => for supply in Supply.all {
       if key == :char(board.key_for(supply)) { app.toggle_supply(supply) }
     }

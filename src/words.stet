@@ -38,5 +38,5 @@ pub fn stars_text(stars: Int) -> Text { "★".repeat(stars) + "☆".repeat(most_
 
 pub table question_text(question: Question) -> Str {
   :ask_owner => "Swap your plan for the owner's? A day solved that way earns no stars. (y/n)"
-  :quit      => "Quit? This season will be lost. (y/n)"
+  :quit      => "Quit? This season isn't saved. To keep one, start the game with a FILE. (y/n)"
 }

@@ -1,0 +1,37 @@
+// The file that a season is kept in.
+import io
+
+pub type ChangedElsewhere {}
+
+pub ChangedElsewhere is Shown {
+  fn text(self) -> LogLine { "another program has changed the file" }
+}
+
+// `ours` is what this run knows that the file may hold: what it last read or saved there, and each
+// save that has failed since, because a failed save may still have replaced the file.
+pub type SaveFile { path: Path, ours: List<List<u8>>, is_settled: Bool = true }
+
+// Returns the file, and what it holds if it exists.
+pub fn open(path: Path) -> (SaveFile, List<u8>?) {
+  contents = io.read(path) catch io.Error { reason: :missing, .. } {
+    return (SaveFile { path, ours: [] }, none)
+  }
+
+  (SaveFile { path, ours: [contents] }, contents)
+}
+
+// Writes the bytes if they're new. This won't overwrite what another run has saved.
+pub fn SaveFile.save(edit self, encoded: List<u8>) {
+  if @is_settled and @ours.has(encoded) { return }
+  @is_settled = false
+  @ours.push_unique(encoded)
+  io.update(@path, found => {
+    if found is some(contents) and not @ours.any(known => known == contents) {
+      fail ChangedElsewhere {}
+    }
+
+    copy encoded
+  })
+
+  (@ours, @is_settled) = ([encoded], true)
+}
