@@ -1,5 +1,5 @@
 import ./guests { Area, Wish }
-import ./taste { Taste }
+import ./taste { Lure, Taste }
 
 const cats: Tastes = [
   Taste { loves: [:cushion, :lap, none], haunt: :window },
@@ -72,4 +72,61 @@ test "guests can follow one another in a spot, but can't share it" {
   expect day.refusal(plan_of([], [lin, (:chen, at(:sofa, each(1, 2)))])) == :spot_in_use
   expect day.refusal(plan_of([], [lin, (:chen, each(at(:sofa, 3), at(:tatami, 1)))])) is none
   expect day.refusal(plan_of([], [(:su, at(:sofa, 1))])) == :not_booked(:su)
+}
+
+// A plain version of the rules on the help screen. Spots are numbered from 0, and -1 is the loft.
+
+// Returns the spots that pass the test, or all of them if none does.
+fn prefer(spots: List<Int>, is_better: fn(Int) -> Bool) -> List<Int> {
+  if spots.any(is_better) { spots.filter(is_better) } else { copy spots }
+}
+
+fn model_offers(seat: Seat, lure: Lure?) -> Bool {
+  (lure == :sun and seat.is_sunny)
+    or (lure == :lap and seat.has_guest)
+    or (lure is some(loved) and seat.supply?.name == loved.name)
+}
+
+fn model_choice(taste: Taste, seats: Seats, spots_of_cats: [Int]) -> Int {
+  rival_spot = if taste.rival is some(rival) { spots_of_cats[Int(rival)] } else { -1 }
+  haunt = if taste.haunt is some(spot) { Int(spot) } else { -1 }
+  var spots = [0, 1, 2, 3, 4, 5].filter(spot => {
+    not spots_of_cats.has(spot)
+      and not (rival_spot >= 0 and (spot == rival_spot - 1 or spot == rival_spot + 1))
+      and not (taste.is_shy and seats[spot].has_guest)
+      and (spot == haunt or taste.loves.any(lure => model_offers(seats[spot], lure)))
+  })
+
+  for lure in taste.loves {
+    spots = prefer(spots, spot => model_offers(seats[spot], lure))
+  }
+
+  prefer(spots, spot => spot == haunt).first() else -1
+}
+
+test "a day agrees with a plain version" (tastes: [Taste; 5], layout: [Seats; 6]) {
+  hours = run_day(copy tastes[..], layout)
+  var spots = [-1; 5], wakes_at = [0; 5]
+  for hour, seats in layout {
+    for cat in 0..5 {
+      if wakes_at[cat] <= hour { spots[cat] = -1 }
+    }
+
+    for cat, taste in tastes {
+      var doing = "napping"
+      if wakes_at[cat] <= hour {
+        spots[cat] = model_choice(taste, seats, spots)
+        eats = spots[cat] >= 0 and [Lure.fish, :cream].any(snack => {
+          taste.loves.has(snack) and model_offers(seats[spots[cat]], snack)
+        })
+
+        doing = if eats { "eating" } else { "sitting" }
+        if eats { wakes_at[cat] = hour + 1 + taste.nap_hours }
+      }
+
+      stay = hours[hour].stays[cat]
+      expect (if stay.place is :spot(spot) { Int(spot) } else { -1 }) == spots[cat]
+      expect stay.activity.name == doing
+    }
+  }
 }

@@ -1,6 +1,5 @@
-// Types into the built program, PROGRAM, on a terminal of its own, and checks what it draws.
-//
-// Keep this to starting, a key or two and quitting. Test whole screens with a ui.Session.
+// Plays a whole season in the built program, PROGRAM, on a terminal of its own, with a break in the
+// middle. The café is a random one, since any of them can be solved.
 import exec
 import net
 import settings
@@ -15,7 +14,8 @@ fn wait_for(terminal: net.Conn, edit screen: tui.Pane, text: Str) {
   }
 }
 
-fn main() {
+// Starts the program, calls `play` with its terminal, and then quits.
+fn session<E>(play: fn(net.Conn, edit tui.Pane) fails E) {
   program = settings.program("PROGRAM") else panic("PROGRAM isn't set")
   options = exec.Start {
     input: :terminal,
@@ -25,16 +25,33 @@ fn main() {
     input_permit: exec.any_input(),
   }
 
-  // To pass arguments, write "{program} ARG" in place of `program`.
-  :started(child) = exec.start(program, options) else panic("it didn't start")
+  :started(child) = exec.start("{program} season", options) else panic("it didn't start")
   terminal = Exec.stream(child, :input) else panic("it has no terminal")
   var screen = tui.Pane.new(80, 24, 0)
-  wait_for(terminal, edit screen, "You run a cat café")
-  terminal.add("  ".bytes)
-  wait_for(terminal, edit screen, "Day 1 of 12")
-  terminal.add("qy".bytes)
+  play(terminal, edit screen)
+  terminal.add("q".bytes)
 
   // Read to the end, since it can't end while the terminal's buffer is full.
   while tasks.limit_waits(10s, () => terminal.next()) is not none {}
   if not exec.wait_for_end(child) is :exited(0) { panic("it didn't end cleanly") }
+}
+
+fn play_day(terminal: net.Conn, edit screen: tui.Pane, number: Int) {
+  wait_for(terminal, edit screen, "Day {number} of 12")
+  terminal.add("oy\r\r".bytes)
+  wait_for(terminal, edit screen, "☆☆☆")
+  terminal.add("n".bytes)
+}
+
+fn main() {
+  session((terminal, edit screen) => {
+    wait_for(terminal, edit screen, "You run a cat café")
+    terminal.add("  ".bytes)
+    for number in 1..=6 { play_day(terminal, edit screen, number) }
+  })
+
+  session((terminal, edit screen) => {
+    for number in 7..=12 { play_day(terminal, edit screen, number) }
+    wait_for(terminal, edit screen, "The season is over")
+  })
 }
