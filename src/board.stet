@@ -45,7 +45,6 @@ pub fn draw_planning(edit page: Frame, app: App) {
   paint.put_keys(edit page, [
     ("c f m", "supply"),
     ("1-4", "guest"),
-
     ("Enter", "open"),
     ("b", "notebook"),
     ("Tab", "forecast"),
@@ -217,12 +216,8 @@ fn draw_verdicts(edit page: Frame, game: Game, outcome: Outcome, is_faded: Bool,
     (mark, style) = if outcome.pleases(request) { ("♥", good) } else { ("✗", bad) }
     page.put(78, guests_row + i, mark, if is_faded { faint } else { style })
     if arrival is some(cell) and not is_faded {
-      page.put(
-        column_of(end - 1) + 9,
-        row_of(cell.spot),
-        mark,
-        over(ground(game, Cell { ..cell, hour: end - 1 }), style),
-      )
+      background = ground(game, Cell { ..cell, hour: end - 1 })
+      page.put(column_of(end - 1) + 9, row_of(cell.spot), mark, over(background, style))
     }
   }
 }

@@ -1,5 +1,5 @@
-// The colors and symbols that the screens share. Anything that a color says is also said by a
-// symbol or a word, so the game can be played with NO_COLOR.
+// The colors and symbols that the screens share. The sun, the cursor and the verdicts have symbols
+// as well as colors, so the game can be played with NO_COLOR.
 import extra/tui { Color, Frame, Run, Style }
 import ./cafe { Cat, Supply }
 
