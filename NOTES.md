@@ -16,3 +16,22 @@ SPEC.md is a short brief, so these were decided without the owner.
 4. The cats' tastes stay the same from day to day, and nothing is left to chance once the café opens.
 5. Every day's requests can be met with the supplies provided.
 6. The notebook never lies: the cats' real tastes explain everything that's written in it.
+
+## Other rules that a player would notice
+- A cell holds one supply and one guest. A supply lasts for its own hour, and every try starts with
+  the whole stock.
+- A guest stays in one spot for the whole visit. The café can open with guests or supplies left out,
+  and a guest who's left out goes without.
+- Each cat loves at least one snack. Ah-Ma is never shy, has no rival and doesn't love laps, and the
+  shy cat doesn't love laps either.
+- Three cats live there at first. Mochi moves in on day 4 and Boba on day 7.
+- The first six days each allow one new kind of wish. Days 10 to 12 have no spare supplies.
+- A day is dealt so that it's very likely to need its supplies, but that isn't guaranteed.
+- Once a day is solved, more tries are free, and still add to the notebook.
+- The notebook skips a choice that it already has, and a nap's length if the meal was at 15:00 or
+  later.
+- A season's file is written within half a second of a change. A resumed game doesn't show its last
+  try in the table, though the notebook has it.
+- The game never overwrites a file that isn't a season, or one that another run has changed. It
+  refuses a `--seed` that isn't the file's.
+- A saved season is replayed from its seed, so a seed has to keep giving the same cats and days.
