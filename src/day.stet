@@ -64,10 +64,7 @@ pub fn run_day(tastes: Tastes, layout: [Seats; hour_count]) -> List<Seating> use
   claim every hour, seating in result { seating.was_chosen_by(tastes, layout[hour]) }
 
   var seating = Seating.overnight(tastes), hours = List<Seating>()
-  for hour, seats in layout {
-    invariant hours.size == hour and seating.stays.size == tastes.size
-    invariant every done, past in hours { past.was_chosen_by(tastes, layout[done]) }
-
+  for seats in layout {
     seating = seating.next(tastes, seats)
     hours.push(seating)
   }

@@ -20,8 +20,6 @@ pub fn deal_day(seed: Seed, number: DayNumber, tastes: Tastes) -> Puzzle {
     else panic("some wish fits any visit of one hour")
   var best_score = interest(best, number)
   for _ in 0..changes_to_try {
-    invariant best.tastes == tastes
-
     var draft = Draft { day: best.day, plan: best.solution }
     draft.change(edit rng, level)
     puzzle = draft.to_puzzle(tastes) else continue

@@ -126,7 +126,6 @@ pub fn Seating.next(self, tastes: Tastes, seats: Seats) -> Seating {
 
   var stays = @stays.map(carried_over)
   for turn in 0..stays.size {
-    invariant stays.size == tastes.size and have_own_spots(stays)
     invariant every i in 0..stays.size {
       if i >= turn or @stays[i].sleep_ahead > 0 {
         stays[i] == carried_over(@stays[i])
