@@ -1,6 +1,5 @@
 // One day at the café: what's asked for, the plan that the player makes, and what comes of it.
-import arrays
-import ./cafe { Cell, Hour, Seat, Seats, Spot, Supply, Weather, hour_count }
+import ./cafe { Cell, Seat, Seats, Spot, Supply, Weather, hour_count, spot_count }
 import ./guests { Guest, Request }
 import ./seating { Seating, Tastes }
 
@@ -40,7 +39,13 @@ pub fn Plan.has_guest_at(self, request: Request, cell: Cell) -> Bool {
 
 // Returns what each spot offers at each hour.
 pub fn Day.lay_out(self, plan: Plan) -> [Seats; hour_count] {
-  var layout: [Seats; hour_count] = arrays.filled_by(hour => @bare_seats(hour))
+  var layout = [[Seat {}; spot_count]; hour_count]
+  for hour in 0..hour_count {
+    for spot in Spot.all {
+      layout[hour][Int(spot)].is_sunny = @weather.shines_on(Cell { spot, hour })
+    }
+  }
+
   for cell, supply in plan.supplies { layout[cell.hour][Int(cell.spot)].supply = supply }
 
   for request in @requests {
@@ -51,10 +56,6 @@ pub fn Day.lay_out(self, plan: Plan) -> [Seats; hour_count] {
   }
 
   layout
-}
-
-fn Day.bare_seats(self, hour: Hour) -> Seats {
-  arrays.filled_by(i => Seat { is_sunny: @weather.shines_on(Cell { spot: Spot.all[i], hour }) })
 }
 
 // Returns where the cats are at each hour. It depends on nothing but its arguments.

@@ -1,3 +1,4 @@
+import ./cafe { Hour }
 import ./guests { Area, Wish }
 import ./taste { Lure, Taste }
 

@@ -1,5 +1,4 @@
 // Where the cats are for one hour, and how they get there from the hour before.
-import arrays
 import ./cafe { Cat, Place, Seats, Spot, cat_count }
 import ./taste { Scene, Taste, longest_nap }
 
@@ -49,7 +48,9 @@ fn scene_at(stays: [Stay], turn: Size, seats: Seats) -> Scene {
   claim result.seats == seats
   claim every i in 0..cat_count { result.taken[i] == spot_held(stays, i, turn) }
 
-  Scene { seats, taken: arrays.filled_by(i => spot_held(stays, i, turn)) }
+  var taken: [Spot?; cat_count] = [none; cat_count]
+  for cat in 0..cat_count { taken[cat] = spot_held(stays, cat, turn) }
+  Scene { seats, taken }
 }
 
 // By a cat's turn, its seniors and the sleepers are in their spots.
