@@ -64,6 +64,13 @@ pub fn run_day(tastes: Tastes, layout: [Seats; hour_count]) -> List<Seating> use
   claim result.size == hour_count and every seating in result { seating.stays.size == tastes.size }
   claim every hour, seating in result { seating.was_chosen_by(tastes, layout[hour]) }
 
+  // A cat that's due to sleep is still in its spot an hour later.
+  claim every hour in 1..result.size {
+    every cat, stay in result[hour - 1].stays {
+      if stay.sleep_ahead > 0 { result[hour].stays[cat].place == stay.place }
+    }
+  }
+
   var seating = Seating.overnight(tastes), hours = List<Seating>()
   for seats in layout {
     seating = seating.next(tastes, seats)

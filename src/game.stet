@@ -67,6 +67,9 @@ pub fn Game.forecast(self) -> List<Seating> {
 // Runs the plan, and returns where the cats were at each hour. The player can go on experimenting
 // once the day is solved, and that doesn't change its stars.
 pub fn Game.open(edit self) -> List<Seating> {
+  // What the player watches is what the real cats do with the player's plan.
+  claim result == run_day(@puzzle.tastes, @puzzle.day.lay_out(@plan))
+
   @moves.push(:open(@plan))
   layout = @puzzle.day.lay_out(@plan)
   hours = run_day(@puzzle.tastes, layout)
