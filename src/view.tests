@@ -1,4 +1,6 @@
 import ./game { Game }
+import ./record
+import ./screen_checks { shows }
 
 type Player { app: App, session: ui.Session }
 
@@ -121,7 +123,15 @@ test "the next day comes only after every wish is granted" {
 
 test "a new cat is announced" { expect on_day(4).press("").contains("Mochi has moved in") }
 
-test "the notebook starts empty" { expect first_day().press("b").contains("Nothing yet") }
+fn expect_counts(page: Str, counts: Str) {
+  for count in counts.split_text(", ") { expect shows(page, count) }
+}
+
+test "the notebook starts empty" {
+  page = first_day().press("b")
+  expect page.contains("Nothing yet")
+  expect_counts(page, "sun 0/0, cushion 0/0, fish 0/0, cream 0/0, lap 0/0")
+}
 
 test "the notebook shows what a cat chose from, and where the guess would have sent it" {
   var player = first_day()
@@ -142,6 +152,41 @@ test "a long page is turned a sheet at a time" {
   var player = on_day(8)
   expect player.press("b").contains("Sheet 1 of 2") and player.press(" ").contains("Sheet 2 of 2")
   expect player.press(each(" ", "j", "\x1b[5~")).contains("Sheet 1 of 2")
+}
+
+// Two seasons that a player saved on day 12, with the first release.
+const four_a_day: [u8] = embed "golden/four-a-day.cats"
+const forty_a_day: [u8] = embed "golden/forty-a-day.cats"
+
+fn resumed(saved: [u8]) -> Player { Player(record.decode(saved) else panic("it was refused")) }
+
+test "the notebook's counts are whole after four tries a day" {
+  set_time_limit(120s)
+  var player = resumed(four_a_day)
+  expect_counts(player.press("b"), "sun 104/137, cushion 55/55, fish 2/41, cream 17/46, lap 27/105")
+  expect_counts(player.press("\t"), "sun 6/56, cushion 4/5, fish 31/40, cream 22/28, lap 19/89")
+}
+
+test "the notebook's counts are whole after forty tries a day" {
+  set_time_limit(120s)
+  var player = resumed(forty_a_day)
+  expect_counts(
+    player.press("b"),
+    "sun 151/713, cushion 352/352, fish 197/324, cream 203/290, lap 170/668",
+  )
+  expect_counts(
+    player.press("\t\t\t"),
+    "sun 418/685, cushion 8/26, fish 17/22, cream 12/16, lap 437/736",
+  )
+}
+
+test "the last of many sheets has its whole number, and a full one has twelve sightings" {
+  set_time_limit(120s)
+  var player = resumed(forty_a_day)
+  first = player.press("b\t\t")
+  expect first.lines().count(line => line.contains(":00")) == 12
+  last = player.press("\x1b[5~")
+  expect shows(last, "Sheet 131 of 131") and shows(last, "Your guess explains 454 of 1571.")
 }
 
 test "the forecast follows the guesses and the plan, and gives way to what really happens" {
