@@ -1,10 +1,10 @@
 // Draws the café: the table of spots by hour, with the supplies and the guests below it.
 import extra/tui { Color, Frame, Style, wrap }
 import ./app { App, Outcome }
-import ./cafe { Cat, Cell, Hour, Spot, Supply, clock_time, hour_count }
+import ./cafe { Cat, Cell, Hour, Spot, Supply, Weather, clock_time, hour_count }
 import ./game { Game }
 import ./paint { bad, faint, gold, good, over, plain, strong }
-import ./season { day_count }
+import ./season { DayNumber, day_count }
 import ./seating { Activity, Seating, Stay }
 import ./story { Turn }
 import ./words
@@ -38,7 +38,7 @@ pub fn draw_planning(edit page: Frame, app: App) {
     draw_verdicts(edit page, app.game, outcome, is_faded, hour_count)
   }
 
-  page.put(74, 0, "★ {app.game.stars.sum()}", gold)
+  draw_stars(edit page, app.game.stars.sum())
   draw_cursor(edit page, app.cursor)
   if app.shows_forecast { page.put(1, 1, " FORECAST ", over(paint.highlight, strong)) }
   draw_message(edit page, app, shown)
@@ -80,12 +80,7 @@ pub fn draw_watching(edit page: Frame, game: Game, outcome: Outcome, turn: Turn)
 }
 
 fn draw_cafe(edit page: Frame, game: Game) {
-  page.put(1, 0, "Where the Cats Settle", strong)
-  page.append("   Day {game.number} of {day_count} · {game.day().weather.title}", plain)
-  if game.tries > 0 {
-    page.append(" · {game.tries.with_noun("try", "tries")}", faint)
-  }
-
+  draw_heading(edit page, game.number, game.day().weather, game.tries)
   draw_grid(edit page)
   for spot in Spot.all {
     for hour in 0..hour_count { draw_cell(edit page, game, Cell { spot, hour }) }
@@ -94,6 +89,14 @@ fn draw_cafe(edit page: Frame, game: Game) {
   draw_supplies(edit page, game)
   draw_guests(edit page, game)
 }
+
+fn draw_heading(edit page: Frame, day: DayNumber, weather: Weather, tries: Size) {
+  page.put(1, 0, "Where the Cats Settle", strong)
+  page.append("   Day {day} of {day_count} · {weather.title}", plain)
+  if tries > 0 { page.append(" · {tries.with_noun("try", "tries")}", faint) }
+}
+
+fn draw_stars(edit page: Frame, stars: Int) { page.put(74, 0, "★ {stars}", gold) }
 
 fn draw_grid(edit page: Frame) {
   for hour in 0..hour_count { page.put(column_of(hour) + 2, 1, clock_time(hour), faint) }

@@ -3,7 +3,7 @@ import extra/tui { Color, Frame }
 import ./cafe { Cat, Seat, Spot, clock_time }
 import ./game { Game }
 import ./guess { Blank }
-import ./notebook { Notebook, Sighting }
+import ./notebook { Notebook, Sighting, Tally }
 import ./paint { bad, faint, gold, good, over, plain, strong }
 import ./seating { settle }
 import ./taste { Lure, Scene, Taste }
@@ -24,7 +24,7 @@ pub fn sheet_count(notebook: Notebook, cat: Cat) -> Size {
 pub fn draw(edit page: Frame, game: Game, bookmark: Bookmark) {
   draw_tabs(edit page, game, bookmark.cat)
   draw_guess(edit page, game.notebook.guesses[Int(bookmark.cat)], bookmark.blank)
-  draw_tallies(edit page, game.notebook, bookmark.cat)
+  draw_tallies(edit page, Lure.all.map(lure => game.notebook.tally(bookmark.cat, lure)))
   draw_sightings(edit page, game.notebook, bookmark)
   paint.put_keys(edit page, [
     ("Tab", "next cat"),
@@ -67,10 +67,11 @@ fn draw_guess(edit page: Frame, guess: Taste, selected: Blank) {
   page.put(2, 4, selected.meaning, faint)
 }
 
-fn draw_tallies(edit page: Frame, notebook: Notebook, cat: Cat) {
+// `tallies` has one for each lure.
+fn draw_tallies(edit page: Frame, tallies: [Tally]) {
   page.put(1, 6, "Taken when free:", faint)
   for lure in Lure.all {
-    tally = notebook.tally(cat, lure)
+    tally = tallies[Int(lure)]
     page.append("  {lure.name} ", plain)
     page.append("{tally.taken}/{tally.offered}", gold)
   }
@@ -103,14 +104,23 @@ fn draw_sightings(edit page: Frame, notebook: Notebook, bookmark: Bookmark) {
     draw_sighting(edit page, first_sighting_row + i, sighting, guess)
   }
 
-  unexplained = notebook.unexplained_count(bookmark.cat)
+  draw_foot(
+    edit page,
+    explained: sightings.size - notebook.unexplained_count(bookmark.cat),
+    seen: sightings.size,
+    sheet: bookmark.sheet + 1,
+    sheets: sheet_count(notebook, bookmark.cat),
+  )
+}
+
+fn draw_foot(edit page: Frame, explained: Size, seen: Size, sheet: Size, sheets: Size) {
   page.put(
     1,
     21,
-    "Your guess explains {sightings.size - unexplained} of {sightings.size}.",
-    if unexplained == 0 { good } else { bad },
+    "Your guess explains {explained} of {seen}.",
+    if explained == seen { good } else { bad },
   )
-  page.put(65, 21, "Sheet {bookmark.sheet + 1} of {sheet_count(notebook, bookmark.cat)}", faint)
+  page.put(65, 21, "Sheet {sheet} of {sheets}", faint)
   page.put(1, 22, "[ ] where it went   ? where your guess would send it   ☺ a guest", faint)
 }
 

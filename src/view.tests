@@ -1,6 +1,6 @@
 import ./game { Game }
 import ./record
-import ./screen_checks { shows }
+import ./screen_checks { drawn_whole, shows }
 
 type Player { app: App, session: ui.Session }
 
@@ -8,10 +8,13 @@ fn Player.new(take game: Game) -> Player {
   Player { app: App { game }, session: ui.Session.new((80, 24)) }
 }
 
-// Returns the screen after these keys are typed.
+// Returns the screen after these keys are typed. Every screen that a test reaches has to fit the
+// page.
 fn Player.press(edit self, keys: Str) -> Text {
   @session.send_keys(keys, uses_alt: false)
-  @session.render((edit provider) => with ui.View = edit provider { show(edit @app) }).text()
+  frame = @session.render((edit provider) => with ui.View = edit provider { show(edit @app) })
+  _ = drawn_whole((edit page) => draw_screen(edit page, @app))
+  frame.text()
 }
 
 // In café 1, the first day's guest is Old Wang. He wants Ah-Ma, on the bookcase or the sofa, in the
@@ -80,6 +83,15 @@ test "a small terminal is told what the game needs, and a large one has it in th
   expect player.press("").contains("80 columns by 24 rows")
   player.session.resize((100, 30))
   expect player.press("").lines()[3].starts_with("{" ".repeat(11)}Where the Cats Settle")
+}
+
+test "a narrow terminal is told the whole of both numbers" {
+  var player = first_day()
+  for columns in 2..80 {
+    player.session.resize((columns, 24))
+    notice = player.press("")
+    expect shows(notice, "80") and shows(notice, "24")
+  }
 }
 
 // Seats Old Wang on the sofa at 15:00, with a fish.
@@ -230,6 +242,20 @@ test "the season ends by setting the guesses beside the truth" {
   expect player.press("c\r") == ending and not player.session.has_quit()
   _ = player.press("q")
   expect player.session.has_quit()
+}
+
+test "the longest café number is whole, from the rules to the ending" {
+  set_time_limit(120s)
+  seed = Int.max_value()
+  var player = Player(Game(seed))
+  expect shows(player.press("?"), "Café no. {seed}")
+  _ = player.press("  ")
+  for number in 1..=12 {
+    expect shows(player.press(""), "Day {number} of 12")
+    for keys in ["oy\t", "\r", "\r", "b", "bn"] { _ = player.press(keys) }
+  }
+
+  expect shows(player.press(""), "You earned 0 of 36 stars at café no. {seed}.")
 }
 
 const all_keys = [
