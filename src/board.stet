@@ -1,5 +1,5 @@
 // Draws the café: the table of spots by hour, with the supplies and the guests below it.
-import extra/tui { Color, Frame, Style, wrap }
+import extra/tui { Color, Frame, Run, Style, wrap }
 import ./app { App, Outcome }
 import ./cafe { Cat, Cell, Hour, Spot, Supply, Weather, clock_time, hour_count }
 import ./game { Game }
@@ -10,6 +10,7 @@ import ./story { Turn }
 import ./words
 
 const cell_width = 10
+const stars_column = 74
 const loft_row = 14
 const supplies_row = 16
 const guests_row = 17
@@ -90,13 +91,21 @@ fn draw_cafe(edit page: Frame, game: Game) {
   draw_guests(edit page, game)
 }
 
+// The game's name gives way if the tries would reach the stars.
 fn draw_heading(edit page: Frame, day: DayNumber, weather: Weather, tries: Size) {
-  page.put(1, 0, "Where the Cats Settle", strong)
-  page.append("   Day {day} of {day_count} · {weather.title}", plain)
-  if tries > 0 { page.append(" · {tries.with_noun("try", "tries")}", faint) }
+  var runs: List<Run> = [
+    Run { text: "Where the Cats Settle   ", style: strong },
+    Run { text: "Day {day} of {day_count} · {weather.title}", style: plain },
+  ]
+  if tries > 0 {
+    runs.push(Run { text: " · {tries.with_noun("try", "tries")}", style: faint })
+  }
+
+  if 1 + tui.row_width(runs) >= stars_column { _ = runs.remove(0) }
+  page.put_row(1, 0, runs)
 }
 
-fn draw_stars(edit page: Frame, stars: Int) { page.put(74, 0, "★ {stars}", gold) }
+fn draw_stars(edit page: Frame, stars: Int) { page.put(stars_column, 0, "★ {stars}", gold) }
 
 fn draw_grid(edit page: Frame) {
   for hour in 0..hour_count { page.put(column_of(hour) + 2, 1, clock_time(hour), faint) }

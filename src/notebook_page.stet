@@ -1,5 +1,5 @@
 // Draws one cat's page of the notebook: the player's guess, and below it the evidence.
-import extra/tui { Color, Frame }
+import extra/tui { Color, Frame, Run }
 import ./cafe { Cat, Seat, Spot, clock_time }
 import ./game { Game }
 import ./guess { Blank }
@@ -11,6 +11,7 @@ import ./taste { Lure, Scene, Taste }
 // Where the notebook is open. `sheet` counts screenfuls of sightings.
 pub data Bookmark { cat: Cat = :ah_ma, blank: Blank = :first_love, sheet: Size = 0 }
 
+const tally_row = 6
 const first_sighting_row = 9
 const sightings_per_sheet = 12
 const spot_width = 9
@@ -67,14 +68,30 @@ fn draw_guess(edit page: Frame, guess: Taste, selected: Blank) {
   page.put(2, 4, selected.meaning, faint)
 }
 
-// `tallies` has one for each lure.
+// `tallies` has one for each lure. Long ones spill into the empty row below, and then the one
+// above.
 fn draw_tallies(edit page: Frame, tallies: [Tally]) {
-  page.put(1, 6, "Taken when free:", faint)
+  label = "Taken when free:"
+  lines = tally_lines(tallies, paint.page_columns - 2 - label.size)
+  first_row = if lines.size > 2 { tally_row - 1 } else { tally_row }
+  page.put(1, first_row, label, faint)
+  for i, line in lines { page.put_row(1 + label.size, first_row + i, line) }
+}
+
+// This isn't `tui.wrap`, which could part a count from its name.
+fn tally_lines(tallies: [Tally], columns: Size) -> List<List<Run>> {
+  var lines: List<List<Run>> = [[]]
   for lure in Lure.all {
     tally = tallies[Int(lure)]
-    page.append("  {lure.name} ", plain)
-    page.append("{tally.taken}/{tally.offered}", gold)
+    entry = [
+      Run { text: "  {lure.name} ", style: plain },
+      Run { text: "{tally.taken}/{tally.offered}", style: gold },
+    ]
+    if tui.row_width(lines[lines.size - 1]) + tui.row_width(entry) > columns { lines.push([]) }
+    lines[lines.size - 1].extend(entry)
   }
+
+  lines
 }
 
 fn spot_column(spot: Spot) -> Int { 15 + spot_width * Int(spot) }
@@ -120,7 +137,8 @@ fn draw_foot(edit page: Frame, explained: Size, seen: Size, sheet: Size, sheets:
     "Your guess explains {explained} of {seen}.",
     if explained == seen { good } else { bad },
   )
-  page.put(65, 21, "Sheet {sheet} of {sheets}", faint)
+  position = "Sheet {sheet} of {sheets}"
+  page.put(paint.page_columns - 1 - position.size, 21, position, faint)
   page.put(1, 22, "[ ] where it went   ? where your guess would send it   ☺ a guest", faint)
 }
 

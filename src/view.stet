@@ -36,8 +36,8 @@ fn watched(app: App) -> Outcome {
 
 fn draw(edit frame: Frame, app: App) {
   if frame.columns < page_columns or frame.rows < page_rows {
-    frame.put(0, 0, "The cats need more room:", tui.Style {})
-    frame.put(0, 1, "{page_columns} columns by {page_rows} rows.", tui.Style {})
+    text = "The cats need more room:\n{page_columns} columns by {page_rows} rows."
+    for row, line in tui.wrap([tui.Run { text }], frame.columns) { frame.put_row(0, row, line) }
     return
   }
 

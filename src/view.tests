@@ -94,6 +94,14 @@ test "a narrow terminal is told the whole of both numbers" {
   }
 }
 
+test "a terminal with no room at all doesn't stop the game" {
+  var player = first_day()
+  player.session.resize((each(0, 1), each(0, 1)))
+  _ = player.press("")
+  player.session.resize((80, 24))
+  expect player.press("").contains("Day 1 of 12")
+}
+
 // Seats Old Wang on the sofa at 15:00, with a fish.
 const winning_keys = "jjhh1f"
 
