@@ -1,10 +1,12 @@
 // Plays a whole season in the built program, PROGRAM, on a terminal of its own, with a break in the
-// middle. The café is a random one, since any of them can be solved.
+// middle. The café is a random one, since any of them can be solved. Then it reads the notebook of
+// a long season.
 import exec
 import net
 import settings
 import tasks
 import extra/tui
+import /src/save_file
 
 // Plays the program's output on `screen`, which is a terminal emulator, until that shows `text`.
 fn wait_for(terminal: net.Conn, edit screen: tui.Pane, text: Str) {
@@ -43,6 +45,8 @@ fn play_day(terminal: net.Conn, edit screen: tui.Pane, number: Int) {
   terminal.add("n".bytes)
 }
 
+const forty_a_day: [u8] = embed "../src/golden/forty-a-day.cats"
+
 fn main() {
   session((terminal, edit screen) => {
     wait_for(terminal, edit screen, "You run a cat café")
@@ -53,5 +57,16 @@ fn main() {
   session((terminal, edit screen) => {
     for number in 7..=12 { play_day(terminal, edit screen, number) }
     wait_for(terminal, edit screen, "The season is over")
+  })
+
+  var file = save_file.open("season").0
+  file.save(copy forty_a_day)
+  session((terminal, edit screen) => {
+    wait_for(terminal, edit screen, "Day 12 of 12")
+    terminal.add("b".bytes)
+    wait_for(terminal, edit screen, "lap 170/668")
+    terminal.add("\t\t\x1b[5~".bytes)
+    wait_for(terminal, edit screen, "Sheet 131 of 131")
+    terminal.add("b".bytes)
   })
 }
