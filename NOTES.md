@@ -16,6 +16,9 @@ SPEC.md is a short brief, so these were decided without the owner.
 4. The cats' tastes stay the same from day to day, and nothing is left to chance once the café opens.
 5. Every day's requests can be met with the supplies provided.
 6. The notebook never lies: the cats' real tastes explain everything that's written in it.
+7. Every number that the game shows is the true one, in full, however many tries have been made.
+   No count is rounded or capped, and tries aren't limited.
+8. A season that an earlier version saved opens with the same notebook.
 
 ## Other rules that a player would notice
 - A cell holds one supply and one guest. A supply lasts for its own hour, and every try starts with
@@ -30,6 +33,9 @@ SPEC.md is a short brief, so these were decided without the owner.
 - Once a day is solved, more tries are free, and still add to the notebook.
 - The notebook skips a choice that it already has, and a nap's length if the meal was at 15:00 or
   later.
+- A sheet of the notebook holds twelve sightings. Counts that don't fit on one line go on to the
+  next, each beside its name.
+- The table's heading leaves out the game's name if the number of tries needs the room.
 - A season's file is written within half a second of a change. A resumed game doesn't show its last
   try in the table, though the notebook has it.
 - The game never overwrites a file that isn't a season, or one that another run has changed. It

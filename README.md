@@ -56,4 +56,5 @@ that no day reaches the player without passing that check, and that the owner's 
 **Only tested:** how a spot's appeal is scored, ties, meals and the length of naps (all against a
 plain version of the rules), the judging of wishes and of plans, which that check relies on, that
 dealing a day always succeeds, that the notebook leaves nothing out, the stars, the screens and
-saving.
+saving. The screens' tests include that they fit 80 by 24, and that the notebook's counts and the
+number of tries are shown in full at every length that they can reach.
