@@ -122,6 +122,20 @@ pub fn Seating.next(self, tastes: Tastes, seats: Seats) -> Seating {
     }
   }
 
+  // Nor does it lose a tie to a junior, or settle for the wrong side of one.
+  claim every i in 0..tastes.size {
+    every spot: Spot {
+      if result.is_awake(i)
+          and result.stays[i].place is :spot(chosen)
+          and result.feels_safe(i, tastes[i], seats, spot)
+          and tastes[i].prefers(seats, spot, chosen) {
+        any j in 0..tastes.size {
+          result.stays[j].place == :spot(spot) and (j < i or not result.is_awake(j))
+        }
+      }
+    }
+  }
+
   // The scene that the notebook records is the one that the cat chose from.
   claim result.was_chosen_by(tastes, seats)
 

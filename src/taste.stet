@@ -3,7 +3,17 @@ import ./cafe { Cat, Place, Seat, Seats, Spot, cat_count }
 
 pub type Lure = sun | cushion | fish | cream | lap
 
+pub spec fn offers(seat: Seat, lure: Lure?) -> Bool {
+  (seat.is_sunny and lure == :sun)
+    or (seat.has_guest and lure == :lap)
+    or (seat.supply == :cushion and lure == :cushion)
+    or (seat.supply == :fish and lure == :fish)
+    or (seat.supply == :cream and lure == :cream)
+}
+
 pub fn Lure.is_at(self, seat: Seat) -> Bool {
+  claim result == offers(seat, self)
+
   match self {
     :sun => seat.is_sunny
     :cushion => seat.supply == :cushion
@@ -34,7 +44,11 @@ pub data Scene {
   taken: [Spot?; cat_count],
 }
 
-pub fn Scene.is_free(self, spot: Spot) -> Bool { not @taken.has(spot) }
+pub fn Scene.is_free(self, spot: Spot) -> Bool {
+  claim result == every held in @taken { held != spot }
+
+  not @taken.has(spot)
+}
 
 pub fn Scene.sitter(self, spot: Spot) -> Cat? {
   Cat.all.first_where(cat => @taken[Int(cat)] == spot)
@@ -54,9 +68,33 @@ fn Taste.finds(self, rank: Size, seat: Seat) -> Bool {
   @loves[rank] is some(lure) and lure.is_at(seat)
 }
 
+// Whether a spot has something that the cat loves, or is its haunt.
+pub spec fn Taste.likes(self, seats: Seats, spot: Spot) -> Bool {
+  @haunt == spot or any love in @loves { offers(seats[Int(spot)], love) }
+}
+
+// Whether the cat would rather have one spot than another, as the help screen puts it. The dearest
+// love that tells them apart decides, then the haunt, and then which is higher in the table.
+pub spec fn Taste.prefers(self, seats: Seats, spot: Spot, other: Spot) -> Bool {
+  (here, there) = (seats[Int(spot)], seats[Int(other)])
+  if offers(here, @loves[0]) != offers(there, @loves[0]) { return offers(here, @loves[0]) }
+  if offers(here, @loves[1]) != offers(there, @loves[1]) { return offers(here, @loves[1]) }
+  if offers(here, @loves[2]) != offers(there, @loves[2]) { return offers(here, @loves[2]) }
+  spot != other and @haunt != other and (@haunt == spot or Int(spot) < Int(other))
+}
+
+// The scores put the spots in the cat's own order.
+pub proof fn appeal_ranks_the_spots(taste: Taste, seats: Seats, spot: Spot, other: Spot) {
+  claim taste.prefers(seats, spot, other)
+    == (taste.appeal(seats, spot) > taste.appeal(seats, other)
+      or (taste.appeal(seats, spot) == taste.appeal(seats, other) and Int(spot) < Int(other)))
+}
+
 // Each love outweighs all the lesser ones together. A spot that scores 0 isn't worth coming down
 // for.
 pub fn Taste.appeal(self, seats: Seats, spot: Spot) -> Int {
+  claim (result > 0) == @likes(seats, spot)
+
   seat = seats[Int(spot)]
   var score = 0
   if @finds(0, seat) { score += 8 }
@@ -78,6 +116,13 @@ pub fn Taste.choose(self, scene: Scene) -> Place {
   claim if result is :spot(chosen) {
     @would_take(scene, chosen) and every other: Spot {
       if @would_take(scene, other) { @appeal(scene.seats, other) <= @appeal(scene.seats, chosen) }
+    }
+  }
+
+  // That settles ties too.
+  claim if result is :spot(chosen) {
+    every other: Spot {
+      if other != chosen and @would_take(scene, other) { @prefers(scene.seats, chosen, other) }
     }
   }
 
