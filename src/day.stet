@@ -71,6 +71,25 @@ pub fn run_day(tastes: Tastes, layout: [Seats; hour_count]) -> List<Seating> use
     }
   }
 
+  // A cat eats exactly when it's awake by a snack that it loves.
+  claim every hour, seating in result {
+    every cat, stay in seating.stays {
+      (stay.activity is :eating)
+        == (stay.activity is not :napping and tastes[cat].has_meal_in(layout[hour], stay.place))
+    }
+  }
+
+  // It sleeps where it ate for just as long as its naps last, and at no other time.
+  claim every hour, seating in result {
+    every cat, stay in seating.stays {
+      (stay.activity is :napping) == any meal in 0..hour {
+        result[meal].stays[cat].activity is :eating
+          and hour - meal <= tastes[cat].nap_hours
+          and result[meal].stays[cat].place == stay.place
+      }
+    }
+  }
+
   var seating = Seating.overnight(tastes), hours = List<Seating>()
   for seats in layout {
     seating = seating.next(tastes, seats)

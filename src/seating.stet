@@ -27,6 +27,7 @@ spec fn have_own_spots(stays: [Stay]) -> Bool {
 // The cats spend the night in the loft.
 pub fn Seating.overnight(tastes: Tastes) -> Seating {
   claim result.stays.size == tastes.size
+  claim every stay in result.stays { stay.sleep_ahead == 0 }
 
   Seating { stays: List.filled(tastes.size, Stay { place: :loft }) }
 }
@@ -100,6 +101,21 @@ pub fn Seating.next(self, tastes: Tastes, seats: Seats) -> Seating {
   claim every i in 0..tastes.size {
     (result.stays[i].activity is :napping) == (@stays[i].sleep_ahead > 0)
       and if @stays[i].sleep_ahead > 0 { result.stays[i].place == @stays[i].place }
+  }
+
+  // A cat that's awake eats exactly when it finds a snack that it loves, and only that starts a
+  // nap.
+  claim every i in 0..tastes.size {
+    (result.stays[i].activity is :eating)
+      == (result.is_awake(i) and tastes[i].has_meal_in(seats, result.stays[i].place))
+  }
+
+  claim every i in 0..tastes.size {
+    result.stays[i].sleep_ahead == match result.stays[i].activity {
+      :sitting => 0
+      :eating => tastes[i].nap_hours
+      :napping => @stays[i].sleep_ahead - 1
+    }
   }
 
   // No cat is forced into a spot that it doesn't want.

@@ -137,6 +137,13 @@ pub fn Taste.choose(self, scene: Scene) -> Place {
   best
 }
 
+// Whether there's a snack in the place, of a kind that the cat loves.
+pub spec fn Taste.has_meal_in(self, seats: Seats, place: Place) -> Bool {
+  place is :spot(spot) and any love in @loves {
+    love is some(:fish | :cream) and offers(seats[Int(spot)], love)
+  }
+}
+
 // A cat leaves a snack alone unless it loves that kind.
 pub fn Taste.eats_at(self, seat: Seat) -> Bool {
   (seat.supply == :fish and @loves.has(:fish)) or (seat.supply == :cream and @loves.has(:cream))
