@@ -33,12 +33,35 @@ pub fn Day.refusal(self, plan: Plan) -> Refusal? {
   none
 }
 
+// Whether the plan has this guest in the cell, for either hour of their visit.
+pub spec fn Plan.seats(self, request: Request, cell: Cell) -> Bool {
+  @arrivals.get(request.guest) is some(arrival)
+    and arrival.spot == cell.spot
+    and (arrival.hour == cell.hour
+      or (arrival.hour + 1 == cell.hour and request.wish.takes_two_hours()))
+}
+
 pub fn Plan.has_guest_at(self, request: Request, cell: Cell) -> Bool {
+  claim result == @seats(request, cell)
+
   @arrivals.get(request.guest) is some(arrival) and request.covers(arrival, cell)
+}
+
+spec fn seat_in(layout: [Seats; hour_count], cell: Cell) -> Seat {
+  layout[cell.hour][Int(cell.spot)]
 }
 
 // Returns what each spot offers at each hour.
 pub fn Day.lay_out(self, plan: Plan) -> [Seats; hour_count] {
+  // The cats find in each cell just what the player put there, and the sun that the table shows.
+  claim every cell: Cell {
+    seat_in(result, cell) == Seat {
+      is_sunny: @weather.shines_on(cell),
+      supply: plan.supplies.get(cell),
+      has_guest: any request in @requests { plan.seats(request, cell) },
+    }
+  }
+
   var layout = [[Seat {}; spot_count]; hour_count]
   for hour in 0..hour_count {
     for spot in Spot.all {
@@ -46,11 +69,37 @@ pub fn Day.lay_out(self, plan: Plan) -> [Seats; hour_count] {
     }
   }
 
-  for cell, supply in plan.supplies { layout[cell.hour][Int(cell.spot)].supply = supply }
+  for cell, supply in plan.supplies {
+    invariant every each: Cell {
+      seat_in(layout, each) == Seat {
+        is_sunny: @weather.shines_on(each),
+        supply: if _rest.has(each) { none } else { plan.supplies.get(each) },
+      }
+    }
 
-  for request in @requests {
+    layout[cell.hour][Int(cell.spot)].supply = supply
+  }
+
+  for at, request in @requests {
+    invariant every each: Cell {
+      seat_in(layout, each) == Seat {
+        is_sunny: @weather.shines_on(each),
+        supply: plan.supplies.get(each),
+        has_guest: any earlier in @requests[..at] { plan.seats(earlier, each) },
+      }
+    }
+
     arrival = plan.arrivals.get(request.guest) else continue
+    spec before = layout
     for hour in arrival.hour..arrival.hour + request.wish.hours() {
+      invariant every each: Cell {
+        seat_in(layout, each) == Seat {
+          ..seat_in(before, each),
+          has_guest: seat_in(before, each).has_guest
+            or (each.spot == arrival.spot and arrival.hour <= each.hour < hour),
+        }
+      }
+
       layout[hour][Int(arrival.spot)].has_guest = true
     }
   }

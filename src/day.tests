@@ -105,8 +105,7 @@ fn model_choice(taste: Taste, seats: Seats, spots_of_cats: [Int]) -> Int {
   prefer(spots, spot => spot == haunt).first() else -1
 }
 
-test "a day agrees with a plain version" (tastes: [Taste; 5], layout: [Seats; 6]) {
-  hours = run_day(copy tastes[..], layout)
+fn expect_plain_day(hours: [Seating], tastes: [Taste; 5], layout: [Seats; 6]) {
   var spots = [-1; 5], wakes_at = [0; 5]
   for hour, seats in layout {
     for cat in 0..5 {
@@ -130,4 +129,35 @@ test "a day agrees with a plain version" (tastes: [Taste; 5], layout: [Seats; 6]
       expect stay.activity.name == doing
     }
   }
+}
+
+test "a day agrees with a plain version" (tastes: [Taste; 5], layout: [Seats; 6]) {
+  expect_plain_day(run_day(copy tastes[..], layout), tastes, layout)
+}
+
+type Visits = List<(Wish, Cell)> where it.size <= 4
+
+test "a plan's day agrees with a plain version" (
+  tastes: [Taste; 5],
+  supplies: List<(Cell, Supply)>,
+  visits: Visits,
+) {
+  var layout = [[Seat {}; 6]; 6], day = Day { weather: :clear, requests: [], stock: [] }
+  var plan = plan_of(supplies, [])
+  for hour in 0..6 { layout[hour][hour].is_sunny = true }
+  for (cell, supply) in supplies { layout[cell.hour][Int(cell.spot)].supply = supply }
+
+  for i, (wish, arrival) in visits {
+    area = Area { first: at(:window, 0), last: at(:balcony, 5) }
+    day.requests.push(Request { guest: Guest.all[i], wish, area })
+
+    // A guest whose visit would run past closing time is left out.
+    last_hour = arrival.hour + if wish is :long_visit(_) | :two_cats(_, _) { 1 } else { 0 }
+    if last_hour == 6 { continue }
+    plan.arrivals[Guest.all[i]] = arrival
+    for hour in [arrival.hour, last_hour] { layout[hour][Int(arrival.spot)].has_guest = true }
+  }
+
+  expect day.lay_out(plan) == layout
+  expect_plain_day(run_day(copy tastes[..], day.lay_out(plan)), tastes, layout)
 }

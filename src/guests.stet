@@ -23,7 +23,11 @@ pub type Wish =
   | two_cats(Cat, Cat)  // an hour with each, in this order
   | peace               // an hour with no cat at all
 
+pub spec fn Wish.takes_two_hours(self) -> Bool { self is :long_visit(_) | :two_cats(_, _) }
+
 pub fn Wish.hours(self) -> Size {
+  claim result == if @takes_two_hours() { 2 } else { 1 }
+
   match self {
     :long_visit(_) | :two_cats(_, _) => 2
     :company(_) | :sketch(_) | :treat(_) | :peace => 1
