@@ -10,12 +10,54 @@ pub data Plan { supplies: Map<Cell, Supply> = Map(), arrivals: Map<Guest, Cell> 
 
 pub type Refusal = none_left(Supply) | not_booked(Guest) | outside_area(Request) | spot_in_use
 
+// Whether the plan uses no more of any supply than the day has.
+pub spec fn Day.can_supply(self, plan: Plan) -> Bool {
+  every supply: Supply {
+    plan.supplies.values().count_of(supply) <= @stock.count_of(supply)
+  }
+}
+
+// Whether everyone in the plan has booked, and spends their whole visit in their spots and hours.
+pub spec fn Day.can_seat(self, plan: Plan) -> Bool {
+  every guest, arrival in plan.arrivals {
+    any request in @requests { request.guest == guest and request.fits_visit_from(arrival) }
+  }
+}
+
+// Whether no two guests are ever in one cell.
+pub spec fn Day.keeps_guests_apart(self, plan: Plan) -> Bool {
+  every cell: Cell {
+    every i in 0..@requests.size {
+      every j in 0..i {
+        not (plan.seats(@requests[i], cell) and plan.seats(@requests[j], cell))
+      }
+    }
+  }
+}
+
+pub spec fn Day.allows(self, plan: Plan) -> Bool {
+  @can_supply(plan) and @can_seat(plan) and @keeps_guests_apart(plan)
+}
+
+pub spec fn Day.books_each_guest_once(self) -> Bool {
+  every i in 0..@requests.size {
+    every j in 0..i { @requests[i].guest != @requests[j].guest }
+  }
+}
+
 pub fn Day.supplies_left(self, plan: Plan, supply: Supply) -> Int {
+  claim result == @stock.count_of(supply) - plan.supplies.values().count_of(supply)
+
   @stock.count(stocked => stocked == supply) - plan.supplies.count((_, used) => used == supply)
 }
 
 // Returns why the plan can't be carried out, if it can't. It may leave guests and supplies out.
 pub fn Day.refusal(self, plan: Plan) -> Refusal? {
+  claim if result is none { @allows(plan) }
+
+  // Nothing else is refused.
+  claim if @books_each_guest_once() and @allows(plan) { result is none }
+
   for supply in Supply.all {
     if @supplies_left(plan, supply) < 0 { return :none_left(supply) }
   }

@@ -32,6 +32,8 @@ pub type Game {
   claim every method { @tastes == old @tastes }
   claim @tastes.size == cat_count
   claim every i, taste in @puzzle.tastes { taste == @tastes[i] }
+  // The plan in the table is always one that can be carried out.
+  claim @puzzle.day.allows(@plan)
   // The real tastes explain everything in the notebook.
   claim every sighting in @notebook.sightings { sighting.fits(@tastes[Int(sighting.cat)]) }
 
@@ -53,6 +55,14 @@ pub fn Game.is_solved(self) -> Bool { @stars.size == @number }
 
 // Fails with a Refusal, and keeps the old plan, if the new one can't be carried out.
 pub fn Game.set_plan(edit self, take plan: Plan) {
+  claim if succeeds {
+    identical(self, Game { ..old self, plan: old plan })
+  } else {
+    identical(self, old self)
+  }
+
+  claim if @day().books_each_guest_once() { succeeds == @day().allows(old plan) }
+
   if @puzzle.day.refusal(plan) is some(refusal) { fail refusal }
   @plan = plan
 }

@@ -68,8 +68,18 @@ pub fn Area.has(self, cell: Cell) -> Bool {
 // `area` has the spots that the guest will sit in, and the hours when they're free.
 pub data Request { guest: Guest, wish: Wish, area: Area }
 
+pub spec fn Request.fits_visit_from(self, arrival: Cell) -> Bool {
+  last_hour = if @wish.takes_two_hours() { arrival.hour + 1 } else { arrival.hour }
+  Int(arrival.spot) >= Int(@area.first.spot)
+    and Int(arrival.spot) <= Int(@area.last.spot)
+    and arrival.hour >= @area.first.hour
+    and last_hour <= @area.last.hour
+}
+
 // Returns whether the whole visit would fall within the guest's spots and hours.
 pub fn Request.can_start_at(self, arrival: Cell) -> Bool {
+  claim result == @fits_visit_from(arrival)
+
   @area.has(arrival) and arrival.hour + @wish.hours() - 1 <= @area.last.hour
 }
 

@@ -5,6 +5,7 @@ import ./seating { Tastes }
 pub type Puzzle { pub readonly tastes: Tastes, pub readonly day: Day, pub readonly solution: Plan }
   // Every request can be met with the supplies provided.
   claim @day.is_solved_by(@solution, @tastes)
+  claim @day.allows(@solution)
 
 // Returns none unless the plan really does solve the day.
 pub fn Puzzle.checked(take tastes: Tastes, take day: Day, take solution: Plan) -> Puzzle? {
