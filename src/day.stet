@@ -190,12 +190,23 @@ pub fn run_day(tastes: Tastes, layout: [Seats; hour_count]) -> List<Seating> use
   hours
 }
 
+pub spec fn Plan.grants(self, request: Request, hours: [Seating]) -> Bool {
+  @arrivals.get(request.guest) is some(arrival) and request.wish.comes_true(arrival, hours)
+}
+
 // A guest who was left out of the plan goes without.
 pub fn Plan.pleases(self, request: Request, hours: [Seating]) -> Bool {
+  claim result == @grants(request, hours)
+
   @arrivals.get(request.guest) is some(arrival) and request.wish.is_met(arrival, hours)
 }
 
 pub fn Day.is_solved_by(self, plan: Plan, tastes: Tastes) -> Bool {
+  claim if result { @allows(plan) }
+  claim if @books_each_guest_once() and @allows(plan) {
+    result == every request in @requests { plan.grants(request, run_day(tastes, @lay_out(plan))) }
+  }
+
   if @refusal(plan) is not none { return false }
   hours = run_day(tastes, @lay_out(plan))
   @requests.all(request => plan.pleases(request, hours))

@@ -42,9 +42,25 @@ pub fn Wish.cats(self) -> List<Cat> {
   }
 }
 
+// What each wish means, by where the cats are.
+pub spec fn Wish.comes_true(self, arrival: Cell, hours: [Seating]) -> Bool {
+  (spot, hour) = (arrival.spot, arrival.hour)
+  if hour >= hours.size or (@takes_two_hours() and hour + 1 >= hours.size) { return false }
+  now = hours[hour]
+  match self {
+    :company(cat) => now.has_in(cat, spot)
+    :long_visit(cat) => now.has_in(cat, spot) and hours[hour + 1].has_in(cat, spot)
+    :sketch(cat) => now.has_in(cat, spot) and now.stays[Int(cat)].activity is :napping
+    :treat(cat) => now.has_in(cat, spot) and now.stays[Int(cat)].activity is :eating
+    :two_cats(cat, next) => now.has_in(cat, spot) and hours[hour + 1].has_in(next, spot)
+    :peace => every cat: Cat { not now.has_in(cat, spot) }
+  }
+}
+
 // Returns whether a guest who sits down in this cell gets the wish. `hours` has the whole day.
 pub fn Wish.is_met(self, arrival: Cell, hours: [Seating]) -> Bool {
   require arrival.hour + @hours() <= hours.size
+  claim result == @comes_true(arrival, hours)
 
   first = hours[arrival.hour]
   sitter = first.sitter(arrival.spot)

@@ -1,11 +1,15 @@
 // A day that's known to have a solution.
-import ./day { Day, Plan }
+import ./day { Day, Plan, run_day }
 import ./seating { Tastes }
 
 pub type Puzzle { pub readonly tastes: Tastes, pub readonly day: Day, pub readonly solution: Plan }
   // Every request can be met with the supplies provided.
   claim @day.is_solved_by(@solution, @tastes)
+  // That is, the plan keeps to the stock and the bookings, and the cats then grant every wish.
   claim @day.allows(@solution)
+  claim every request in @day.requests {
+    @solution.grants(request, run_day(@tastes, @day.lay_out(@solution)))
+  }
 
 // Returns none unless the plan really does solve the day.
 pub fn Puzzle.checked(take tastes: Tastes, take day: Day, take solution: Plan) -> Puzzle? {

@@ -36,7 +36,13 @@ pub fn Seating.cats(self) -> [Cat] { Cat.all[..@stays.size] }
 
 pub fn Seating.stay_of(self, cat: Cat) -> Stay { @stays[Int(cat)] }
 
+pub spec fn Seating.has_in(self, cat: Cat, spot: Spot) -> Bool {
+  Int(cat) < @stays.size and @stays[Int(cat)].place == :spot(spot)
+}
+
 pub fn Seating.sitter(self, spot: Spot) -> Cat? {
+  claim every cat: Cat { (result == cat) == @has_in(cat, spot) }
+
   @cats().first_where(cat => @stay_of(cat).place == :spot(spot))
 }
 
