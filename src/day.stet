@@ -45,6 +45,15 @@ pub spec fn Day.books_each_guest_once(self) -> Bool {
   }
 }
 
+// Whether each visit in the plan is over by closing time.
+pub spec fn Day.has_time_for(self, plan: Plan) -> Bool {
+  every request in @requests {
+    if plan.arrivals.get(request.guest) is some(arrival) {
+      arrival.hour + request.wish.hours() <= hour_count
+    }
+  }
+}
+
 pub fn Day.supplies_left(self, plan: Plan, supply: Supply) -> Int {
   claim result == @stock.count_of(supply) - plan.supplies.values().count_of(supply)
 
@@ -89,12 +98,26 @@ pub fn Plan.has_guest_at(self, request: Request, cell: Cell) -> Bool {
   @arrivals.get(request.guest) is some(arrival) and request.covers(arrival, cell)
 }
 
-spec fn seat_in(layout: [Seats; hour_count], cell: Cell) -> Seat {
+pub spec fn seat_in(layout: [Seats; hour_count], cell: Cell) -> Seat {
   layout[cell.hour][Int(cell.spot)]
+}
+
+pub proof fn same_seats(a: [Seats; hour_count], b: [Seats; hour_count]) {
+  require every cell: Cell { seat_in(a, cell) == seat_in(b, cell) }
+  claim a == b
+
+  prove every hour in 0..hour_count {
+    every spot in Spot.all {
+      seat_in(a, Cell { spot, hour }) == seat_in(b, Cell { spot, hour })
+    }
+  }
 }
 
 // Returns what each spot offers at each hour.
 pub fn Day.lay_out(self, plan: Plan) -> [Seats; hour_count] {
+  proved require @has_time_for(plan)
+  claim never panics
+
   // The cats find in each cell just what the player put there, and the sun that the table shows.
   claim every cell: Cell {
     seat_in(result, cell) == Seat {
@@ -151,6 +174,8 @@ pub fn Day.lay_out(self, plan: Plan) -> [Seats; hour_count] {
 
 // Returns where the cats are at each hour. It depends on nothing but its arguments.
 pub fn run_day(tastes: Tastes, layout: [Seats; hour_count]) -> List<Seating> uses nothing {
+  claim never panics
+
   // Every cat has a place at every hour.
   claim result.size == hour_count and every seating in result { seating.stays.size == tastes.size }
   claim every hour, seating in result { seating.was_chosen_by(tastes, layout[hour]) }
@@ -202,10 +227,11 @@ pub fn Plan.pleases(self, request: Request, hours: [Seating]) -> Bool {
 }
 
 pub fn Day.is_solved_by(self, plan: Plan, tastes: Tastes) -> Bool {
-  claim if result { @allows(plan) }
-  claim if @books_each_guest_once() and @allows(plan) {
-    result == every request in @requests { plan.grants(request, run_day(tastes, @lay_out(plan))) }
-  }
+  proved require @books_each_guest_once()
+  claim never panics
+  claim result
+    == (@allows(plan)
+      and every request in @requests { plan.grants(request, run_day(tastes, @lay_out(plan))) })
 
   if @refusal(plan) is not none { return false }
   hours = run_day(tastes, @lay_out(plan))

@@ -101,6 +101,8 @@ pub fn Request.can_start_at(self, arrival: Cell) -> Bool {
 
 // Returns every cell where the visit can start.
 pub fn Request.starts(self) -> List<Cell> {
+  claim every cell in result { @fits_visit_from(cell) }
+
   var cells = List<Cell>()
   for spot in Spot.all {
     for hour in 0..hour_count {

@@ -28,7 +28,14 @@ const levels: [Level; day_count] = [
   Level { cats: 5, guests: 4, supplies: 6, spares: 0, weather: :clear },
 ]
 
-pub fn level_of(number: DayNumber) -> Level { levels[number - 1] }
+// The screen has a row and a key for each.
+pub const most_guests = 4
+
+pub fn level_of(number: DayNumber) -> Level {
+  claim 1 <= result.cats <= cat_count and 1 <= result.guests <= most_guests and result.supplies >= 1
+
+  levels[number - 1]
+}
 
 // Returns the cat that moves in on this day, other than those that were there from the start.
 pub fn newcomer(number: DayNumber) -> Cat? {
