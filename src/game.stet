@@ -32,12 +32,30 @@ pub type Game {
   claim every method { @tastes == old @tastes }
   claim @tastes.size == cat_count
   claim every i, taste in @puzzle.tastes { taste == @tastes[i] }
+  // Each day has its own cats and all its guests.
+  claim @puzzle.tastes.size == level_of(@number).cats
+  claim @puzzle.day.requests.size == level_of(@number).guests
   // The plan in the table is always one that can be carried out.
   claim @puzzle.day.allows(@plan)
   // The real tastes explain everything in the notebook.
   claim every sighting in @notebook.sightings { sighting.fits(@tastes[Int(sighting.cat)]) }
+  // No day is skipped or scored twice, and the season only ends once they're all solved.
+  claim @number - 1 <= @stars.size <= @number and (@stars.size == day_count or not @is_over)
+  claim every earned in @stars { 0 <= earned <= 3 }
+  // Stars are only earned by opening the café, and are never taken back.
+  claim every method except [open] { @stars == old @stars }
+  claim every method { (old @stars).is_prefix_of(@stars) and @number >= old @number }
+  // Until the next day, the puzzle stays the same, and no try and no help is forgotten.
+  claim every method {
+    if @number == old @number {
+      identical(@puzzle, old @puzzle) and @tries >= old @tries and (@had_help or not old @had_help)
+    }
+  }
 
 pub fn Game.new(seed: Seed) -> Game {
+  claim never panics
+  claim result.number == 1 and result.tries == 0 and not result.had_help and result.stars == []
+
   tastes = deal_tastes(seed)
   Game { seed, puzzle: puzzle_for(seed, 1, tastes), tastes, notebook: Notebook.new() }
 }
@@ -61,13 +79,18 @@ pub fn Game.set_plan(edit self, take plan: Plan) {
     identical(self, old self)
   }
 
-  claim if @day().books_each_guest_once() { succeeds == @day().allows(old plan) }
+  claim succeeds == @day().allows(old plan)
 
   if @puzzle.day.refusal(plan) is some(refusal) { fail refusal }
   @plan = plan
 }
 
-pub fn Game.set_guess(edit self, cat: Cat, guess: Taste) { @notebook.guesses[Int(cat)] = guess }
+pub fn Game.set_guess(edit self, cat: Cat, guess: Taste) {
+  // Guessing costs nothing.
+  claim identical(self, Game { ..old self, notebook: @notebook })
+
+  @notebook.guesses[Int(cat)] = guess
+}
 
 // Returns how the plan would go if the player's guesses were right.
 pub fn Game.forecast(self) -> List<Seating> {
@@ -79,6 +102,16 @@ pub fn Game.forecast(self) -> List<Seating> {
 pub fn Game.open(edit self) -> List<Seating> {
   // What the player watches is what the real cats do with the player's plan.
   claim result == run_day(@puzzle.tastes, @puzzle.day.lay_out(@plan))
+  claim identical(@plan, old @plan) and @number == old @number and @had_help == old @had_help
+
+  // Each try counts until the day is solved, which is when every guest gets their wish.
+  claim @tries == old @tries + if (old self).is_solved() { 0 } else { 1 }
+  claim if not (old self).is_solved()
+      and every request in @day().requests { @plan.grants(request, result) } {
+    @stars == old @stars + [promised_stars(@tries, @had_help)]
+  } else {
+    @stars == old @stars
+  }
 
   @moves.push(:open(@plan))
   layout = @puzzle.day.lay_out(@plan)
@@ -97,6 +130,11 @@ pub fn Game.open(edit self) -> List<Seating> {
   hours
 }
 
+// As the help screen puts it.
+pub spec fn promised_stars(tries: Int, had_help: Bool) -> Int {
+  if had_help { 0 } else if tries <= 2 { 3 } else if tries <= 4 { 2 } else { 1 }
+}
+
 // Two tries cost nothing, since the first is partly an experiment.
 pub table stars_for(tries: Size, had_help: Bool) -> Int {
   _     | true => 0
@@ -108,6 +146,7 @@ pub table stars_for(tries: Size, had_help: Bool) -> Int {
 // Replaces the plan with one that works.
 pub fn Game.ask_owner(edit self) {
   claim @puzzle.day.is_solved_by(@plan, @puzzle.tastes)
+  claim @had_help and @number == old @number and @tries == old @tries
 
   @moves.push(:ask_owner)
   @plan = @puzzle.solution
@@ -117,6 +156,16 @@ pub fn Game.ask_owner(edit self) {
 pub type NotSolved {}
 
 pub fn Game.next_day(edit self) {
+  claim never panics
+  claim succeeds == (old self).is_solved()
+  claim if fails { identical(self, old self) }
+  claim if succeeds and old @number == day_count { @is_over }
+
+  // A new day starts afresh.
+  claim if succeeds and old @number < day_count {
+    @number == old @number + 1 and @tries == 0 and not @had_help and @plan == Plan {}
+  }
+
   if not @is_solved() { fail NotSolved {} }
   @moves.push(:next_day)
   if @number == day_count {

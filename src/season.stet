@@ -45,6 +45,7 @@ pub fn newcomer(number: DayNumber) -> Cat? {
 
 // The tastes use stream 0 of the seed, and each day uses the stream of its own number.
 pub fn deal_tastes(seed: Seed) -> Tastes {
+  claim never panics
   claim result.size == cat_count
 
   var rng = random.stream(seed, 0), tastes = List<Taste>()
