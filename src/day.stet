@@ -1,7 +1,7 @@
 // One day at the café: what's asked for, the plan that the player makes, and what comes of it.
 import ./cafe { Cell, Seat, Seats, Spot, Supply, Weather, hour_count, spot_count }
 import ./guests { Guest, Request }
-import ./seating { Seating, Tastes }
+import ./seating { Seating, Stay, Tastes }
 
 pub data Day { weather: Weather, requests: List<Request>, stock: List<Supply> }
 
@@ -180,10 +180,13 @@ pub fn run_day(tastes: Tastes, layout: [Seats; hour_count]) -> List<Seating> use
   claim result.size == hour_count and every seating in result { seating.stays.size == tastes.size }
   claim every hour, seating in result { seating.was_chosen_by(tastes, layout[hour]) }
 
-  // A cat that's due to sleep is still in its spot an hour later.
+  // A cat that's due to sleep is asleep in the same spot an hour later.
   claim every hour in 1..result.size {
     every cat, stay in result[hour - 1].stays {
-      if stay.sleep_ahead > 0 { result[hour].stays[cat].place == stay.place }
+      if stay.sleep_ahead > 0 {
+        result[hour].stays[cat]
+          == Stay { place: stay.place, activity: :napping, sleep_ahead: stay.sleep_ahead - 1 }
+      }
     }
   }
 

@@ -1,9 +1,9 @@
 // A season in play. The cats' tastes and each day's solution are private to this module, so the
 // screen can't give them away.
-import ./cafe { Cat, Seats, cat_count, hour_count }
+import ./cafe { Cat, Hour, Seats, cat_count, hour_count }
 import ./day { Day, Plan, run_day }
 import ./dealer { deal_day }
-import ./notebook { Notebook }
+import ./notebook { Notebook, repeat_is_told, sighting_is_true, sighting_of }
 import ./puzzle { Puzzle }
 import ./season { DayNumber, Seed, day_count, deal_tastes, level_of }
 import ./seating { Seating, Tastes }
@@ -39,6 +39,9 @@ pub type Game {
   claim @puzzle.day.allows(@plan)
   // The real tastes explain everything in the notebook.
   claim every sighting in @notebook.sightings { sighting.fits(@tastes[Int(sighting.cat)]) }
+  // Only opening the café writes in it, and nothing is rubbed out.
+  claim every method except [open] { @notebook.sightings == old @notebook.sightings }
+  claim every method { (old @notebook.sightings).is_prefix_of(@notebook.sightings) }
   // No day is skipped or scored twice, and the season only ends once they're all solved.
   claim @number - 1 <= @stars.size <= @number and (@stars.size == day_count or not @is_over)
   claim every earned in @stars { 0 <= earned <= 3 }
@@ -113,13 +116,66 @@ pub fn Game.open(edit self) -> List<Seating> {
     @stars == old @stars
   }
 
+  // Each new line of the notebook has today's number, and is true of the hour that it names.
+  claim every seen in @notebook.sightings[old @notebook.sightings.size..] {
+    seen.day == @number and seen.is_true_of(@day().lay_out(@plan), result)
+  }
+
+  // Every choice that a cat made is there, from today or from an earlier time that it made it.
+  claim every hour: Hour {
+    every cat: Cat {
+      if result[hour].is_awake(Int(cat)) {
+        any seen in @notebook.sightings { seen.tells_of(cat, hour, @day().lay_out(@plan), result) }
+      }
+    }
+  }
+
+  claim @notebook.guesses == old @notebook.guesses
+
   @moves.push(:open(@plan))
   layout = @puzzle.day.lay_out(@plan)
   hours = run_day(@puzzle.tastes, layout)
   for hour in 0..hour_count {
     invariant every seen in @notebook.sightings { seen.fits(@tastes[Int(seen.cat)]) }
+    invariant (old @notebook.sightings).is_prefix_of(@notebook.sightings)
+    invariant every seen in @notebook.sightings[old @notebook.sightings.size..] {
+      seen.day == @number and seen.is_true_of(layout, hours)
+    }
+
+    invariant every past in 0..hour {
+      every cat: Cat {
+        if hours[past].is_awake(Int(cat)) {
+          @notebook.knows(sighting_of(cat, @number, past, layout[past], hours[past]))
+        }
+      }
+    }
+
+    prove every cat: Cat {
+      if hours[hour].is_awake(Int(cat)) {
+        sighting_of(cat, @number, hour, layout[hour], hours[hour]).is_true_of(layout, hours)
+      }
+    } by {
+      sighting_is_true(@puzzle.tastes, layout, @number, hour, cat)
+    }
 
     @notebook.record(@number, hour, layout[hour], hours[hour])
+  }
+
+  prove every hour: Hour {
+    every cat: Cat {
+      if hours[hour].is_awake(Int(cat)) {
+        any seen in @notebook.sightings { seen.tells_of(cat, hour, layout, hours) }
+      }
+    }
+  } by {
+    sighting_is_true(@puzzle.tastes, layout, @number, hour, cat)
+    repeat_is_told(
+      @notebook,
+      @tastes,
+      sighting_of(cat, @number, hour, layout[hour], hours[hour]),
+      layout,
+      hours,
+    )
   }
 
   if not @is_solved() {

@@ -1,9 +1,12 @@
 // What the player has seen the cats do, and what they make of it. Nothing here is given the cats'
 // real tastes.
 import ./cafe { Cat, Hour, Place, Seats, Spot, cat_count, hour_count }
+import ./day { run_day }
 import ./season { DayNumber }
-import ./seating { Seating, settle }
+import ./seating { Seating, Tastes, settle }
 import ./taste { Lure, Scene, Taste, longest_nap }
+
+part proofs/notebook
 
 // One choice that a cat was seen to make.
 pub data Sighting {
@@ -25,11 +28,59 @@ pub fn Sighting.fits(self, taste: Taste) -> Bool {
     and (@slept is none or @slept == stay.sleep_ahead)
 }
 
+// Whether the sighting is just what someone saw who watched these hours.
+pub spec fn Sighting.is_true_of(self, layout: [Seats; hour_count], hours: [Seating]) -> Bool {
+  if hours.size != hour_count or not hours[@hour].is_awake(Int(@cat)) { return false }
+  (now, turn) = (hours[@hour], Int(@cat))
+  @scene.seats == layout[@hour]
+    and every other: Cat {
+      every spot: Spot {
+        (@scene.taken[Int(other)] == spot)
+          == (now.has_in(other, spot) and (Int(other) < turn or not now.is_awake(Int(other))))
+      }
+    }
+    and @place == now.stays[turn].place
+    and @did_eat == (now.stays[turn].activity is :eating)
+    and if @did_eat and @hour + 2 < hour_count {
+      @slept == if hours[@hour + 2].is_awake(turn) { 1 } else { 2 }
+    } else {
+      @slept is none
+    }
+}
+
+// Whether the sighting shows the choice that a cat made at this hour, and its nap if that could be
+// seen. It may be dated to an earlier time that the cat made the same choice.
+pub spec fn Sighting.tells_of(
+  self,
+  cat: Cat,
+  hour: Hour,
+  layout: [Seats; hour_count],
+  hours: [Seating],
+) -> Bool {
+  slept = if hour + 2 < hour_count { @slept } else { none }
+  Sighting { ..self, hour, slept }.is_true_of(layout, hours) and @cat == cat
+}
+
+// Whether this is the same choice as another, and says nothing more about the nap.
+pub spec fn Sighting.adds_nothing_to(self, other: Sighting) -> Bool {
+  @cat == other.cat and @scene == other.scene and (@slept is none or @slept == other.slept)
+}
+
 fn Sighting.repeats(self, other: Sighting) -> Bool {
   @cat == other.cat and @scene == other.scene and (@slept is none or @slept == other.slept)
 }
 
-fn sighting_of(cat: Cat, day: DayNumber, hour: Hour, seats: Seats, seating: Seating) -> Sighting {
+pub fn sighting_of(
+  cat: Cat,
+  day: DayNumber,
+  hour: Hour,
+  seats: Seats,
+  seating: Seating,
+) -> Sighting {
+  require Int(cat) < seating.stays.size
+  claim never panics
+  claim result.cat == cat and result.day == day and result.hour == hour
+
   stay = seating.stay_of(cat)
   did_eat = stay.activity is :eating
   Sighting {
@@ -47,16 +98,30 @@ pub type Notebook {
   pub readonly sightings: List<Sighting> = [],
   pub guesses: [Taste; cat_count] = [Taste {}; cat_count],
 }
+  claim every seen in @sightings { seen.did_eat or seen.slept is none }
+  // Nothing is written down twice, and nothing is rubbed out.
+  claim every i in 0..@sightings.size {
+    every j in 0..i { not @sightings[i].adds_nothing_to(@sightings[j]) }
+  }
+  claim every method { (old @sightings).is_prefix_of(@sightings) }
+
+pub spec fn Notebook.knows(self, sighting: Sighting) -> Bool {
+  any seen in @sightings { sighting.adds_nothing_to(seen) }
+}
 
 pub fn Notebook.new() -> Notebook { Notebook {} }
 
 // Writes down the choice of each cat that was awake, unless it's one that the notebook has already.
 pub fn Notebook.record(edit self, day: DayNumber, hour: Hour, seats: Seats, seating: Seating) {
-  claim every seen in @sightings {
-    (old @sightings).has(seen)
-      or (seating.is_awake(Int(seen.cat))
-        and seen == sighting_of(seen.cat, day, hour, seats, seating))
+  claim every seen in @sightings[old @sightings.size..] {
+    seating.is_awake(Int(seen.cat)) and seen == sighting_of(seen.cat, day, hour, seats, seating)
   }
+
+  claim every cat: Cat {
+    if seating.is_awake(Int(cat)) { @knows(sighting_of(cat, day, hour, seats, seating)) }
+  }
+
+  claim @guesses == old @guesses
 
   for cat in seating.cats() {
     if seating.stay_of(cat).activity is :napping { continue }

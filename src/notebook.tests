@@ -1,5 +1,4 @@
 import ./cafe { Seat }
-import ./seating { Tastes }
 
 const cats: Tastes = [
   Taste { loves: [:fish, :cushion, none], haunt: :window, nap_hours: 2 },
