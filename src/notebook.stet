@@ -4,7 +4,7 @@ import ./cafe { Cat, Hour, Place, Seats, Spot, cat_count, hour_count }
 import ./day { run_day }
 import ./season { DayNumber }
 import ./seating { Seating, Tastes, settle }
-import ./taste { Lure, Scene, Taste, longest_nap }
+import ./taste { Lure, Scene, Taste, longest_nap, offers }
 
 part proofs/notebook
 
@@ -22,6 +22,11 @@ pub data Sighting {
 
 // Returns whether a cat with this taste would have done the same.
 pub fn Sighting.fits(self, taste: Taste) -> Bool {
+  claim result
+    == (taste.choose(@scene) == @place
+      and taste.has_meal_in(@scene.seats, @place) == @did_eat
+      and (@slept is none or @slept == if @did_eat { taste.nap_hours } else { 0 }))
+
   stay = settle(taste, @scene)
   stay.place == @place
     and (stay.activity is :eating) == @did_eat
@@ -132,27 +137,54 @@ pub fn Notebook.record(edit self, day: DayNumber, hour: Hour, seats: Seats, seat
 
 // Returns a cat's sightings, with those that the guess can't explain first, and then the newest.
 pub fn Notebook.page(self, cat: Cat) -> List<Sighting> {
+  claim is_permutation(result, @sightings.filter(seen => seen.cat == cat))
+  claim every i in 0..result.size {
+    every j in 0..i {
+      result[i].fits(@guesses[Int(cat)]) or not result[j].fits(@guesses[Int(cat)])
+    }
+  }
+
   newest_first = @sightings.filter(sighting => sighting.cat == cat).reversed()
   newest_first.sorted_by(sighting => sighting.fits(@guesses[Int(cat)]))
 }
 
 pub fn Notebook.unexplained_count(self, cat: Cat) -> Size {
+  // It's the number of crosses on the cat's page.
+  claim result == @page(cat).count(seen => not seen.fits(@guesses[Int(cat)]))
+
   @sightings.count(sighting => sighting.cat == cat and not sighting.fits(@guesses[Int(cat)]))
 }
 
 // How often something was on offer in a free spot, and how often the cat settled by it.
 pub data Tally { offered: Size, taken: Size }
 
+// Whether the lure was in some spot that no other cat had taken.
+spec fn Sighting.had_chance_of(self, lure: Lure) -> Bool {
+  any spot: Spot {
+    offers(@scene.seats[Int(spot)], lure) and every held in @scene.taken { held != spot }
+  }
+}
+
+spec fn Sighting.settled_by(self, lure: Lure) -> Bool {
+  @place is :spot(spot) and offers(@scene.seats[Int(spot)], lure)
+}
+
 pub fn Notebook.tally(self, cat: Cat, lure: Lure) -> Tally {
+  claim result.offered == @sightings.count(seen => seen.cat == cat and seen.had_chance_of(lure))
+  claim result.taken == @sightings.count(
+    seen => seen.cat == cat and seen.had_chance_of(lure) and seen.settled_by(lure)
+  )
+
   chances = @sightings.filter(sighting => {
     sighting.cat == cat
-      and Spot.all.any(spot => sighting.scene.is_free(spot) and offers(sighting, spot, lure))
+      and Spot.all.any(spot => sighting.scene.is_free(spot) and has_lure_at(sighting, spot, lure))
   })
 
-  taken = chances.count(sighting => sighting.place is :spot(spot) and offers(sighting, spot, lure))
+  taken =
+    chances.count(sighting => sighting.place is :spot(spot) and has_lure_at(sighting, spot, lure))
   Tally { offered: chances.size, taken }
 }
 
-fn offers(sighting: Sighting, spot: Spot, lure: Lure) -> Bool {
+fn has_lure_at(sighting: Sighting, spot: Spot, lure: Lure) -> Bool {
   lure.is_at(sighting.scene.seats[Int(spot)])
 }
