@@ -5,3 +5,6 @@ limits src/main.stet
   may edit args
   may run nothing
   only src/save_file may use files
+  // The café's number is public, so a screen could work the secrets out again from it.
+  only src/game may use src/season.deal_tastes, src/dealer.deal_day
+  only src/main, src/record may use src/game.Game.new

@@ -85,6 +85,8 @@ fn App.propose(edit self, take plan: Plan) {
 
 // Returns the cats to draw in the table while the player plans.
 pub fn App.shown_outcome(self) -> Outcome? {
+  claim if @shows_forecast { result is some(shown) and shown.hours == @game.forecast() }
+
   if @shows_forecast { Outcome { plan: @game.plan, hours: @game.forecast() } } else { @last_try }
 }
 

@@ -1,13 +1,18 @@
 // A season in play. The cats' tastes and each day's solution are private to this module, so the
 // screen can't give them away.
 import ./cafe { Cat, Hour, Seats, cat_count, hour_count }
-import ./day { Day, Plan, run_day }
+import ./day { Day, Plan, Refusal, run_day }
 import ./dealer { deal_day }
-import ./notebook { Notebook, repeat_is_told, sighting_is_true, sighting_of }
+import ./notebook {
+  Notebook, after_hours, hours_are_noted_alike, repeat_is_told, sighting_is_true, sighting_of,
+  went_alike,
+}
 import ./puzzle { Puzzle }
 import ./season { DayNumber, Seed, day_count, deal_tastes, level_of }
 import ./seating { Seating, Tastes }
 import ./taste { Taste }
+
+part proofs/game
 
 pub const most_stars = 3
 
@@ -70,7 +75,7 @@ fn puzzle_for(seed: Seed, number: DayNumber, tastes: Tastes) -> Puzzle {
 pub fn Game.day(self) -> read Day { @puzzle.day }
 
 // The cats that have moved in.
-pub fn Game.cats(self) -> [Cat] { Cat.all[..@puzzle.tastes.size] }
+pub fn Game.cats(self) -> [Cat] { Cat.all[..level_of(@number).cats] }
 
 pub fn Game.is_solved(self) -> Bool { @stars.size == @number }
 
@@ -91,13 +96,19 @@ pub fn Game.set_plan(edit self, take plan: Plan) {
 pub fn Game.set_guess(edit self, cat: Cat, guess: Taste) {
   // Guessing costs nothing.
   claim identical(self, Game { ..old self, notebook: @notebook })
+  claim every other: Cat {
+    @notebook.guesses[Int(other)]
+      == if other == cat { guess } else { old @notebook.guesses[Int(other)] }
+  }
 
   @notebook.guesses[Int(cat)] = guess
 }
 
 // Returns how the plan would go if the player's guesses were right.
 pub fn Game.forecast(self) -> List<Seating> {
-  run_day(copy @notebook.guesses[..@puzzle.tastes.size], @puzzle.day.lay_out(@plan))
+  claim result == run_day(copy @notebook.guesses[..level_of(@number).cats], @day().lay_out(@plan))
+
+  run_day(copy @notebook.guesses[..@cats().size], @puzzle.day.lay_out(@plan))
 }
 
 // Runs the plan, and returns where the cats were at each hour. The player can go on experimenting
@@ -105,7 +116,15 @@ pub fn Game.forecast(self) -> List<Seating> {
 pub fn Game.open(edit self) -> List<Seating> {
   // What the player watches is what the real cats do with the player's plan.
   claim result == run_day(@puzzle.tastes, @puzzle.day.lay_out(@plan))
-  claim identical(@plan, old @plan) and @number == old @number and @had_help == old @had_help
+  claim identical(self, Game {
+    ..old self,
+    tries: @tries,
+    stars: @stars,
+    notebook: @notebook,
+    moves: @moves,
+  })
+
+  claim identical(@moves, old @moves + [:open(@plan)])
 
   // Each try counts until the day is solved, which is when every guest gets their wish.
   claim @tries == old @tries + if (old self).is_solved() { 0 } else { 1 }
@@ -131,6 +150,8 @@ pub fn Game.open(edit self) -> List<Seating> {
   }
 
   claim @notebook.guesses == old @notebook.guesses
+  claim @notebook.sightings
+    == after_hours(old @notebook.sightings, @number, @day().lay_out(@plan), result, hour_count)
 
   @moves.push(:open(@plan))
   layout = @puzzle.day.lay_out(@plan)
@@ -138,6 +159,8 @@ pub fn Game.open(edit self) -> List<Seating> {
   for hour in 0..hour_count {
     invariant every seen in @notebook.sightings { seen.fits(@tastes[Int(seen.cat)]) }
     invariant (old @notebook.sightings).is_prefix_of(@notebook.sightings)
+    invariant @notebook.sightings
+      == after_hours(old @notebook.sightings, @number, layout, hours, hour)
     invariant every seen in @notebook.sightings[old @notebook.sightings.size..] {
       seen.day == @number and seen.is_true_of(layout, hours)
     }

@@ -127,8 +127,11 @@ pub fn Notebook.record(edit self, day: DayNumber, hour: Hour, seats: Seats, seat
   }
 
   claim @guesses == old @guesses
+  claim @sightings == after_turns(old @sightings, day, hour, seats, seating, seating.stays.size)
 
-  for cat in seating.cats() {
+  for turn, cat in seating.cats() {
+    invariant @sightings == after_turns(old @sightings, day, hour, seats, seating, turn)
+
     if seating.stay_of(cat).activity is :napping { continue }
     sighting = sighting_of(cat, day, hour, seats, seating)
     if not @sightings.any(earlier => sighting.repeats(earlier)) { @sightings.push(sighting) }

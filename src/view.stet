@@ -4,9 +4,12 @@ import extra/tui { Frame, Key }
 import ./app { App, Outcome }
 import ./board
 import ./cafe { Supply }
+import ./game { Game }
 import ./notebook_page
 import ./pages
 import ./paint { page_columns, page_rows }
+
+part proofs/view
 
 const eventful_turn = 900ms
 const quiet_turn = 200ms
@@ -52,6 +55,10 @@ fn draw_screen(edit page: Frame, app: App) {
     return pages.draw_ending(edit page, app.game, tastes)
   }
 
+  draw_play(edit page, app)
+}
+
+fn draw_play(edit page: Frame, app: App) {
   match app.screen {
     :rules => pages.draw_rules(edit page, app.game)
     :keys => pages.draw_keys(edit page)
@@ -62,6 +69,13 @@ fn draw_screen(edit page: Frame, app: App) {
 }
 
 fn handle_key(edit app: App, key: Key) {
+  // These are the only ways to learn anything from the cats or the owner, and each has one key.
+  claim if not (old app.screen is :planning and key is :enter) { Game.open never called }
+  claim if not (old app.screen is :planning and key == :char('n')) { Game.next_day never called }
+  claim if not (old app.question == :ask_owner and key == :char('y')) {
+    Game.ask_owner never called
+  }
+
   app.warning.clear()
   if app.game.is_over {
     if key == :char('q') { ui.quit() }

@@ -1,6 +1,8 @@
-import ./game { Game }
+import ./cafe { Cell, Hour, Spot }
+import ./day { run_day }
 import ./record
 import ./screen_checks { drawn_whole, shows }
+import ./taste { Taste }
 
 type Player { app: App, session: ui.Session }
 
@@ -220,6 +222,32 @@ test "the forecast follows the guesses and the plan, and gives way to what reall
 
   real = player.press("\r\r")
   expect not real.contains("FORECAST") and real.contains("last time: 0 of 1.")
+}
+
+// Returns every screen of a day on which Ah-Ma eats a fish at this hour: each turn, and then the
+// table with the cursor at each hour.
+fn screens_of_nap(game: Game, meal: Hour, nap_hours: Int) -> List<Text> {
+  var player = Player(game), screens = List<Text>()
+  player.app.cursor = Cell { spot: :window, hour: meal }
+  _ = player.press("f\r")
+
+  cats = [Taste { loves: [:fish, none, none], nap_hours }, Taste {}, Taste {}]
+  plan = player.app.game.plan
+  player.app.last_try = Outcome { plan, hours: run_day(copy cats[..], game.day().lay_out(plan)) }
+  while player.app.screen is :watching(_) {
+    screens.push(player.press(""))
+    _ = player.press(" ")
+  }
+
+  for _ in 0..6 { screens.push(player.press("l")) }
+  screens
+}
+
+// A try holds how long each cat would have slept on after closing time, and the proof that the
+// screens keep the secret takes the last try as known.
+test "a nap that outlasts the day doesn't show how long it is" {
+  (game, meal) = (Game(1), each(3, 4, 5))
+  expect (screens_of_nap(game, meal, 1) == screens_of_nap(game, meal, 2)) == (meal > 3)
 }
 
 test "the help has two pages, and leads back to the table" {
