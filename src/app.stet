@@ -3,7 +3,7 @@ import ./cafe { Cell, Spot, Supply, hour_count, spot_count }
 import ./day { Plan }
 import ./game { Game }
 import ./guess { Blank }
-import ./guests { Request }
+import ./guests { Guest, Request }
 import ./notebook_page { Bookmark }
 import ./seating { Seating }
 import ./story { Turn }
@@ -41,11 +41,36 @@ pub fn App.move_cursor(edit self, rows: Int, columns: Int) {
 }
 
 pub fn App.toggle_supply(edit self, supply: Supply) {
+  claim identical(self, App { ..old self, game: @game, warning: @warning })
+  claim @game.only_replans(old @game) and identical(@game.plan.arrivals, old @game.plan.arrivals)
+
+  // No cell changes but the one under the cursor.
+  claim every cell: Cell {
+    cell == @cursor or @game.plan.supplies.get(cell) == (old @game.plan.supplies).get(cell)
+  }
+
+  // An empty cell takes the supply, if there's one left.
+  claim if not (old @game.plan.supplies).has(@cursor)
+      and @game.day().supplies_left(old @game.plan, supply) > 0 {
+    @game.plan.supplies.entry_list()
+      == (old @game.plan.supplies).entry_list() + [MapEntry { key: @cursor, value: supply }]
+  }
+
   var plan = copy @game.plan
   if plan.supplies.get(@cursor) == supply {
     _ = plan.supplies.swap_remove(@cursor)
   } else {
     plan.supplies[@cursor] = supply
+    prove if not @game.plan.supplies.has(@cursor) {
+      plan.supplies.values() == @game.plan.supplies.values() + [supply]
+    }
+
+    prove if not @game.plan.supplies.has(@cursor)
+        and @game.day().supplies_left(@game.plan, supply) > 0 {
+      @game.day().can_supply(plan)
+    }
+
+    prove @game.day().can_seat(plan) and @game.day().keeps_guests_apart(plan)
   }
 
   @propose(plan)
@@ -53,6 +78,23 @@ pub fn App.toggle_supply(edit self, supply: Supply) {
 
 // Seats a guest at the cursor, or takes them out of the plan if they're there already.
 pub fn App.toggle_guest(edit self, index: Size) {
+  claim identical(self, App { ..old self, game: @game, warning: @warning })
+  claim @game.only_replans(old @game) and identical(@game.plan.supplies, old @game.plan.supplies)
+
+  // No other guest moves.
+  claim every guest: Guest {
+    @game.day().requests.get(index)?.guest == guest
+      or @game.plan.arrivals.get(guest) == (old @game.plan.arrivals).get(guest)
+  }
+
+  // A guest who isn't seated yet sits down at the cursor, if they can.
+  claim if @game.day().requests.get(index) is some(request)
+      and not (old @game.plan.arrivals).has(request.guest)
+      and request.fits_visit_from(@cursor)
+      and @game.day().has_room_for(request, @cursor, old @game.plan) {
+    @game.plan.arrivals.get(request.guest) == @cursor
+  }
+
   request = @game.day().requests.get(index) else return
   var arrival = @cursor, plan = copy @game.plan
 

@@ -35,6 +35,15 @@ pub spec fn Day.keeps_guests_apart(self, plan: Plan) -> Bool {
   }
 }
 
+// Whether a visit that starts in this cell would meet nobody who's in the plan.
+pub spec fn Day.has_room_for(self, request: Request, arrival: Cell, plan: Plan) -> Bool {
+  every cell: Cell {
+    if request.covers(arrival, cell) {
+      every other in @requests { not plan.seats(other, cell) }
+    }
+  }
+}
+
 pub spec fn Day.allows(self, plan: Plan) -> Bool {
   @can_supply(plan) and @can_seat(plan) and @keeps_guests_apart(plan)
 }

@@ -1,7 +1,7 @@
 // A season in play. The cats' tastes and each day's solution are private to this module, so the
 // screen can't give them away.
-import ./cafe { Cat, Hour, Seats, cat_count, hour_count }
-import ./day { Day, Plan, Refusal, run_day }
+import ./cafe { Cat, Cell, Hour, Seats, cat_count, hour_count }
+import ./day { Day, Plan, Refusal, run_day, same_seats, seat_in }
 import ./dealer { deal_day }
 import ./notebook {
   Notebook, after_hours, hours_are_noted_alike, repeat_is_told, sighting_is_true, sighting_of,
@@ -78,6 +78,11 @@ pub fn Game.day(self) -> read Day { @puzzle.day }
 pub fn Game.cats(self) -> [Cat] { Cat.all[..level_of(@number).cats] }
 
 pub fn Game.is_solved(self) -> Bool { @stars.size == @number }
+
+// Whether nothing but the plan has changed.
+pub spec fn Game.only_replans(self, before: Game) -> Bool {
+  identical(self, Game { ..before, plan: @plan })
+}
 
 // Fails with a Refusal, and keeps the old plan, if the new one can't be carried out.
 pub fn Game.set_plan(edit self, take plan: Plan) {
@@ -225,6 +230,7 @@ pub table stars_for(tries: Size, had_help: Bool) -> Int {
 // Replaces the plan with one that works.
 pub fn Game.ask_owner(edit self) {
   claim @puzzle.day.is_solved_by(@plan, @puzzle.tastes)
+  claim identical(@plan, @puzzle.solution)
   claim @had_help and @number == old @number and @tries == old @tries
 
   @moves.push(:ask_owner)

@@ -3,13 +3,15 @@ import extra/term_ui as ui
 import extra/tui { Frame, Key }
 import ./app { App, Outcome }
 import ./board
-import ./cafe { Supply }
+import ./cafe { Cell, Supply, hour_count, spot_count }
+import ./day { Plan }
 import ./game { Game }
+import ./guests { Guest }
 import ./notebook_page
 import ./pages
 import ./paint { page_columns, page_rows }
 
-part proofs/view
+part proofs/keys, proofs/view
 
 const eventful_turn = 900ms
 const quiet_turn = 200ms
@@ -116,8 +118,8 @@ fn plan_key(edit app: App, key: Key) {
     :char('o') => app.question = :ask_owner
     :char('?') => app.screen = :rules
     :char('q') => if app.is_saved { ui.quit() } else { app.question = :quit }
-    else => for supply in Supply.all {
-      if key == :char(board.key_for(supply)) { app.toggle_supply(supply) }
+    else => if Supply.all.first_where(each => key == :char(board.key_for(each))) is some(supply) {
+      app.toggle_supply(supply)
     }
   }
 }

@@ -1,4 +1,4 @@
-import ./cafe { Cell, Hour, Spot }
+import ./cafe { Hour, Spot }
 import ./day { run_day }
 import ./record
 import ./screen_checks { drawn_whole, shows }
@@ -141,6 +141,75 @@ test "the next day comes only after every wish is granted" {
     and solved.contains("15:00  Ah-Ma pads over to the sofa, and tucks in.")
   tomorrow = player.press("n")
   expect tomorrow.contains("Day 2 of 12") and not tomorrow.contains("^.^")
+}
+
+fn Player.go_to(edit self, cell: Cell) {
+  rows = (Int(cell.spot) - Int(@app.cursor.spot)).floor_mod(6)
+  _ = @press("j".repeat(rows) + "l".repeat((cell.hour - @app.cursor.hour).floor_mod(6)))
+}
+
+// Returns the two lines of a cell, which it finds by the table's headings.
+fn read_cell(screen: Str, cell: Cell) -> (Text, Text) {
+  lines = screen.lines()
+  heading = lines[1].cut_text("{11 + cell.hour}:00").0.char_count()
+  row = lines.find_where(line => line.starts_with("  {cell.spot.title} ")) else panic("no such row")
+  texts = [lines[row], lines[row + 1]].map(line => {
+    line.char_list()[heading - 2..heading + 8].map(char => "{char}").join("")
+  })
+
+  (texts[0], texts[1])
+}
+
+fn expect_table_of_last_try(screen: Str, app: App) {
+  (day, tried) = (app.game.day(), watched(app))
+  for hour, seats in day.lay_out(tried.plan) {
+    for spot in Spot.all {
+      cell = Cell { spot, hour }
+      (offers, cat) = read_cell(screen, cell)
+      expect offers.contains("☼") == seats[Int(spot)].is_sunny
+      for (supply, icon) in [(Supply.cushion, "≈≈≈"), (:fish, "><>"), (:cream, `\_/`)] {
+        expect offers.contains(icon) == (seats[Int(spot)].supply == supply)
+      }
+
+      for request in day.requests {
+        expect offers.contains(request.guest.title) == tried.plan.has_guest_at(request, cell)
+      }
+
+      expected = if tried.hours[hour].sitter(spot) is some(sitter) {
+        face = ["^.^", "^o^", "-.-"][Int(tried.hours[hour].stay_of(sitter).activity)]
+        "{face} {sitter.title}"
+      } else {
+        ""
+      }
+
+      expect cat.trim() == expected
+    }
+  }
+}
+
+test "each day's plan can be typed in, and the table shows what the cats found and did" {
+  set_time_limit(120s)
+  var player = first_day()
+  for _ in 1..=12 {
+    var helped = copy player.app.game
+    helped.ask_owner()
+    for cell, supply in helped.plan.supplies {
+      player.go_to(cell)
+      _ = player.press(["c", "f", "m"][Int(supply)])
+    }
+
+    for i, request in helped.day().requests {
+      player.go_to(helped.plan.arrivals[request.guest])
+      _ = player.press("{i + 1}")
+    }
+
+    screen = player.press("\r\r")
+    expect screen.contains("★★★")
+    expect_table_of_last_try(screen, player.app)
+    _ = player.press("n")
+  }
+
+  expect player.press("").contains("You earned 36 of 36 stars")
 }
 
 test "a new cat is announced" { expect on_day(4).press("").contains("Mochi has moved in") }

@@ -60,3 +60,21 @@ pub fn opening_keeps_the_secret(edit a: Game, edit b: Game) -> ProofOnly<Bool> f
 
   proof_only(not went_alike(seen_in_a, seen_in_b) or a.looks_like(b))
 }
+
+// The order in which a plan was filled in makes no difference.
+pub proof fn Game.wins_with_owners_plan(self, helped: Game) {
+  require @plan == helped.plan, helped.has_owners_plan_for(self)
+  claim every request in @day().requests {
+    @plan.grants(request, run_day(@puzzle.tastes, @day().lay_out(@plan)))
+  }
+
+  prove every cell: Cell {
+    seat_in(@day().lay_out(@plan), cell) == seat_in(@day().lay_out(helped.plan), cell)
+  }
+
+  same_seats(@day().lay_out(@plan), @day().lay_out(helped.plan))
+}
+
+pub spec fn Game.has_owners_plan_for(self, other: Game) -> Bool {
+  identical(@plan, other.puzzle.solution)
+}
