@@ -47,6 +47,7 @@ pub type Game {
   // Only opening the café writes in it, and nothing is rubbed out.
   claim every method except [open] { @notebook.sightings == old @notebook.sightings }
   claim every method { (old @notebook.sightings).is_prefix_of(@notebook.sightings) }
+  claim @tries <= @moves.size
   // No day is skipped or scored twice, and the season only ends once they're all solved.
   claim @number - 1 <= @stars.size <= @number and (@stars.size == day_count or not @is_over)
   claim every earned in @stars { 0 <= earned <= 3 }

@@ -21,6 +21,8 @@ pub fn encode(game: Game) -> List<u8> {
 
 // Returns none unless the bytes hold a season that was played by the rules.
 pub fn decode(saved: [u8]) -> Game? {
+  claim never panics
+
   replay(try bytes.try_decode<Record>(saved)) catch _ { none }
 }
 
