@@ -1,4 +1,4 @@
-import ./cafe { Cell }
+import ./cafe { Cell, Supply }
 
 fn played(days: Int) -> Game {
   var game = Game(1)
@@ -16,6 +16,30 @@ fn played(days: Int) -> Game {
 
 test "a season reads back as it was" {
   game = played(each(0, 2, 12))
+  expect decode(encode(game)) == game
+}
+
+type Step = put(Cell, Supply) | clear | guess(Cat, Taste) | open | ask_owner | next_day
+type Steps = List<Step> where it.size <= 24
+
+test "a season reads back as it was, however it was played" (steps: Steps) {
+  set_time_limit(120s)
+  var game = Game(1)
+  for step in steps {
+    match step {
+      :put(cell, supply) => {
+        var plan = copy game.plan
+        plan.supplies[cell] = supply
+        game.set_plan(plan) catch _ {}
+      }
+      :clear => game.set_plan(Plan {})
+      :guess(cat, taste) => game.set_guess(cat, taste)
+      :open => _ = game.open()
+      :ask_owner => game.ask_owner()
+      :next_day => game.next_day() catch _ {}
+    }
+  }
+
   expect decode(encode(game)) == game
 }
 
@@ -42,3 +66,45 @@ test "a season that was saved by the first release still loads" {
 }
 
 const first_release: [u8] = embed "golden/season.cats"
+
+const four_a_day: [u8] = embed "golden/four-a-day.cats"
+const forty_a_day: [u8] = embed "golden/forty-a-day.cats"
+
+fn checksum(text: Str) -> Int {
+  var sum = 0
+  for byte in text.bytes { sum = (sum * 257 + byte) % 1_000_000_007 }
+  sum
+}
+
+// Returns the number of sightings, and a checksum of all that they and the guesses say.
+fn notebook_of(saved: [u8]) -> (Int, Int) {
+  game = decode(saved) else panic("it was refused")
+  (game.notebook.sightings.size, checksum("{game.notebook.sightings} {game.notebook.guesses}"))
+}
+
+// The numbers in these two tests came from the first release's code. If one changes, so have
+// players' saved seasons, unless it's only that a field or a case was renamed.
+test "seasons that the first release saved open with the same notebooks" {
+  set_time_limit(120s)
+  expect [first_release, four_a_day, forty_a_day].map(saved => notebook_of(saved))
+    == [(253, 131862032), (855, 132104015), (6259, 596573058)]
+}
+
+// Returns a checksum of a café's days, the owner's plans and the cats' tastes.
+fn season_of(seed: Seed) -> Int {
+  var game = Game(seed), text = ""
+  while not game.is_over {
+    game.ask_owner()
+    text.add("{game.day()} {game.plan}")
+    _ = game.open()
+    game.next_day()
+  }
+
+  checksum("{text} {game.revealed_tastes() else []}")
+}
+
+test "a seed deals what it did in the first release" {
+  set_time_limit(120s)
+  expect [0, 2, 3, 999_999, Int.max_value()].map(seed => season_of(seed))
+    == [998204711, 392131034, 831447827, 762091873, 989091794]
+}
