@@ -1,5 +1,6 @@
-import ./cafe { Hour, Spot }
+import ./cafe { Cat, Hour, Spot }
 import ./day { run_day }
+import ./notebook { Sighting }
 import ./record
 import ./screen_checks { drawn_whole, shows }
 import ./taste { Taste }
@@ -160,6 +161,8 @@ fn read_cell(screen: Str, cell: Cell) -> (Text, Text) {
   (texts[0], texts[1])
 }
 
+const icons = [(Supply.cushion, "≈≈≈"), (:fish, "><>"), (:cream, `\_/`)]
+
 fn expect_table_of_last_try(screen: Str, app: App) {
   (day, tried) = (app.game.day(), watched(app))
   for hour, seats in day.lay_out(tried.plan) {
@@ -167,7 +170,7 @@ fn expect_table_of_last_try(screen: Str, app: App) {
       cell = Cell { spot, hour }
       (offers, cat) = read_cell(screen, cell)
       expect offers.contains("☼") == seats[Int(spot)].is_sunny
-      for (supply, icon) in [(Supply.cushion, "≈≈≈"), (:fish, "><>"), (:cream, `\_/`)] {
+      for (supply, icon) in icons {
         expect offers.contains(icon) == (seats[Int(spot)].supply == supply)
       }
 
@@ -269,6 +272,51 @@ test "the notebook's counts are whole after forty tries a day" {
     player.press("\t\t\t"),
     "sun 418/685, cushion 8/26, fish 17/22, cream 12/16, lap 437/736",
   )
+}
+
+// `headings` is the line with the names of the spots.
+fn expect_row_of(seen: Sighting, guess: Taste, row: Str, headings: Str) {
+  mark = if seen.fits(guess) { "✓" } else { "✗" }
+  expect row.words().list()[..3] == [mark, "{seen.day}", "{11 + seen.hour}:00"]
+
+  place = if seen.place is :spot(spot) { spot.title } else { "Loft" }
+  expect row.cut('[').0.char_count() + 1 == headings.cut_text(place).0.char_count()
+
+  chars = row.pad_end(200).char_list()
+  for spot in Spot.all {
+    column = headings.cut_text(spot.title).0.char_count()
+    shown = chars[column..column + 7].map(char => "{char}").join("")
+    seat = seen.scene.seats[Int(spot)]
+    if seen.scene.taken.find(spot) is some(sitter) {
+      expect shown.trim() == Cat.all[sitter].title
+    } else {
+      expect shown.contains("☼") == seat.is_sunny and shown.contains("☺") == seat.has_guest
+      for (supply, icon) in icons { expect shown.contains(icon) == (seat.supply == supply) }
+    }
+  }
+
+  nap = if seen.slept is some(hours) { "{hours}h" } else if seen.did_eat { "ate" } else { "" }
+  expect chars[76..80].map(char => "{char}").join("").trim() == nap
+}
+
+test "every row of a season's notebook says what was seen" {
+  set_time_limit(120s)
+  var player = resumed(four_a_day)
+  _ = player.press("b")
+  notebook = copy player.app.game.notebook
+  for cat in Cat.all {
+    for sheet in notebook.page(cat).chunks(12) {
+      screen = player.press("")
+      lines = screen.lines()
+      for i, seen in sheet {
+        expect_row_of(seen, notebook.guesses[Int(cat)], lines[9 + i], lines[8])
+      }
+
+      _ = player.press(" ")
+    }
+
+    _ = player.press("\t")
+  }
 }
 
 test "the last of many sheets has its whole number, and a full one has twelve sightings" {
