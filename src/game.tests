@@ -1,4 +1,6 @@
-import ./cafe { Cell }
+import extra/term_ui as ui
+import ./app { App }
+import ./view
 
 fn Game.solve_unaided(edit self) {
   @set_plan(@puzzle.solution)
@@ -65,4 +67,50 @@ test "the forecast follows the guesses, and is exact when they're right" {
 
   for cat in Cat.all { game.set_guess(cat, game.tastes[Int(cat)]) }
   expect game.forecast() == game.open()
+}
+
+// Returns café 1's first day with other cats, which are won over by another plan.
+fn with_other_secrets(game: Game) -> Game {
+  tastes: Tastes = List.filled(cat_count, Taste { loves: [:cushion, :lap, :sun], nap_hours: 2 })
+  cell = Cell { spot: :bookcase, hour: 5 }
+  solution = Plan {
+    supplies: Map.of_pairs([(cell, :cushion)]),
+    arrivals: Map.of_pairs([(:wang, cell)]),
+  }
+
+  puzzle = Puzzle.checked(copy tastes[..3], game.day(), solution) else panic("it isn't solved")
+  Game { ..game, tastes, puzzle }
+}
+
+fn screens_after(take game: Game, presses: [Str]) -> List<Text> {
+  var app = App { game }, session = ui.Session.new((80, 24)), screens = List<Text>()
+  for keys in presses {
+    session.send_keys(keys, uses_alt: false)
+    frame = session.render((edit provider) => with ui.View = edit provider { view.show(edit app) })
+    screens.push(frame.text())
+  }
+
+  screens
+}
+
+// These never open the café or take the owner's plan. The first two key in each game's solution.
+const idle_keys = [
+  "jjhh1f", "jh1c", "h", "j", "k", "l", "c", "f", "m", "1", "2", "x", "X", "\t", " ", "b", "?", "n",
+  "on", "qn",
+]
+
+type Presses = List<u8> where it.size <= 40
+
+test "until the café opens, no keys tell one set of cats from another" (presses: Presses) {
+  set_time_limit(120s)
+  game = Game.new(1)
+  keys = presses.map(press => idle_keys[press % idle_keys.size])
+  expect screens_after(game, keys) == screens_after(with_other_secrets(game), keys)
+}
+
+test "a winning plan looks no different until it's tried" {
+  (game, keys) = (Game.new(1), each(idle_keys[0], idle_keys[1]))
+  other = with_other_secrets(game)
+  expect screens_after(game, [keys, "\t", "n"]) == screens_after(other, [keys, "\t", "n"])
+  expect screens_after(game, [keys, "\r\r"]) != screens_after(other, [keys, "\r\r"])
 }

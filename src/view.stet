@@ -71,7 +71,7 @@ fn draw_play(edit page: Frame, app: App) {
 }
 
 fn handle_key(edit app: App, key: Key) {
-  // These are the only ways to learn anything from the cats or the owner, and each has one key.
+  // Each of these tells the player something about the cats, so only its own key may call it.
   claim if not (old app.screen is :planning and key is :enter) { Game.open never called }
   claim if not (old app.screen is :planning and key == :char('n')) { Game.next_day never called }
   claim if not (old app.question == :ask_owner and key == :char('y')) {
