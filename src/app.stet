@@ -65,11 +65,6 @@ pub fn App.toggle_supply(edit self, supply: Supply) {
       plan.supplies.values() == @game.plan.supplies.values() + [supply]
     }
 
-    prove if not @game.plan.supplies.has(@cursor)
-        and @game.day().supplies_left(@game.plan, supply) > 0 {
-      @game.day().can_supply(plan)
-    }
-
     prove @game.day().can_seat(plan) and @game.day().keeps_guests_apart(plan)
   }
 

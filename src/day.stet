@@ -107,7 +107,7 @@ pub fn Plan.has_guest_at(self, request: Request, cell: Cell) -> Bool {
   @arrivals.get(request.guest) is some(arrival) and request.covers(arrival, cell)
 }
 
-pub spec fn seat_in(layout: [Seats; hour_count], cell: Cell) -> Seat {
+spec fn seat_in(layout: [Seats; hour_count], cell: Cell) -> Seat {
   layout[cell.hour][Int(cell.spot)]
 }
 
@@ -155,6 +155,7 @@ pub fn Day.lay_out(self, plan: Plan) -> [Seats; hour_count] {
   }
 
   for at, request in @requests {
+    // The guests so far are in their cells, and nothing else has changed.
     invariant every each: Cell {
       seat_in(layout, each) == Seat {
         is_sunny: @weather.shines_on(each),

@@ -2,7 +2,7 @@
 // happened to them. It then tries small changes, and keeps those that make a better puzzle.
 import random { Rng }
 import ./cafe { Cat, Cell, Spot, Supply, hour_count, spot_count }
-import ./day { Day, Plan, run_day, same_seats, seat_in }
+import ./day { Day, Plan, run_day, same_seats }
 import ./guests { Area, Guest, Request, Wish }
 import ./puzzle { Puzzle }
 import ./season { DayNumber, Level, Seed, level_of, pick }
@@ -57,10 +57,6 @@ fn first_draft(edit rng: Rng, level: Level) -> Draft {
         and draft.plan.arrivals.get(request.guest) is some(seated)
         and Int(seated.spot) == j
         and request.fits_visit_from(seated)
-    }
-
-    invariant every seated, _ in draft.plan.arrivals {
-      any request in draft.day.requests { request.guest == seated }
     }
 
     // A spot each, so that no two visits overlap.
@@ -141,7 +137,6 @@ fn Draft.to_puzzle(take self, tastes: Tastes) -> Puzzle? {
   spec drafted = day
   hours = run_day(tastes, day.lay_out(@plan))
   for at, edit request in day.requests {
-    invariant has_same_visits(day, drafted) and day.stock == drafted.stock
     invariant every granted in day.requests[..at] { plan.grants(granted, hours) }
 
     arrival = @plan.arrivals.get(request.guest) else panic("a draft seats every guest")

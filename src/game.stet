@@ -1,7 +1,7 @@
 // A season in play. The cats' tastes and each day's solution are private to this module, so the
 // screen can't give them away.
-import ./cafe { Cat, Cell, Hour, Seats, cat_count, hour_count }
-import ./day { Day, Plan, Refusal, run_day, same_seats, seat_in }
+import ./cafe { Cat, Hour, Seats, cat_count, hour_count }
+import ./day { Day, Plan, Refusal, run_day, same_seats }
 import ./dealer { deal_day }
 import ./notebook {
   Notebook, after_hours, hours_are_noted_alike, repeat_is_told, sighting_is_true, sighting_of,

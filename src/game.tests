@@ -1,5 +1,6 @@
 import extra/term_ui as ui
 import ./app { App }
+import ./cafe { Cell }
 import ./view
 
 fn Game.solve_unaided(edit self) {

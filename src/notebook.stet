@@ -129,9 +129,7 @@ pub fn Notebook.record(edit self, day: DayNumber, hour: Hour, seats: Seats, seat
   claim @guesses == old @guesses
   claim @sightings == after_turns(old @sightings, day, hour, seats, seating, seating.stays.size)
 
-  for turn, cat in seating.cats() {
-    invariant @sightings == after_turns(old @sightings, day, hour, seats, seating, turn)
-
+  for cat in seating.cats() {
     if seating.stay_of(cat).activity is :napping { continue }
     sighting = sighting_of(cat, day, hour, seats, seating)
     if not @sightings.any(earlier => sighting.repeats(earlier)) { @sightings.push(sighting) }

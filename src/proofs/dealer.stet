@@ -42,9 +42,5 @@ proof fn same_visits_go_alike(day: Day, other: Day, plan: Plan) {
   claim if day.keeps_guests_apart(plan) { other.keeps_guests_apart(plan) }
   claim other.lay_out(plan) == day.lay_out(plan)
 
-  prove every cell: Cell {
-    seat_in(other.lay_out(plan), cell) == seat_in(day.lay_out(plan), cell)
-  }
-
   proof same_seats(other.lay_out(plan), day.lay_out(plan))
 }

@@ -68,10 +68,6 @@ pub proof fn Game.wins_with_owners_plan(self, helped: Game) {
     @plan.grants(request, run_day(@puzzle.tastes, @day().lay_out(@plan)))
   }
 
-  prove every cell: Cell {
-    seat_in(@day().lay_out(@plan), cell) == seat_in(@day().lay_out(helped.plan), cell)
-  }
-
   same_seats(@day().lay_out(@plan), @day().lay_out(helped.plan))
 }
 

@@ -15,7 +15,6 @@ fn go_to(edit app: App, cell: Cell) {
   for done in 0..rows {
     invariant is_at_table(app) and identical(app.game, old app.game)
     invariant Int(app.cursor.spot) == (Int(old app.cursor.spot) + done) % spot_count
-    invariant app.cursor.hour == old app.cursor.hour
 
     handle_key(edit app, :down)
   }

@@ -14,14 +14,6 @@ pub proof fn sighting_is_true(
     .is_true_of(layout, run_day(tastes, layout))
   claim sighting_of(cat, day, hour, layout[hour], run_day(tastes, layout)[hour])
     .fits(tastes[Int(cat)])
-
-  (hours, turn) = (run_day(tastes, layout), Int(cat))
-  if hours[hour].stays[turn].activity is :eating and hour + 2 < hour_count {
-    prove hours[hour].stays[turn].sleep_ahead == tastes[turn].nap_hours
-    prove hours[hour + 1].stays[turn].place == hours[hour].stays[turn].place
-    prove hours[hour + 1].stays[turn].activity is :napping
-    prove (hours[hour + 2].stays[turn].activity is :napping) == (tastes[turn].nap_hours == 2)
-  }
 }
 
 // A cat always makes the same choice from the same scene, so skipping a repeat loses nothing.
@@ -96,7 +88,6 @@ proof fn turns_are_noted_alike(
   if turns <= 0 { return }
   turns_are_noted_alike(sightings, day, hour, layout, a, b, turns - 1)
   (first, second) = (run_day(a, layout)[hour], run_day(b, layout)[hour])
-  prove first.is_awake(turns - 1) == second.is_awake(turns - 1)
   if first.is_awake(turns - 1) {
     cat = Cat.all[turns - 1]
     sighting_is_true(a, layout, day, hour, cat)
