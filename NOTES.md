@@ -14,11 +14,15 @@ SPEC.md is a short brief, so these were decided without the owner.
 2. A cat can always retreat to the loft, so it's never forced into a spot that it doesn't want.
 3. Seniors choose first: no cat loses a spot that it prefers to a junior who's awake.
 4. The cats' tastes stay the same from day to day, and nothing is left to chance once the café opens.
-5. Every day's requests can be met with the supplies provided.
-6. The notebook never lies: the cats' real tastes explain everything that's written in it.
+5. Every day's requests can be met with the supplies provided, by a plan that a player can key in.
+6. The notebook never lies: it has every choice that was seen and nothing else, and the cats' real
+   tastes explain all of it.
 7. Every number that the game shows is the true one, in full, however many tries have been made.
    No count is rounded or capped, and tries aren't limited.
 8. A season that an earlier version saved opens with the same notebook.
+9. The cats' tastes are a secret until the season is over. The forecast, the notebook and the screens
+   follow from what the player has seen, guessed and planned, and from nothing else.
+10. The cats find in each cell just what the player put there.
 
 ## Other rules that a player would notice
 - A cell holds one supply and one guest. A supply lasts for its own hour, and every try starts with

@@ -42,19 +42,70 @@ The game opens with its rules, and `?` shows them again.
 
 ## What's proved
 
+**The cats**
 - Every cat has exactly one place at each hour, no two cats share a spot, and nobody moves a
   sleeping cat.
-- A cat that's awake never settles in a spot that has no appeal for it, by a guest that it's shy of,
-  or next to a rival that was there first. If that leaves nothing, it goes to the loft.
-- It misses a safe spot with more appeal only if a senior or a sleeping cat has it.
+- A cat that's awake only settles by something that it loves, or in its haunt, and never by a guest
+  that it's shy of, or next to a rival that was there first. If that leaves nothing, it goes to the
+  loft.
+- It ranks the spots by its loves in order, then by its haunt, and then by which is higher in the
+  table. It misses a safe spot that it ranks higher only if a senior or a sleeping cat has it.
+- It eats exactly when it's awake by a snack that it loves. It then sleeps there for as long as its
+  naps last, and it sleeps at no other time.
 - The cats' tastes never change during a season, and every day is played by them.
-- The real tastes explain every sighting in the notebook.
 
-**Checked as each day is dealt:** that all its requests can be met with its supplies. It's proved
-that no day reaches the player without passing that check, and that the owner's plan passes it.
+**Plans**
+- A plan is accepted exactly when it keeps to the day's stock, every guest in it has booked and
+  keeps to their spots and hours, and no two guests share a cell.
+- A supply's key changes no cell but the one under the cursor, and a guest's key moves no other
+  guest. An empty cell takes a supply that's in stock, and a guest who isn't seated yet sits down at
+  the cursor if their visit fits there. Picking up, moving and clearing are only tested.
+- At each hour, the cats find in each cell just the supply and the guest that the plan has there.
+- A wish is granted exactly when the right cat is in the guest's spot at the right hours, asleep or
+  eating if that was asked for. A wish for no cat is granted exactly when none is there.
 
-**Only tested:** how a spot's appeal is scored, ties, meals and the length of naps (all against a
-plain version of the rules), the judging of wishes and of plans, which that check relies on, that
-dealing a day always succeeds, that the notebook leaves nothing out, the stars, the screens and
-saving. The screens' tests include that they fit 80 by 24, and that the notebook's counts and the
-number of tries are shown in full at every length that they can reach.
+**Every day can be won**
+- Each day has all its guests, and the owner has a plan that's accepted and grants all their wishes.
+- Any plan that would be accepted can be keyed in from the table. Keying in the owner's and opening
+  the café solves the day. This starts from the keys, and reading them from a terminal is only
+  tested.
+- No seed makes dealing panic, and no file's contents make loading it panic. That a deal comes to an
+  end is only tested, since it draws cells at random until it has enough.
+
+**The notebook**
+- Each try adds only what happened in it, with the right day, hour, scene, choice, meal and nap.
+- Every choice that a cat has made is there, once, or twice if the second time showed the nap's
+  length. Nothing is rubbed out.
+- The real tastes explain every sighting. A guess explains one exactly when a cat with that taste
+  would have done the same.
+- A cat's page has all its sightings, the unexplained ones first. The count of those, and the "Taken
+  when free" counts, are exact.
+
+**Stars**
+- Every try counts until the day is solved, which is when a try grants every wish. That earns three
+  stars within two tries, two within four and otherwise one, or none if the owner was asked.
+- Stars are never taken back, and no day is skipped or scored twice.
+
+**The secret**
+- The real tastes are given out only once all twelve days are solved.
+- Two games that differ only in the real tastes and the owner's plan give the same forecast, refuse
+  the same plans for the same reasons, and draw the same screens, apart from the ending.
+- If their cats are seen to do the same in a try, they get the same notebook and the same stars.
+- Only their own keys open the café, ask the owner or start the next day. Those three are meant to
+  tell you something, as a day's wishes are drawn from what the real cats do.
+- Two things here are only tested: that the other keys leave no hint behind them, and that the last
+  try doesn't show how long a cat would have slept on after closing time.
+- The café's number decides the tastes, so anyone with this code can work them out. The limits in
+  package.stet keep the screens from dealing them again.
+
+## What's only tested
+
+- Where the sun falls in each weather, and which tastes are dealt.
+- That a day has its spare supplies, and, for one café, that its days need supplies.
+- That the screens show what the proofs are about. The tests read a season's tables and notebook
+  back from the screen, cell by cell. They also check that the screens fit 80 by 24, and that the
+  notebook's counts and the number of tries are shown in full at every length that they can reach.
+- That the notebook's newest sightings come first, the telling of a day, and the ending's score.
+- Saving: that a season reads back as it was, that a failing disk or a second run doesn't spoil it,
+  and that three seasons from the first release open with the same notebooks.
+- That nothing panics in the rest of the interface, which is tried with random keys.
