@@ -57,8 +57,8 @@ The game opens with its rules, and `?` shows them again.
 **Plans**
 - A plan is accepted exactly when it keeps to the day's stock, every guest in it has booked and
   keeps to their spots and hours, and no two guests share a cell.
-- A supply's key changes no cell but the one under the cursor, and a guest's key moves no other
-  guest. An empty cell takes a supply that's in stock, and a guest who isn't seated yet sits down at
+- Putting down a supply changes no cell but the one under the cursor, and seating a guest moves no
+  other. An empty cell takes a supply that's in stock, and a guest who isn't seated yet sits down at
   the cursor if their visit fits there. Picking up, moving and clearing are only tested.
 - At each hour, the cats find in each cell just the supply and the guest that the plan has there.
 - A wish is granted exactly when the right cat is in the guest's spot at the right hours, asleep or
@@ -91,7 +91,7 @@ The game opens with its rules, and `?` shows them again.
 - Two games that differ only in the real tastes and the owner's plan give the same forecast, refuse
   the same plans for the same reasons, and draw the same screens, apart from the ending.
 - If their cats are seen to do the same in a try, they get the same notebook and the same stars.
-- Only their own keys open the café, ask the owner or start the next day. Those three are meant to
+- No keys but their own open the café, ask the owner or start the next day. Those three are meant to
   tell you something, as a day's wishes are drawn from what the real cats do.
 - Two things here are only tested: that the other keys leave no hint behind them, and that the last
   try doesn't show how long a cat would have slept on after closing time.
