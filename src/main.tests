@@ -5,7 +5,7 @@ import tasks
 import unix { FakeTerminal }
 import extra/tui
 import server/scenarios {
-  HostProcess, becomes_true, read_file, run_command, start_command, write_file,
+  HostProcess, becomes_true, read_file, remove_file, run_command, start_command, write_file,
 }
 
 fn screen(program: HostProcess) -> Text {
@@ -69,6 +69,18 @@ test "two runs on one file don't overwrite each other" with scenarios {
     second.type_text("y")
     expect second.wait_for_exit(1s) == 1
     _ = launch("season", "cushion ×0   f ><> fish ×1")
+  })
+}
+
+test "a season isn't lost if its file is deleted after the last move" with scenarios {
+  scenarios.run(main, autostart: false, () => {
+    first = launch("season --seed 1", "Café no. 1")
+    press(first, "  jjhh1f\r\rn", "Day 2 of 12")
+    _ = tasks.sleep(1s)
+    remove_file("season")
+    first.type_text("q")
+    expect first.wait_for_exit(1s) == 0
+    _ = launch("season", "Day 2 of 12")
   })
 }
 
