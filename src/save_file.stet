@@ -13,16 +13,17 @@ pub type SaveFile { path: Path, ours: List<List<u8>>, is_settled: Bool = true }
 
 // Returns the file, and what it holds if it exists.
 pub fn open(path: Path) -> (SaveFile, List<u8>?) {
-  contents = io.read(path) catch io.Error { reason: :missing, .. } {
-    return (SaveFile { path, ours: [] }, none)
-  }
-
+  contents = contents_of(path) else return (SaveFile { path, ours: [] }, none)
   (SaveFile { path, ours: [contents] }, contents)
 }
 
-// Writes the bytes if they're new. This won't overwrite what another run has saved.
+fn contents_of(path: Path) -> List<u8>? {
+  io.read(path) catch io.Error { reason: :missing, .. } { none }
+}
+
+// Writes the bytes unless the file has them. This won't overwrite what another run has saved.
 pub fn SaveFile.save(edit self, encoded: List<u8>) {
-  if @is_settled and @ours.has(encoded) { return }
+  if @is_settled and @ours.has(encoded) and contents_of(@path) == encoded { return }
   @is_settled = false
   @ours.push_unique(encoded)
   io.update(@path, found => {
