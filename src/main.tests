@@ -5,7 +5,8 @@ import tasks
 import unix { FakeTerminal }
 import extra/tui
 import server/scenarios {
-  HostProcess, becomes_true, read_file, remove_file, run_command, start_command, write_file,
+  HostProcess, becomes_true, read_file, remove_file, run_command, set_disk_fault, start_command,
+  write_file,
 }
 
 fn screen(program: HostProcess) -> Text {
@@ -81,6 +82,20 @@ test "a season isn't lost if its file is deleted after the last move" with scena
     first.type_text("q")
     expect first.wait_for_exit(1s) == 0
     _ = launch("season", "Day 2 of 12")
+  })
+}
+
+test "quitting needs a y if the last move can't be saved, however soon it comes" with scenarios {
+  scenarios.run(main, autostart: false, () => {
+    program = launch("season --seed 1", "Café no. 1")
+    set_disk_fault(:full)
+    press(program, "  jjhh1f\r\rq", "This season isn't saved")
+
+    // The player makes room, and tries again.
+    set_disk_fault(:ok)
+    program.type_text("nq")
+    expect program.wait_for_exit(1s) == 0
+    _ = launch("season", "★ 3")
   })
 }
 
