@@ -78,6 +78,11 @@ fn handle_key(edit app: App, key: Key) {
     Game.ask_owner never called
   }
 
+  // The view can't know that a season in play is in its file, so it only quits at a yes.
+  claim if not (old app.game.is_over or (old app.question is not none and key == :char('y'))) {
+    ui.quit never called
+  }
+
   app.warning.clear()
   if app.game.is_over {
     if key == :char('q') { ui.quit() }
