@@ -42,6 +42,8 @@ SPEC.md is a short brief, so these were decided without the owner.
 - The table's heading leaves out the game's name if the number of tries needs the room.
 - A season's file is written within half a second of a change. A resumed game doesn't show its last
   try in the table, though the notebook has it.
+- `q` saves the season and quits. It asks first only if there's no file, or the save fails. At the
+  ending it never asks.
 - A file that's deleted or moved during play is written again.
 - The game never overwrites a file that isn't a season, or one that another run has changed. It
   says so as soon as that happens, even if no move was made. It refuses a `--seed` that isn't the

@@ -11,8 +11,9 @@ import ./words
 
 pub type Screen = rules | keys | planning | watching(Turn) | notebook
 
-// What the player is asked to confirm.
-pub type Question = ask_owner | quit
+// What the player is asked to confirm. If the season has a file, main answers `quit` by saving it,
+// and asks `quit_unsaved` if it can't.
+pub type Question = ask_owner | quit | quit_unsaved
 
 // A plan, and where the cats were at each hour.
 pub data Outcome { plan: Plan, hours: List<Seating> }
@@ -27,7 +28,6 @@ pub data App {
   shows_forecast: Bool = false,
   bookmark: Bookmark = Bookmark {},
   question: Question? = none,
-  is_saved: Bool = false,
   // Why the last key did nothing, or why the season couldn't be saved.
   warning: Text = "",
 }

@@ -55,9 +55,7 @@ fn start(options: Options) -> State {
 
 fn State.save(edit self) {
   edit file = @file else return
-  @app.is_saved = false
   file.save(record.encode(@app.game)) catch e { fail Failure { message: "can't save: {e}" } }
-  @app.is_saved = true
 }
 
 // Play goes on after a failure, and the save is tried again.
@@ -67,15 +65,31 @@ fn State.autosave(edit self) {
   }
 }
 
+// There's no need to ask before quitting if the season can be saved there and then.
+fn State.quit_if_saved(edit self) {
+  claim before ui.quit() { last State.save returned _ }
+  claim if old @file is none { ui.quit never called }
+
+  if @file is none or @app.question != :quit { return }
+  @save() catch _ {
+    @app.question = :quit_unsaved
+    return
+  }
+
+  @app.question = none
+  ui.quit()
+}
+
 // Takes over the terminal, runs the view until it ends, and then puts the terminal back.
 fn run_on_screen(edit state: State) -> ui.Ending {
-  claim never uses ui.quit except [view.handle_key]
+  claim never uses ui.quit except [view.handle_key, State.quit_if_saved]
 
   (ending, received) = terminal.full_screen(time_to_stop, screen => with ScreenIo = screen.io() {
     options = ui.Options { uses_mouse: false, uses_alt: false }
     ui.run(edit state, options, (edit draft, edit provider) => with ui.View = edit provider {
       view.show(edit draft.app)
       draft.autosave()
+      draft.quit_if_saved()
     })
   }) catch e {
     fail Failure { message: "can't use the terminal: {e}" }
@@ -89,7 +103,7 @@ fn run_on_screen(edit state: State) -> ui.Ending {
 fn play(options: Options) -> ui.Ending {
   var state = start(options)
 
-  // A file that can't be written is reported before there's anything to lose.
+  // A new file that can't be written is reported before there's anything to lose.
   state.save()
   ending = run_on_screen(edit state)
   state.save()

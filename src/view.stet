@@ -94,7 +94,7 @@ fn handle_key(edit app: App, key: Key) {
     if key != :char('y') { return }
     return match question {
       :ask_owner => app.game.ask_owner()
-      :quit => ui.quit()
+      :quit | :quit_unsaved => ui.quit()
     }
   }
 
@@ -122,7 +122,7 @@ fn plan_key(edit app: App, key: Key) {
     :char('n') => app.next_day()
     :char('o') => app.question = :ask_owner
     :char('?') => app.screen = :rules
-    :char('q') => if app.is_saved { ui.quit() } else { app.question = :quit }
+    :char('q') => app.question = :quit
     else => if Supply.all.first_where(each => key == :char(board.key_for(each))) is some(supply) {
       app.toggle_supply(supply)
     }
