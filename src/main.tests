@@ -99,6 +99,32 @@ test "quitting needs a y if the last move can't be saved, however soon it comes"
   })
 }
 
+test "a guess that can't be saved is reported in the notebook" with scenarios {
+  scenarios.run(main, autostart: false, () => {
+    program = launch("season --seed 1", "Café no. 1")
+    set_disk_fault(:full)
+    press(program, "  bj", "can't save")
+  })
+}
+
+test "a failed save gives its reason, however long the file's name is" with scenarios {
+  scenarios.run(main, autostart: false, () => {
+    program = launch("{"s".repeat(200)} --seed 1", "Café no. 1")
+    set_disk_fault(:full)
+    press(program, "  c", "the disk is full")
+  })
+}
+
+test "a failed save is no longer reported once one has succeeded" with scenarios {
+  scenarios.run(main, autostart: false, () => {
+    program = launch("season --seed 1", "Café no. 1")
+    set_disk_fault(:full)
+    press(program, "  c", "can't save")
+    set_disk_fault(:ok)
+    expect becomes_true(1s, () => not screen(program).contains("can't save"))
+  })
+}
+
 test "a file that isn't a season is left alone" with scenarios {
   scenarios.run(main, autostart: false, () => {
     write_file("diary", "Dear diary")
