@@ -125,6 +125,45 @@ test "a failed save is no longer reported once one has succeeded" with scenarios
   })
 }
 
+// Makes saving fail and then work again, and presses a key in between.
+fn expect_failure_shown_while_it_lasts(program: HostProcess, file: Str, key: Str) {
+  set_disk_fault(:full)
+  remove_file(file)
+  expect becomes_true(1s, () => screen(program).contains("the disk is full"))
+  program.type_text(key)
+  _ = tasks.sleep(50ms)
+  expect screen(program).contains("the disk is full")
+  set_disk_fault(:ok)
+  expect becomes_true(1s, () => not screen(program).contains("can't save"))
+}
+
+const screen_keys = [" ", "?", "b", "\r", "\t", "1", "n", "o"]
+
+type Presses = List<u8> where 1 <= it.size <= 8
+type NameLength = Int where 1 <= it <= 200
+
+test "every screen says why saving fails, for just as long as it does" (
+  presses: Presses,
+  name_length: NameLength,
+) with scenarios {
+  set_time_limit(120s)
+  scenarios.run(main, autostart: false, () => {
+    (file, keys) = ("s".repeat(name_length), presses.map(n => screen_keys[n % screen_keys.size]))
+    program = launch("{file} --seed 1", "Café no. 1")
+    program.type_text(keys[1..].join(""))
+    expect_failure_shown_while_it_lasts(program, file, keys[0])
+  })
+}
+
+const finished_season: [u8] = embed "golden/season.cats"
+
+test "the ending says why saving fails too" with scenarios {
+  scenarios.run(main, autostart: false, () => {
+    write_file("season", finished_season)
+    expect_failure_shown_while_it_lasts(launch("season", "The season is over"), "season", " ")
+  })
+}
+
 test "a file that isn't a season is left alone" with scenarios {
   scenarios.run(main, autostart: false, () => {
     write_file("diary", "Dear diary")
