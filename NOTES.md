@@ -44,6 +44,7 @@ SPEC.md is a short brief, so these were decided without the owner.
   try in the table, though the notebook has it.
 - `q` saves the season and quits. It asks first only if there's no file, or the save fails. At the
   ending it never asks.
+- While saving fails, every screen says why on the line above its keys, and play goes on.
 - A file that's deleted or moved during play is written again.
 - The game never overwrites a file that isn't a season, or one that another run has changed. It
   says so as soon as that happens, even if no move was made. It refuses a `--seed` that isn't the

@@ -28,8 +28,10 @@ pub data App {
   shows_forecast: Bool = false,
   bookmark: Bookmark = Bookmark {},
   question: Question? = none,
-  // Why the last key did nothing, or why the season couldn't be saved.
+  // Why the last key did nothing.
   warning: Text = "",
+  // Why the last save failed, if it did.
+  save_failure: Text? = none,
 }
 
 // The cursor wraps around the table's edges.

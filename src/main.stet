@@ -9,7 +9,7 @@ import extra/term_ui as ui
 import ./app { App }
 import ./game { Game }
 import ./record
-import ./save_file { SaveFile }
+import ./save_file { ChangedElsewhere, SaveFile }
 import ./season { Seed }
 import ./view
 
@@ -55,13 +55,23 @@ fn start(options: Options) -> State {
 
 fn State.save(edit self) {
   edit file = @file else return
-  file.save(record.encode(@app.game)) catch e { fail Failure { message: "can't save: {e}" } }
+  file.save(record.encode(@app.game)) catch e {
+    // The screen has one line for this, so it goes without the file's name.
+    @app.save_failure = match e {
+      io.Error(error) => "{error.reason}"
+      ChangedElsewhere(change) => "{change}"
+    }
+
+    fail Failure { message: "can't save: {e}" }
+  }
+
+  @app.save_failure = none
 }
 
-// Play goes on after a failure, and the save is tried again.
+// Play goes on after a failure, which the screen shows, and the save is tried again.
 fn State.autosave(edit self) {
   if @file is not none and ui.every("save", save_interval) {
-    @save() catch failure { @app.warning = "{failure.message}" }
+    @save() catch _ {}
   }
 }
 

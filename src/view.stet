@@ -54,7 +54,8 @@ fn draw(edit frame: Frame, app: App) {
 
 fn draw_screen(edit page: Frame, app: App) {
   if app.game.revealed_tastes() is some(tastes) {
-    return pages.draw_ending(edit page, app.game, tastes)
+    pages.draw_ending(edit page, app.game, tastes)
+    return draw_save_failure(edit page, app)
   }
 
   draw_play(edit page, app)
@@ -68,6 +69,14 @@ fn draw_play(edit page: Frame, app: App) {
     :watching(turn) => board.draw_watching(edit page, app.game, watched(app), turn)
     :notebook => notebook_page.draw(edit page, app.game, app.bookmark)
   }
+
+  draw_save_failure(edit page, app)
+}
+
+// This covers the line above the keys, which no screen has anything vital on.
+fn draw_save_failure(edit page: Frame, app: App) {
+  reason = app.save_failure else return
+  page.put(0, page_rows - 2, " can't save: {reason}".pad_end(page_columns), paint.bad)
 }
 
 fn handle_key(edit app: App, key: Key) {

@@ -1,3 +1,4 @@
+import system
 import ./cafe { Cat, Hour, Spot }
 import ./day { run_day }
 import ./notebook { Sighting }
@@ -382,6 +383,14 @@ test "quitting and asking the owner both need a y" {
   expect player.press("oy\r\r").contains("☆☆☆ You've pleased every guest")
   _ = player.press("qy")
   expect player.session.has_quit()
+}
+
+test "any reason that a save can fail for is shown whole" {
+  var player = first_day()
+  for reason in system.FsError.all {
+    player.app.save_failure = "{reason}"
+    expect shows(player.press(""), "can't save: {reason}")
+  }
 }
 
 test "the season ends by setting the guesses beside the truth" {
