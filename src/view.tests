@@ -106,6 +106,14 @@ test "a terminal with no room at all doesn't stop the game" {
   expect player.press("").contains("Day 1 of 12")
 }
 
+test "pressing Enter at the notice on a small terminal costs no stars" {
+  var player = first_day()
+  player.session.resize((80, 23))
+  expect player.press("\r\r\r\r").contains("need more room")
+  player.session.resize((80, 24))
+  expect player.press("{winning_keys}\r\r").contains("★★★")
+}
+
 // Seats Old Wang on the sofa at 15:00, with a fish.
 const winning_keys = "jjhh1f"
 
