@@ -443,3 +443,26 @@ test "no keys break the screen, or make a plan that can't be carried out" (press
     expect player.app.game.day().refusal(player.app.game.plan) is none
   }
 }
+
+type SmallSize { columns: Int where 0 <= it <= 100, rows: Int where 0 <= it <= 30 }
+  where columns < 80 or rows < 24
+
+type FewPresses = List<u8> where it.size <= 12
+
+test "no key and no timer changes anything while the terminal is too small" (
+  before: FewPresses,
+  unseen: FewPresses,
+  size: SmallSize,
+) {
+  set_time_limit(120s)
+  var player = first_day()
+  for press in before { _ = player.press(all_keys[press % all_keys.size]) }
+
+  app = copy player.app
+  player.session.resize((size.columns, size.rows))
+  for press in unseen {
+    player.session.advance(1s)
+    _ = player.press(all_keys[press % all_keys.size])
+    expect player.app == app
+  }
+}
