@@ -40,6 +40,7 @@ SPEC.md is a short brief, so these were decided without the owner.
 - A sheet of the notebook holds twelve sightings. Counts that don't fit on one line go on to the
   next, each beside its name.
 - The table's heading leaves out the game's name if the number of tries needs the room.
+- While the terminal is too small, the game is paused and its keys do nothing. Ctrl-C still quits.
 - A season's file is written within half a second of a change. A resumed game doesn't show its last
   try in the table, though the notebook has it.
 - `q` saves the season and quits. It asks first only if there's no file, or the save fails. At the

@@ -58,6 +58,18 @@ test "a season carries on from its file, however the last run ended" with scenar
   })
 }
 
+test "a terminal that's made too small pauses the game, and Ctrl-C still saves" with scenarios {
+  scenarios.run(main, autostart: false, () => {
+    program = launch("season --seed 1", "Café no. 1")
+    press(program, "  c", "cushion ×0")
+    program.resize(80, 23)
+    press(program, "", "Ctrl-C quits")
+    program.type_text("c\x03")
+    expect program.wait_for_exit(1s) == 130
+    _ = launch("season", "cushion ×0")
+  })
+}
+
 test "two runs on one file don't overwrite each other" with scenarios {
   scenarios.run(main, autostart: false, () => {
     first = launch("season --seed 1", "Café no. 1")

@@ -18,6 +18,20 @@ const quiet_turn = 200ms
 
 // This runs again after every key or timer, so the state only changes inside a handler.
 pub fn show(edit app: App) {
+  ui.with_size((columns, rows) => {
+    if columns >= page_columns and rows >= page_rows { play(edit app) } else { ask_for_room() }
+  })
+}
+
+// The game waits behind this, with no keys and no timers.
+fn ask_for_room() {
+  text = "The cats need more room:\n{page_columns} columns by {page_rows} rows.\nCtrl-C quits."
+  ui.canvas((edit frame) => {
+    for row, line in tui.wrap([tui.Run { text }], frame.columns) { frame.put_row(0, row, line) }
+  })
+}
+
+fn play(edit app: App) {
   ui.intercept_keys(event => {
     // Keys such as Ctrl-C and Ctrl-Z are left to the library.
     :key(key, mods) = event else return false
@@ -40,12 +54,6 @@ fn watched(app: App) -> Outcome {
 }
 
 fn draw(edit frame: Frame, app: App) {
-  if frame.columns < page_columns or frame.rows < page_rows {
-    text = "The cats need more room:\n{page_columns} columns by {page_rows} rows."
-    for row, line in tui.wrap([tui.Run { text }], frame.columns) { frame.put_row(0, row, line) }
-    return
-  }
-
   var page = paint.blank((page_columns, page_rows))
   draw_screen(edit page, app)
   frame.put_frame(0, 0, paint.blank((frame.columns, frame.rows)))

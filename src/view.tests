@@ -460,6 +460,7 @@ test "no key and no timer changes anything while the terminal is too small" (
 
   app = copy player.app
   player.session.resize((size.columns, size.rows))
+  _ = player.press("")  // The real loop draws as soon as the size changes.
   for press in unseen {
     player.session.advance(1s)
     _ = player.press(all_keys[press % all_keys.size])
