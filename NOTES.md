@@ -8,6 +8,9 @@ SPEC.md is a short brief, so these were decided without the owner.
   a snack different from a cushion.
 - **Does the game end?** Yes, after twelve days, when the cats' real tastes are shown.
 - **Should it save?** The brief doesn't ask for files, so it saves only when it's given one.
+- **Should a hand-made file with moves after the season's end be refused?** It loads, and shows the
+  same ending. Play can't make one, but src/golden/season.cats, which stands for the first release's
+  saves, has such a move. To refuse them, that file would have to be made again.
 
 ## Rules that must always hold
 1. Every cat is in exactly one place each hour, and no two cats share a spot.

@@ -1,5 +1,5 @@
 // A season as it's saved: the seed and the player's moves. Loading plays those again, so a file
-// holds no tastes to peek at, and can't lead to a state that play couldn't.
+// holds no tastes to peek at, and can't hold stars or sightings that its moves didn't earn.
 import bytes { Bytes }
 import ./cafe { Cat, cat_count }
 import ./day { Plan }
@@ -19,7 +19,8 @@ pub fn encode(game: Game) -> List<u8> {
   })
 }
 
-// Returns none unless the bytes hold a season that was played by the rules.
+// Returns none unless the bytes hold a season whose plans were all allowed, and whose days were
+// each solved before the next. The guesses may be any, and moves may follow the season's end.
 pub fn decode(saved: [u8]) -> Game? {
   claim never panics
 

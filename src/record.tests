@@ -53,6 +53,13 @@ test "moves that break the rules are refused" {
   expect with_moves([:open(stray)]) is none and with_moves([:next_day]) is none
 }
 
+test "moves after the season's end, which only a hand-made file has, don't change how it ended" {
+  ended = played(12)
+  late = [each(Move.open(Plan {}), :open(ended.plan), :ask_owner, :next_day)]
+  game = with_moves(ended.moves + late) else panic("it was refused")
+  expect game.stars == ended.stars and game.revealed_tastes() == ended.revealed_tastes()
+}
+
 test "a file that's cut short is refused" {
   saved = encode(played(0))
   for size in 0..saved.size { expect decode(saved[..size]) is none }

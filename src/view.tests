@@ -337,6 +337,18 @@ test "the last of many sheets has its whole number, and a full one has twelve si
   expect shows(last, "Sheet 131 of 131") and shows(last, "Your guess explains 454 of 1571.")
 }
 
+// A hand-made file may hold a guess that no keys could, such as a cat that's its own rival.
+test "any guess can be shown, forecast from and changed" (guess: Taste, cat: Cat) {
+  set_time_limit(120s)
+  var player = first_day()
+  player.app.game.set_guess(cat, guess)
+  for keys in ["\r\r\t", "b", "\t", "\t", "lllljj", "\t", "lllljj", "\t", "lllljj", "b"] {
+    _ = player.press(keys)
+  }
+
+  expect player.press("").contains("FORECAST")
+}
+
 test "the forecast follows the guesses and the plan, and gives way to what really happens" {
   var player = first_day()
   expect player.press("\t").contains("Loft     │A O T     │")
