@@ -88,11 +88,14 @@ The game opens with its rules, and `?` shows them again.
 
 **The secret**
 - The real tastes are given out only once all twelve days are solved.
+- A season starts with an empty table and a blank notebook, and no move changes a guess.
 - Two games that differ only in the real tastes and the owner's plan give the same forecast, refuse
-  the same plans for the same reasons, and draw the same screens, apart from the ending.
+  the same plans for the same reasons, and draw the same screens, apart from the ending. That's
+  proved of the 80 by 24 page. Placing it in the terminal, and the pace of a try, are only tested.
 - If their cats are seen to do the same in a try, they get the same notebook and the same stars.
-- No keys but their own open the café, ask the owner or start the next day. Those three are meant to
-  tell you something, as a day's wishes are drawn from what the real cats do.
+- During play, nothing but their own keys opens the café, asks the owner or starts the next day.
+  Those three are meant to tell you something, as a day's wishes are drawn from what the real cats
+  do.
 - Two things here are only tested: that the other keys leave no hint behind them, and that the last
   try doesn't show how long a cat would have slept on after closing time.
 - The café's number decides the tastes, so anyone with this code can work them out. The limits in

@@ -47,6 +47,8 @@ pub type Game {
   // Only opening the café writes in it, and nothing is rubbed out.
   claim every method except [open] { @notebook.sightings == old @notebook.sightings }
   claim every method { (old @notebook.sightings).is_prefix_of(@notebook.sightings) }
+  // Only the player writes guesses.
+  claim every method except [set_guess] { @notebook.guesses == old @notebook.guesses }
   claim @tries <= @moves.size
   // No day is skipped or scored twice, and the season only ends once they're all solved.
   claim @number - 1 <= @stars.size <= @number and (@stars.size == day_count or not @is_over)
@@ -64,6 +66,10 @@ pub type Game {
 pub fn Game.new(seed: Seed) -> Game {
   claim never panics
   claim result.number == 1 and result.tries == 0 and not result.had_help and result.stars == []
+
+  // The player starts with no hint.
+  claim result.plan == Plan {} and result.notebook.sightings == []
+  claim every guess in result.notebook.guesses { guess == Taste {} }
 
   tastes = deal_tastes(seed)
   Game { seed, puzzle: puzzle_for(seed, 1, tastes), tastes, notebook: Notebook.new() }
@@ -267,6 +273,7 @@ pub fn Game.next_day(edit self) {
 // The cats keep their secrets until the season is over.
 pub fn Game.revealed_tastes(self) -> Tastes? {
   claim (result is not none) == @is_over
+  claim if result is some(revealed) { revealed == @tastes }
 
   if @is_over { @tastes } else { none }
 }

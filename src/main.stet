@@ -94,6 +94,11 @@ fn State.quit_if_saved(edit self) {
 fn run_on_screen(edit state: State) -> ui.Ending {
   claim never uses ui.quit except [view.handle_key, State.quit_if_saved]
 
+  // No timer and no screen makes a move, so the claims about the keys cover every one.
+  claim never uses Game.open except [view.handle_key]
+  claim never uses Game.ask_owner except [view.handle_key]
+  claim never uses Game.next_day except [view.handle_key]
+
   (ending, received) = terminal.full_screen(time_to_stop, screen => with ScreenIo = screen.io() {
     options = ui.Options { uses_mouse: false, uses_alt: false }
     ui.run(edit state, options, (edit draft, edit provider) => with ui.View = edit provider {
