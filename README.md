@@ -59,7 +59,9 @@ The game opens with its rules, and `?` shows them again.
   keeps to their spots and hours, and no two guests share a cell.
 - Putting down a supply changes no cell but the one under the cursor, and seating a guest moves no
   other. An empty cell takes a supply that's in stock, and a guest who isn't seated yet sits down at
-  the cursor if their visit fits there. Picking up, moving and clearing are only tested.
+  the cursor if their visit fits there.
+- Clearing the table empties it, and clearing a cell takes no supply or guest from anywhere else.
+  That it empties the cell is only tested, as are picking up and moving.
 - At each hour, the cats find in each cell just the supply and the guest that the plan has there.
 - A wish is granted exactly when the right cat is in the guest's spot at the right hours, asleep or
   eating if that was asked for. A wish for no cat is granted exactly when none is there.

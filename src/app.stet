@@ -107,6 +107,18 @@ pub fn App.toggle_guest(edit self, index: Size) {
 }
 
 pub fn App.clear_cell(edit self) {
+  claim @game.only_replans(old @game)
+
+  // No other cell loses its supply, and no guest leaves who was somewhere else.
+  claim every cell: Cell {
+    cell == @cursor or @game.plan.supplies.get(cell) == (old @game.plan.supplies).get(cell)
+  }
+
+  claim every request in @game.day().requests {
+    (old @game.plan).seats(request, @cursor)
+      or @game.plan.arrivals.get(request.guest) == (old @game.plan.arrivals).get(request.guest)
+  }
+
   var plan = copy @game.plan
   _ = plan.supplies.swap_remove(@cursor)
   for request in @game.day().requests {
@@ -116,7 +128,11 @@ pub fn App.clear_cell(edit self) {
   @propose(plan)
 }
 
-pub fn App.clear_table(edit self) { @propose(Plan {}) }
+pub fn App.clear_table(edit self) {
+  claim @game.only_replans(old @game) and @game.plan == Plan {}
+
+  @propose(Plan {})
+}
 
 fn App.propose(edit self, take plan: Plan) {
   @game.set_plan(plan) catch refusal { @warning = words.refusal_text(refusal) }

@@ -81,6 +81,42 @@ test "a long visit that's put in the guest's last hour ends there" {
   expect player.app.game.plan.arrivals.values().map(cell => cell.hour) == [last.hour - 1]
 }
 
+// Returns the plan after one key is pressed in this cell.
+fn plan_after(app: App, cursor: Cell, key: Str) -> Plan {
+  var player = Player { app: App { ..app, cursor }, session: ui.Session.new((80, 24)) }
+  _ = player.press(key)
+  player.app.game.plan
+}
+
+test "anything in a full table can be picked up or cleared, and a guest moved to any free seat" {
+  set_time_limit(120s)
+  var player = on_day(each(6, 12))
+  _ = player.press("oy")
+  (app, plan, requests) = (player.app, player.app.game.plan, player.app.game.day().requests)
+  for cell, supply in plan.supplies {
+    for key in ["x", "{board.key_for(supply)}"] {
+      expect not plan_after(app, cell, key).supplies.has(cell)
+    }
+  }
+
+  for i, request in requests {
+    (guest, key, arrival) = (request.guest, "{i + 1}", plan.arrivals[request.guest])
+    expect not plan_after(app, arrival, key).arrivals.has(guest)
+    for hour in arrival.hour..arrival.hour + request.wish.hours() {
+      expect not plan_after(app, Cell { ..arrival, hour }, "x").arrivals.has(guest)
+    }
+
+    for start in request.starts().filter(cell => cell != arrival) {
+      visit = List.filled_by(request.wish.hours(), n => Cell { ..start, hour: start.hour + n })
+      is_taken = requests.any(other => {
+        other.guest != guest and visit.any(cell => plan.has_guest_at(other, cell))
+      })
+
+      expect plan_after(app, start, key).arrivals[guest] == if is_taken { arrival } else { start }
+    }
+  }
+}
+
 test "a small terminal is told what the game needs, and a large one has it in the middle" {
   var player = first_day()
   player.session.resize(each((79, 24), (80, 23)))
