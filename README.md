@@ -103,6 +103,10 @@ The game opens with its rules, and `?` shows them again.
 - The café's number decides the tastes, so anyone with this code can work them out. The limits in
   package.stet keep the screens from dealing them again.
 
+**Quitting**
+- `q` ends a season in play only straight after a save that succeeded, or once the player has
+  answered "Quit?" with `y`. That such a save leaves the season in the file is only tested.
+
 ## What's only tested
 
 - Where the sun falls in each weather, and which tastes are dealt.
@@ -112,5 +116,7 @@ The game opens with its rules, and `?` shows them again.
   notebook's counts and the number of tries are shown in full at every length that they can reach.
 - That the notebook's newest sightings come first, the telling of a day, and the ending's score.
 - Saving: that a season reads back as it was, that a failing disk or a second run doesn't spoil it,
-  and that three seasons from the first release open with the same notebooks.
+  that every screen reports a failing save, and that three seasons from the first release open with
+  the same notebooks.
+- That the game stands still while the terminal is too small.
 - That nothing panics in the rest of the interface, which is tried with random keys.

@@ -54,6 +54,8 @@ fn start(options: Options) -> State {
 }
 
 fn State.save(edit self) {
+  claim if succeeds and old @file is not none { SaveFile.save returned _ }
+
   edit file = @file else return
   file.save(record.encode(@app.game)) catch e {
     // The screen has one line for this, so it goes without the file's name.

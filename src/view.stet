@@ -96,7 +96,8 @@ fn handle_key(edit app: App, key: Key) {
   }
 
   // The view can't know that a season in play is in its file, so it only quits at a yes.
-  claim if not (old app.game.is_over or (old app.question is not none and key == :char('y'))) {
+  claim if not old app.game.is_over
+      and not (old app.question is some(:quit | :quit_unsaved) and key == :char('y')) {
     ui.quit never called
   }
 
