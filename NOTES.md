@@ -4,6 +4,11 @@
 SPEC.md is a short brief, so these were decided without the owner.
 - **May a day be played again?** Yes. The cats' tastes are hidden, so a first plan is partly an
   experiment. Fewer tries earn more stars.
+- **Should opening with an unchanged plan cost a try?** It does, though it can show nothing new.
+  Enter both skips a try's telling and opens the café, so an Enter that's held, or comes just after
+  the telling ends, can cost a star. The alternative is to show the last try again for free.
+- **May the first day be solvable with no supplies?** It is in about 3 cafés in 100, where days 2
+  to 6 almost never are. Dealing those again would break their saved seasons.
 - **Does a senior cat turn out a sleeping junior?** No. A nap keeps its seat, which is what makes
   a snack different from a cushion.
 - **Does the game end?** Yes, after twelve days, when the cats' real tastes are shown.
