@@ -1,21 +1,7 @@
 # Notes
 
 ## Open questions
-SPEC.md is a short brief, so these were decided without the owner.
-- **May a day be played again?** Yes. The cats' tastes are hidden, so a first plan is partly an
-  experiment. Fewer tries earn more stars.
-- **Should opening with an unchanged plan cost a try?** It does, though it can show nothing new.
-  Enter both skips a try's telling and opens the café, so an Enter that's held, or comes just after
-  the telling ends, can cost a star. The alternative is to show the last try again for free.
-- **May the first day be solvable with no supplies?** It is in about 3 cafés in 100, where days 2
-  to 6 almost never are. Dealing those again would break their saved seasons.
-- **Does a senior cat turn out a sleeping junior?** No. A nap keeps its seat, which is what makes
-  a snack different from a cushion.
-- **Does the game end?** Yes, after twelve days, when the cats' real tastes are shown.
-- **Should it save?** The brief doesn't ask for files, so it saves only when it's given one.
-- **Should a hand-made file with moves after the season's end be refused?** It loads, and shows the
-  same ending. Play can't make one, but src/golden/season.cats, which stands for the first release's
-  saves, has such a move. To refuse them, that file would have to be made again.
+None.
 
 ## Rules that must always hold
 1. Every cat is in exactly one place each hour, and no two cats share a spot.
@@ -39,9 +25,13 @@ SPEC.md is a short brief, so these were decided without the owner.
   and a guest who's left out goes without.
 - Each cat loves at least one snack. Ah-Ma is never shy, has no rival and doesn't love laps, and the
   shy cat doesn't love laps either.
+- A sleeping cat keeps its seat, even from a senior.
 - Three cats live there at first. Mochi moves in on day 4 and Boba on day 7.
+- A season ends after twelve days, when the cats' real tastes are shown.
 - The first six days each allow one new kind of wish. Days 10 to 12 have no spare supplies.
-- A day is dealt so that it's very likely to need its supplies, but that isn't guaranteed.
+- A day is dealt so that it's very likely to need its supplies, but that isn't guaranteed. The first
+  day needs none in about 3 cafés in 100.
+- A day may be played again, as often as the player likes.
 - Once a day is solved, more tries are free, and still add to the notebook.
 - The notebook skips a choice that it already has, and a nap's length if the meal was at 15:00 or
   later.
@@ -49,6 +39,7 @@ SPEC.md is a short brief, so these were decided without the owner.
   next, each beside its name.
 - The table's heading leaves out the game's name if the number of tries needs the room.
 - While the terminal is too small, the game is paused and its keys do nothing. Ctrl-C still quits.
+- The game saves only when it's given a FILE.
 - A season's file is written within half a second of a change. A resumed game doesn't show its last
   try in the table, though the notebook has it.
 - `q` saves the season and quits. It asks first only if there's no file, or the save fails. At the
@@ -59,3 +50,4 @@ SPEC.md is a short brief, so these were decided without the owner.
   says so as soon as that happens, even if no move was made. It refuses a `--seed` that isn't the
   file's.
 - A saved season is replayed from its seed, so a seed has to keep giving the same cats and days.
+- A hand-made file with moves after the season's end loads, and shows the same ending.
