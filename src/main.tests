@@ -5,8 +5,8 @@ import tasks
 import unix { FakeTerminal }
 import extra/tui
 import server/scenarios {
-  HostProcess, becomes_true, read_file, remove_file, run_command, set_disk_fault, start_command,
-  write_file,
+  HostProcess, becomes_true, read_file, read_file_bytes, remove_file, run_command, set_disk_fault,
+  start_command, write_file,
 }
 
 fn screen(program: HostProcess) -> Text {
@@ -173,6 +173,19 @@ test "the ending says why saving fails too" with scenarios {
   scenarios.run(main, autostart: false, () => {
     write_file("season", finished_season)
     expect_failure_shown_while_it_lasts(launch("season", "The season is over"), "season", " ")
+  })
+}
+
+const season_with_repeats: [u8] = embed "golden/repeats.cats"
+
+test "a season that was saved when repeats counted carries on as it was" with scenarios {
+  scenarios.run(main, autostart: false, () => {
+    write_file("season", season_with_repeats)
+    program = launch("season", "· 4 tries")
+    expect screen(program).contains("★★☆")
+    program.type_text("q")
+    expect program.wait_for_exit(1s) == 0
+    expect read_file_bytes("season") is some(saved) and saved == season_with_repeats
   })
 }
 

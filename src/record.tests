@@ -97,6 +97,23 @@ test "seasons that the first release saved open with the same notebooks" {
     == [(253, 131862032), (855, 132104015), (6259, 596573058)]
 }
 
+// Day 1 was opened three times with an empty table, and then won, when every opening was a try.
+const repeats: [u8] = embed "golden/repeats.cats"
+
+fn score_of(saved: [u8]) -> (Int, List<Int>) {
+  game = decode(saved) else panic("it was refused")
+  (game.tries, game.stars)
+}
+
+// These numbers came from the last code that counted a repeated plan as a try.
+test "seasons that were saved when repeats counted keep their tries and stars" {
+  set_time_limit(120s)
+  expect score_of(repeats) == (4, [2]) and notebook_of(repeats) == (23, 165314760)
+  expect score_of(first_release) == (2, List.filled(12, 0))
+  expect score_of(four_a_day) == (4, List.filled(12, 0))
+  expect score_of(forty_a_day) == (40, [3] + List.filled(11, 0))
+}
+
 // Returns a checksum of a café's days, the owner's plans and the cats' tastes.
 fn season_of(seed: Seed) -> Int {
   var game = Game(seed), text = ""
