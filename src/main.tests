@@ -58,6 +58,21 @@ test "a season carries on from its file, however the last run ended" with scenar
   })
 }
 
+test "a plan that was tried before a break costs nothing after it" with scenarios {
+  scenarios.run(main, autostart: false, () => {
+    first = launch("season --seed 1", "Café no. 1")
+    press(first, "  cjh1\r\r", "Wishes granted last time")
+    table = screen(first).lines()[2..15].join("\n")
+    first.type_text("q")
+    expect first.wait_for_exit(1s) == 0
+
+    second = launch("season", "· 1 try")
+    press(second, "jh\r", "11:00  Ah-Ma pads over to the window.")
+    press(second, "\r", "Wishes granted last time")
+    expect screen(second).contains(table) and screen(second).contains("· 1 try")
+  })
+}
+
 test "a terminal that's made too small pauses the game, and Ctrl-C still saves" with scenarios {
   scenarios.run(main, autostart: false, () => {
     program = launch("season --seed 1", "Café no. 1")

@@ -189,6 +189,40 @@ test "the next day comes only after every wish is granted" {
   expect tomorrow.contains("Day 2 of 12") and not tomorrow.contains("^.^")
 }
 
+test "holding Enter costs one try" {
+  var player = first_day()
+  expect shows(player.press("c{"\r".repeat(16)}"), "1 try")
+  solved = player.press("X{winning_keys}\r\r")
+  expect shows(solved, "2 tries") and solved.contains("★★★")
+}
+
+test "a plan that's keyed in again in another order costs nothing" {
+  var player = first_day()
+  expect shows(player.press("cllf\r\r"), "1 try")
+  expect shows(player.press("Xfhhc\r\r"), "1 try")
+}
+
+test "an earlier plan of the day is told again for nothing, but moving its guest makes it new" {
+  var player = first_day()
+  _ = player.press("cjh1\r\r")
+  first_time = copy watched(player.app).hours
+  expect shows(player.press("X\r\r"), "2 tries")
+
+  notebook = copy player.app.game.notebook
+  expect player.press("1klc\r").contains("11:00  Ah-Ma pads over to the window.")
+  again = player.press("\r")
+  expect shows(again, "2 tries") and again.contains("Wang✗")
+  expect watched(player.app).hours == first_time and player.app.game.notebook == notebook
+  expect_table_of_last_try(again, player.app)
+
+  expect shows(player.press("jjh1\r\r"), "3 tries")
+}
+
+test "yesterday's plan is a new one today" {
+  screen = first_day().press("\r\r{winning_keys}\r\rn\r\r")
+  expect shows(screen, "Day 2 of 12") and shows(screen, "1 try")
+}
+
 fn Player.go_to(edit self, cell: Cell) {
   rows = (Int(cell.spot) - Int(@app.cursor.spot)).floor_mod(6)
   _ = @press("j".repeat(rows) + "l".repeat((cell.hour - @app.cursor.hour).floor_mod(6)))
