@@ -549,3 +549,76 @@ test "no key and no timer changes anything while the terminal is too small" (
     expect player.app == app
   }
 }
+
+// There are few of these, so that a plan often comes up again, in any order. The last two win
+// day 1.
+const entries = [
+  (Cell { spot: :window, hour: 0 }, "c"),
+  (Cell { spot: :window, hour: 0 }, "f"),
+  (Cell { spot: :bookcase, hour: 5 }, "1"),
+  (Cell { spot: :sofa, hour: 4 }, "1"),
+  (Cell { spot: :sofa, hour: 4 }, "f"),
+]
+
+type Entries = List<u8> where it.size <= 3
+type Step = open_with(Entries) | open_again | open_with_owners | next_day | resume
+type Steps = List<Step> where it.size <= 16
+
+// Returns the supply and the guest in each cell of the table.
+fn cells_of(game: Game) -> List<(Supply?, Guest?)> {
+  var cells = List<(Supply?, Guest?)>()
+  for spot in Spot.all {
+    for hour in 0..hour_count {
+      cell = Cell { spot, hour }
+      seated = game.day().requests.first_where(request => game.plan.has_guest_at(request, cell))
+      cells.push((game.plan.supplies.get(cell), seated?.guest))
+    }
+  }
+
+  cells
+}
+
+// Nothing is drawn, which leaves time for many more runs.
+fn type_keys(edit app: App, keys: Str) {
+  for char in keys.chars {
+    handle_key(edit app, if char == '\r' { :enter } else { :char(char) })
+  }
+}
+
+test "until a day is solved, each different table is one try" (steps: Steps) {
+  set_time_limit(120s)
+  var app = App { game: Game(1) }, tables = List<List<(Supply?, Guest?)>>(), tries = 0
+  for step in steps {
+    before = copy app.game
+    match step {
+      :open_with(picks) => {
+        type_keys(edit app, "X")
+        for pick in picks {
+          (cell, key) = entries[pick % entries.size]
+          app.cursor = cell
+          type_keys(edit app, key)
+        }
+      }
+      :open_again => {}
+      :open_with_owners => type_keys(edit app, "oy")
+      :next_day => {
+        type_keys(edit app, "n")
+        if before.is_solved() { (tables, tries) = ([], 0) }
+      }
+      :resume => app = resumed(record.encode(before)).app
+    }
+
+    if step is not (:next_day | :resume) {
+      is_repeat = tables.has(cells_of(app.game))
+      tables.push(cells_of(app.game))
+      type_keys(edit app, "\r\r")
+      if is_repeat {
+        expect app.game.stars == before.stars and app.game.notebook == before.notebook
+      } else if not before.is_solved() {
+        tries += 1
+      }
+    }
+
+    expect app.game.tries == tries
+  }
+}
