@@ -13,10 +13,13 @@ None.
    tastes explain all of it.
 7. Every number that the game shows is the true one, in full, however many tries have been made.
    No count is rounded or capped, and tries aren't limited.
-8. A season that an earlier version saved opens with the same notebook.
+8. A season that an earlier version saved opens with the same tries, stars and notebook, even where
+   it counted repeats.
 9. The cats' tastes are a secret until the season is over. The forecast, the notebook and the screens
    follow from what the player has seen, guessed and planned, and from nothing else.
 10. The cats find in each cell just what the player put there.
+11. Until a day is solved, each new plan that the player opens with costs exactly one try, and a plan
+    that has been tried that day costs none.
 
 ## Other rules that a player would notice
 - A cell holds one supply and one guest. A supply lasts for its own hour, and every try starts with
@@ -32,6 +35,9 @@ None.
 - A day is dealt so that it's very likely to need its supplies, but that isn't guaranteed. The first
   day needs none in about 3 cafés in 100.
 - A day may be played again, as often as the player likes.
+- Two plans are the same when every cell has the same supply and the same guest. A repeat is told as
+  usual, and leaves the tries, the stars and the notebook as they were.
+- A day's plans are remembered in its file, and each new day starts with none.
 - Once a day is solved, more tries are free, and still add to the notebook.
 - The notebook skips a choice that it already has, and a nap's length if the meal was at 15:00 or
   later.

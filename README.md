@@ -25,7 +25,8 @@ It needs a UTF-8 terminal of at least 80 by 24.
     tmp/main season.cats    # saves as you play, and carries on if the file is there
     tmp/main --seed 1       # café no. 1, which is the one above
 
-The game opens with its rules, and `?` shows them again.
+The game opens with its rules, and `?` shows them again. Fewer tries earn more stars, and only a new
+plan counts as a try. Opening with one that you've already tried that day is free.
 
 | Key | What it does |
 |-|-|

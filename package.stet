@@ -8,3 +8,5 @@ limits src/main.stet
   // The café's number is public, so a screen could work the secrets out again from it.
   only src/game may use src/season.deal_tastes, src/dealer.deal_day
   only src/main, src/record may use src/game.Game.new
+  // This charges for a repeat, which is only right for one in an older file.
+  only src/game, src/record may use src/game.Game.open_as_new

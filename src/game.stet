@@ -25,6 +25,8 @@ pub type Game {
   pub readonly number: DayNumber = 1,
   puzzle: Puzzle,
   pub readonly plan: Plan = Plan {},
+  // The plans that the café has opened with today.
+  pub readonly tried: List<Plan> = [],
   pub readonly tries: Size = 0,
   pub readonly had_help: Bool = false,
   // The stars for each day that has been solved.
@@ -45,7 +47,7 @@ pub type Game {
   // The real tastes explain everything in the notebook.
   claim every sighting in @notebook.sightings { sighting.fits(@tastes[Int(sighting.cat)]) }
   // Only opening the café writes in it, and nothing is rubbed out.
-  claim every method except [open] { @notebook.sightings == old @notebook.sightings }
+  claim every method except [open, open_as_new] { @notebook.sightings == old @notebook.sightings }
   claim every method { (old @notebook.sightings).is_prefix_of(@notebook.sightings) }
   // Only the player writes guesses.
   claim every method except [set_guess] { @notebook.guesses == old @notebook.guesses }
@@ -54,7 +56,7 @@ pub type Game {
   claim @number - 1 <= @stars.size <= @number and (@stars.size == day_count or not @is_over)
   claim every earned in @stars { 0 <= earned <= 3 }
   // Stars are only earned by opening the café, and are never taken back.
-  claim every method except [open] { @stars == old @stars }
+  claim every method except [open, open_as_new] { @stars == old @stars }
   claim every method { (old @stars).is_prefix_of(@stars) and @number >= old @number }
   // Until the next day, the puzzle stays the same, and no try and no help is forgotten.
   claim every method {
@@ -123,13 +125,23 @@ pub fn Game.forecast(self) -> List<Seating> {
   run_day(copy @notebook.guesses[..@cats().size], @puzzle.day.lay_out(@plan))
 }
 
-// Runs the plan, and returns where the cats were at each hour. The player can go on experimenting
-// once the day is solved, and that doesn't change its stars.
+// Whether the plan in the table has been tried today, in whatever order it was filled in.
+pub fn Game.is_repeat(self) -> Bool { @tried.has(@plan) }
+
+// Runs the plan, and returns where the cats were at each hour. A repeat shows nothing new, so it
+// isn't a move.
 pub fn Game.open(edit self) -> List<Seating> {
+  if @is_repeat() { run_day(@puzzle.tastes, @puzzle.day.lay_out(@plan)) } else { @open_as_new() }
+}
+
+// Runs the plan as a move, whether or not it's a repeat. The player can go on experimenting once
+// the day is solved, and that doesn't change its stars.
+pub fn Game.open_as_new(edit self) -> List<Seating> {
   // What the player watches is what the real cats do with the player's plan.
   claim result == run_day(@puzzle.tastes, @puzzle.day.lay_out(@plan))
   claim identical(self, Game {
     ..old self,
+    tried: @tried,
     tries: @tries,
     stars: @stars,
     notebook: @notebook,
@@ -166,6 +178,7 @@ pub fn Game.open(edit self) -> List<Seating> {
     == after_hours(old @notebook.sightings, @number, @day().lay_out(@plan), result, hour_count)
 
   @moves.push(:open(@plan))
+  @tried.push(@plan)
   layout = @puzzle.day.lay_out(@plan)
   hours = run_day(@puzzle.tastes, layout)
   for hour in 0..hour_count {
@@ -267,7 +280,7 @@ pub fn Game.next_day(edit self) {
 
   @number += 1
   @puzzle = puzzle_for(@seed, @number, @tastes)
-  (@plan, @tries, @had_help) = (Plan {}, 0, false)
+  (@plan, @tried, @tries, @had_help) = (Plan {}, [], 0, false)
 }
 
 // The cats keep their secrets until the season is over.

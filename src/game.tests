@@ -23,7 +23,11 @@ test "a whole season can be played, and only then are the tastes shown" {
 
 fn stars_after(failed_tries: Int) -> List<Int> {
   var game = Game.new(1)
-  for _ in 0..failed_tries { _ = game.open() }
+  for hour in 0..failed_tries {
+    game.set_plan(Plan { supplies: Map.of_pairs([(Cell { spot: :window, hour }, :cushion)]) })
+    _ = game.open()
+  }
+
   game.solve_unaided()
   game.stars
 }

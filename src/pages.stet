@@ -11,8 +11,9 @@ const banner = [`  /\_/\   `, ` ( -.- )z `, ` (")_(")~ `]
 
 const welcome = [
   "You run a cat café in Taipei, and each guest has a wish. Seat the guests and set out supplies, "
-    + "then open up and see where the cats settle. Try a day as often as you like. Up to two tries "
-    + "earn three stars, up to four earn two, and any more earn one.",
+    + "then open up and see where the cats settle. Try a day as often as you like. Only a new "
+    + "plan counts as a try. Up to two tries earn three stars, up to four earn two, and any more "
+    + "earn one.",
   "Each hour the cats choose in order of seniority: Ah-Ma, Oolong, Taro, Mochi, Boba. A spot holds "
     + "one cat, and the loft holds all who find nothing they want.",
   "Each cat loves three of these, in its own order: sun, cushion, fish, cream and a guest's lap. "

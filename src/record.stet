@@ -33,7 +33,9 @@ fn replay(record: Record) -> Game {
     match move {
       :open(plan) => {
         game.set_plan(plan)
-        _ = game.open()
+
+        // Play no longer saves a repeat. Those in older files were counted, and have to stay so.
+        _ = game.open_as_new()
       }
       :ask_owner => game.ask_owner()
       :next_day => game.next_day()

@@ -464,6 +464,10 @@ test "the help has two pages, and leads back to the table" {
   expect player.press("x").contains("Keys and symbols") and player.press("x").contains("Day 1")
 }
 
+test "the rules say what counts as a try" {
+  expect first_day().press("?").contains("Only a new plan counts as a try.")
+}
+
 test "quitting and asking the owner both need a y" {
   var player = first_day()
   expect player.press("q").contains("Quit?") and not player.press("n").contains("Quit?")
