@@ -37,6 +37,8 @@ None.
 - A day may be played again, as often as the player likes.
 - Two plans are the same when every cell has the same supply and the same guest. A repeat is told as
   usual, and leaves the tries, the stars and the notebook as they were.
+- The line under the table says that a plan was tried before, even once the day is solved. It shows
+  during the telling, and afterward unless the plan is changed or the forecast is on.
 - A day's plans are remembered in its file, and each new day starts with none.
 - Once a day is solved, more tries are free, and still add to the notebook.
 - The notebook skips a choice that it already has, and a nap's length if the meal was at 15:00 or

@@ -16,7 +16,7 @@ pub type Screen = rules | keys | planning | watching(Turn) | notebook
 pub type Question = ask_owner | quit | quit_unsaved
 
 // A plan, and where the cats were at each hour.
-pub data Outcome { plan: Plan, hours: List<Seating> }
+pub data Outcome { plan: Plan, hours: List<Seating>, was_repeat: Bool = false }
 
 pub fn Outcome.pleases(self, request: Request) -> Bool { @plan.pleases(request, @hours) }
 
@@ -146,7 +146,8 @@ pub fn App.shown_outcome(self) -> Outcome? {
 }
 
 pub fn App.open(edit self) {
-  @last_try = Outcome { hours: @game.open(), plan: @game.plan }
+  was_repeat = @game.is_repeat()
+  @last_try = Outcome { hours: @game.open(), plan: @game.plan, was_repeat }
   @shows_forecast = false
   @screen = :watching(story.first_turn)
 }

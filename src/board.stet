@@ -12,6 +12,7 @@ import ./words
 const cell_width = 10
 const stars_column = 74
 const loft_row = 14
+const repeat_row = 15
 const supplies_row = 16
 const guests_row = 17
 const message_row = 21
@@ -37,6 +38,7 @@ pub fn draw_planning(edit page: Frame, app: App) {
     }
 
     draw_verdicts(edit page, app.game, outcome, is_faded, hour_count)
+    if not is_faded { draw_repeat_notice(edit page, outcome) }
   }
 
   draw_stars(edit page, app.game.stars.sum())
@@ -76,6 +78,7 @@ pub fn draw_watching(edit page: Frame, game: Game, outcome: Outcome, turn: Turn)
 
   page.put(column_of(turn.hour) + 1, 1, " {clock_time(turn.hour)} ", over(paint.highlight, strong))
   draw_verdicts(edit page, game, outcome, is_faded: false, hours_past: turn.hour)
+  draw_repeat_notice(edit page, outcome)
   page.put(1, message_row, turn.tell(outcome.hours), paint.coat(turn.cat))
   paint.put_keys(edit page, [("Space", "next cat"), ("Enter", "skip to closing time")])
 }
@@ -231,6 +234,12 @@ fn draw_verdicts(edit page: Frame, game: Game, outcome: Outcome, is_faded: Bool,
       background = ground(game, Cell { ..cell, hour: end - 1 })
       page.put(column_of(end - 1) + 9, row_of(cell.spot), mark, over(background, style))
     }
+  }
+}
+
+fn draw_repeat_notice(edit page: Frame, outcome: Outcome) {
+  if outcome.was_repeat {
+    page.put(1, repeat_row, "This plan was tried before, and cost nothing.", gold)
   }
 }
 

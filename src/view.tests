@@ -202,6 +202,8 @@ test "a plan that's keyed in again in another order costs nothing" {
   expect shows(player.press("Xfhhc\r\r"), "1 try")
 }
 
+const repeat_notice = "This plan was tried before, and cost nothing."
+
 test "an earlier plan of the day is told again for nothing, but moving its guest makes it new" {
   var player = first_day()
   _ = player.press("cjh1\r\r")
@@ -211,11 +213,25 @@ test "an earlier plan of the day is told again for nothing, but moving its guest
   notebook = copy player.app.game.notebook
   expect player.press("1klc\r").contains("11:00  Ah-Ma pads over to the window.")
   again = player.press("\r")
-  expect shows(again, "2 tries") and again.contains("Wang✗")
+  expect shows(again, "2 tries") and again.contains("Wang✗") and shows(again, repeat_notice)
   expect watched(player.app).hours == first_time and player.app.game.notebook == notebook
   expect_table_of_last_try(again, player.app)
 
   expect shows(player.press("jjh1\r\r"), "3 tries")
+}
+
+test "a repeat is pointed out while it's told, and for as long as the table shows it" {
+  var player = first_day()
+  expect not shows(player.press("{each("c", winning_keys)}\r"), repeat_notice)
+  first_time = player.press("\r")
+  expect not shows(first_time, repeat_notice)
+
+  expect shows(player.press("\r"), repeat_notice)
+  again = player.press("\r")
+  expect shows(again, repeat_notice) and again.replace(" {repeat_notice}", "") == first_time
+
+  // These are a forecast, a changed plan, and a new plan that's being told.
+  expect not shows(player.press(each("\t", "m", "m\r")), repeat_notice)
 }
 
 test "yesterday's plan is a new one today" {
@@ -616,6 +632,7 @@ test "until a day is solved, each different table is one try" (steps: Steps) {
       is_repeat = tables.has(cells_of(app.game))
       tables.push(cells_of(app.game))
       type_keys(edit app, "\r\r")
+      expect watched(app).was_repeat == is_repeat
       if is_repeat {
         expect app.game.stars == before.stars and app.game.notebook == before.notebook
       } else if not before.is_solved() {
