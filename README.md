@@ -85,8 +85,12 @@ plan counts as a try. Opening with one that you've already tried that day is fre
   when free" counts, are exact.
 
 **Stars**
-- Every try counts until the day is solved, which is when a try grants every wish. That earns three
-  stars within two tries, two within four and otherwise one, or none if the owner was asked.
+- Until the day is solved, each new plan that you open with costs exactly one try. A plan with the
+  same supply and guest in every cell as one that you've tried that day is told as usual, and
+  changes nothing. Each day starts with no plan tried. That a saved season remembers them is only
+  tested.
+- The day is solved when a plan that you open with grants every wish. That earns three stars within
+  two tries, two within four and otherwise one, or none if the owner was asked.
 - Stars are never taken back, and no day is skipped or scored twice.
 
 **The secret**
@@ -117,7 +121,7 @@ plan counts as a try. Opening with one that you've already tried that day is fre
   notebook's counts and the number of tries are shown in full at every length that they can reach.
 - That the notebook's newest sightings come first, the telling of a day, and the ending's score.
 - Saving: that a season reads back as it was, that a failing disk or a second run doesn't spoil it,
-  that every screen reports a failing save, and that three seasons from the first release open with
-  the same notebooks.
+  that every screen reports a failing save, and that four seasons from earlier releases open with
+  the same tries, stars and notebooks.
 - That the game stands still while the terminal is too small.
 - That nothing panics in the rest of the interface, which is tried with random keys.

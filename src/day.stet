@@ -107,6 +107,19 @@ pub fn Plan.has_guest_at(self, request: Request, cell: Cell) -> Bool {
   @arrivals.get(request.guest) is some(arrival) and request.covers(arrival, cell)
 }
 
+// Whether every cell has the same supply and the same guest in both plans.
+pub spec fn Day.looks_the_same(self, a: Plan, b: Plan) -> Bool {
+  every cell: Cell {
+    a.supplies.get(cell) == b.supplies.get(cell)
+      and every request in @requests { a.seats(request, cell) == b.seats(request, cell) }
+  }
+}
+
+pub proof fn Day.equal_plans_look_the_same(self, a: Plan, b: Plan) {
+  require @can_seat(a), @can_seat(b)
+  claim (a == b) == @looks_the_same(a, b)
+}
+
 spec fn seat_in(layout: [Seats; hour_count], cell: Cell) -> Seat {
   layout[cell.hour][Int(cell.spot)]
 }

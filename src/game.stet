@@ -52,6 +52,24 @@ pub type Game {
   // Only the player writes guesses.
   claim every method except [set_guess] { @notebook.guesses == old @notebook.guesses }
   claim @tries <= @moves.size
+  // A plan that has been tried has nothing more to give. It's in the notebook, and if it wins, the
+  // day is solved.
+  claim every plan in @tried { @puzzle.day.allows(plan) }
+  claim every plan in @tried {
+    @notebook.tells_all_of(
+      @puzzle.day.lay_out(plan),
+      run_day(@puzzle.tastes, @puzzle.day.lay_out(plan)),
+    )
+  }
+  claim @stars.size == @number or every plan in @tried {
+    any request in @puzzle.day.requests {
+      not plan.grants(request, run_day(@puzzle.tastes, @puzzle.day.lay_out(plan)))
+    }
+  }
+  // Only opening the café adds to those plans, and only a new day forgets them.
+  claim every method except [open, open_as_new] {
+    if @number == old @number { identical(@tried, old @tried) } else { @tried == [] }
+  }
   // No day is skipped or scored twice, and the season only ends once they're all solved.
   claim @number - 1 <= @stars.size <= @number and (@stars.size == day_count or not @is_over)
   claim every earned in @stars { 0 <= earned <= 3 }
@@ -68,6 +86,7 @@ pub type Game {
 pub fn Game.new(seed: Seed) -> Game {
   claim never panics
   claim result.number == 1 and result.tries == 0 and not result.had_help and result.stars == []
+  claim result.tried == []
 
   // The player starts with no hint.
   claim result.plan == Plan {} and result.notebook.sightings == []
@@ -131,13 +150,39 @@ pub fn Game.is_repeat(self) -> Bool { @tried.has(@plan) }
 // Runs the plan, and returns where the cats were at each hour. A repeat shows nothing new, so it
 // isn't a move.
 pub fn Game.open(edit self) -> List<Seating> {
+  // What the player watches is what the real cats do with the player's plan.
+  claim result == run_day(@puzzle.tastes, @puzzle.day.lay_out(@plan))
+
+  // A plan that has been tried today costs nothing. Any other is one try, until the day is solved.
+  claim if any earlier in old @tried { @day().looks_the_same(earlier, @plan) } {
+    identical(self, old self)
+  } else {
+    identical(@tried, old @tried + [@plan])
+      and @tries == old @tries + if (old self).is_solved() { 0 } else { 1 }
+  }
+
+  // Skipping a repeat loses nothing: neither a win, nor a choice that a cat made.
+  claim @is_solved()
+    == ((old self).is_solved()
+      or every request in @day().requests { @plan.grants(request, result) })
+  claim @notebook.tells_all_of(@day().lay_out(@plan), result)
+
+  prove every earlier in @tried { (earlier == @plan) == @day().looks_the_same(earlier, @plan) } by {
+    @day().equal_plans_look_the_same(earlier, @plan)
+  }
+
+  prove every earlier in @tried {
+    if earlier == @plan { @day().lay_out(earlier) == @day().lay_out(@plan) }
+  } by {
+    same_seats(@day().lay_out(earlier), @day().lay_out(@plan))
+  }
+
   if @is_repeat() { run_day(@puzzle.tastes, @puzzle.day.lay_out(@plan)) } else { @open_as_new() }
 }
 
 // Runs the plan as a move, whether or not it's a repeat. The player can go on experimenting once
 // the day is solved, and that doesn't change its stars.
 pub fn Game.open_as_new(edit self) -> List<Seating> {
-  // What the player watches is what the real cats do with the player's plan.
   claim result == run_day(@puzzle.tastes, @puzzle.day.lay_out(@plan))
   claim identical(self, Game {
     ..old self,
@@ -149,6 +194,7 @@ pub fn Game.open_as_new(edit self) -> List<Seating> {
   })
 
   claim identical(@moves, old @moves + [:open(@plan)])
+  claim identical(@tried, old @tried + [@plan])
 
   // Each try counts until the day is solved, which is when every guest gets their wish.
   claim @tries == old @tries + if (old self).is_solved() { 0 } else { 1 }
@@ -165,20 +211,13 @@ pub fn Game.open_as_new(edit self) -> List<Seating> {
   }
 
   // Every choice that a cat made is there, from today or from an earlier time that it made it.
-  claim every hour: Hour {
-    every cat: Cat {
-      if result[hour].is_awake(Int(cat)) {
-        any seen in @notebook.sightings { seen.tells_of(cat, hour, @day().lay_out(@plan), result) }
-      }
-    }
-  }
+  claim @notebook.tells_all_of(@day().lay_out(@plan), result)
 
   claim @notebook.guesses == old @notebook.guesses
   claim @notebook.sightings
     == after_hours(old @notebook.sightings, @number, @day().lay_out(@plan), result, hour_count)
 
   @moves.push(:open(@plan))
-  @tried.push(@plan)
   layout = @puzzle.day.lay_out(@plan)
   hours = run_day(@puzzle.tastes, layout)
   for hour in 0..hour_count {
@@ -231,6 +270,7 @@ pub fn Game.open_as_new(edit self) -> List<Seating> {
     if @puzzle.day.is_solved_by(@plan, @puzzle.tastes) { @stars.push(stars_for(@tries, @had_help)) }
   }
 
+  @tried.push(@plan)
   hours
 }
 

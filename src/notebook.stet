@@ -114,6 +114,17 @@ pub spec fn Notebook.knows(self, sighting: Sighting) -> Bool {
   any seen in @sightings { sighting.adds_nothing_to(seen) }
 }
 
+// Whether the notebook has every choice that a cat made in these hours.
+pub spec fn Notebook.tells_all_of(self, layout: [Seats; hour_count], hours: [Seating]) -> Bool {
+  hours.size == hour_count and every hour: Hour {
+    every cat: Cat {
+      if hours[hour].is_awake(Int(cat)) {
+        any seen in @sightings { seen.tells_of(cat, hour, layout, hours) }
+      }
+    }
+  }
+}
+
 pub fn Notebook.new() -> Notebook { Notebook {} }
 
 // Writes down the choice of each cat that was awake, unless it's one that the notebook has already.

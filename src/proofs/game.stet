@@ -7,6 +7,7 @@ pub spec fn Game.looks_like(self, other: Game) -> Bool {
     and @number == other.number
     and identical(@puzzle.day, other.puzzle.day)
     and identical(@plan, other.plan)
+    and identical(@tried, other.tried)
     and @tries == other.tries
     and @had_help == other.had_help
     and @stars == other.stars
