@@ -1,13 +1,17 @@
 // These tests run the real main on a simulated machine, so waiting takes no time.
+import bytes { Bytes }
 import sockets { FakeSignals }
 import system { FakeEnv, FakeLog, FakeStdin, FakeStdout }
 import tasks
 import unix { FakeTerminal }
 import extra/tui
 import server/scenarios {
-  HostProcess, becomes_true, read_file, read_file_bytes, remove_file, run_command, set_disk_fault,
-  start_command, write_file,
+  CommandResult, HostProcess, becomes_true, read_file, read_file_bytes, remove_file, run_command,
+  set_disk_fault, start_command, write_file,
 }
+import ./cafe { Cell, Supply, cat_count }
+import ./game { Move }
+import ./taste { Taste }
 
 fn screen(program: HostProcess) -> Text {
   var pane = tui.Pane.new(80, 24, 0)
@@ -224,6 +228,35 @@ test "it says why it can't start" with scenarios {
     )
     ended = run_command(arguments)
     expect ended.exit_code == code and ended.stderr.contains(reason)
+  })
+}
+
+test "a start with no terminal leaves no new file" with scenarios {
+  scenarios.run(main, autostart: false, () => {
+    stderr = "cats: can't use the terminal: there's no terminal to read keys from or to draw on\n"
+    expect run_command("new.cats") == CommandResult { exit_code: 1, stderr }
+    expect read_file_bytes("new.cats") is none
+    _ = launch("new.cats --seed 2", "Café no. 2")
+  })
+}
+
+// A season that loads, but that the game would write differently, as its plan leaves out a field.
+data TerseSeason {
+  seed: Seed = 1,
+  moves: List<Move> = [],
+  plan: TersePlan = TersePlan {},
+  guesses: [Taste; cat_count] = [Taste {}; cat_count],
+}
+
+data TersePlan { supplies: Map<Cell, Supply> = Map() }
+TerseSeason is Bytes
+
+test "a start with no terminal leaves a season's file as it was" with scenarios {
+  scenarios.run(main, autostart: false, () => {
+    season = each(copy season_with_repeats, bytes.encode(TerseSeason {}))
+    write_file("season", season)
+    expect run_command("season").stderr.contains("can't use the terminal")
+    expect read_file_bytes("season") == season
   })
 }
 
