@@ -119,6 +119,9 @@ fn run_on_screen(edit state: State) -> ui.Ending {
 }
 
 fn play(options: Options) -> ui.Ending {
+  // A run that never gets as far as play saves nothing.
+  claim ui.run called or SaveFile.save never called
+
   var state = start(options)
 
   // A new file that can't be written is reported before there's anything to lose.

@@ -6,8 +6,8 @@ import tasks
 import unix { FakeTerminal }
 import extra/tui
 import server/scenarios {
-  CommandResult, HostProcess, becomes_true, read_file, read_file_bytes, remove_file, run_command,
-  set_disk_fault, start_command, write_file,
+  CommandResult, DiskFault, HostProcess, becomes_true, main_host, read_file, read_file_bytes,
+  remove_file, run_command, set_disk_fault, start_command, write_file,
 }
 import ./cafe { Cell, Supply, cat_count }
 import ./game { Move }
@@ -257,6 +257,36 @@ test "a start with no terminal leaves a season's file as it was" with scenarios 
     write_file("season", season)
     expect run_command("season").stderr.contains("can't use the terminal")
     expect read_file_bytes("season") == season
+  })
+}
+
+fn all_files() -> Map<Text, List<u8>> { main_host().edit_disk(disk => copy disk.files) }
+
+test "whatever stops a start, it makes no file and changes none" with scenarios {
+  scenarios.run(main, autostart: false, () => {
+    held: List<u8>? = each(none, copy season_with_repeats, bytes.encode(TerseSeason {}), [0])
+    if held is some(contents) { write_file("season", contents) }
+    before = all_files()
+
+    fault: DiskFault = each(:ok, :full, :error, :error_after(each(1..=3)))
+    set_disk_fault(fault, optional: true)
+    has_terminal = each(true, false)
+    program = start_command("season --seed {each(1, 2)}", has_terminal: has_terminal)
+    if program.wait_for_exit(100ms) is some(code) {
+      expect code == 1 and all_files() == before
+    } else {
+      expect screen(program).contains(if held is none { "You run a cat café" } else { "Day 1" })
+    }
+  })
+}
+
+test "a new file that can't be written is reported before play begins" with scenarios {
+  scenarios.run(main, autostart: false, () => {
+    (file, fault) = each(("missing/season", DiskFault.ok), ("season", :full), ("season", :error))
+    set_disk_fault(fault)
+    program = start_command(file, has_terminal: true)
+    expect program.wait_for_exit(100ms) == 1 and program.stderr().contains("can't save")
+    expect not program.terminal_output().contains("You run a cat café")
   })
 }
 
