@@ -20,6 +20,7 @@ None.
 10. The cats find in each cell just what the player put there.
 11. Until a day is solved, each new plan that the player opens with costs exactly one try, and a plan
     that has been tried that day costs none.
+12. A start that fails makes no file and changes none.
 
 ## Other rules that a player would notice
 - A cell holds one supply and one guest. A supply lasts for its own hour, and every try starts with
@@ -48,6 +49,8 @@ None.
 - The table's heading leaves out the game's name if the number of tries needs the room.
 - While the terminal is too small, the game is paused and its keys do nothing. Ctrl-C still quits.
 - The game saves only when it's given a FILE.
+- A new FILE is made as play begins. One that can't be written is reported first, even if there's no
+  terminal.
 - A season's file is written within half a second of a change. A resumed game doesn't show its last
   try in the table, though the notebook has it.
 - `q` saves the season and quits. It asks first only if there's no file, or the save fails. At the

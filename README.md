@@ -108,7 +108,9 @@ plan counts as a try. Opening with one that you've already tried that day is fre
 - The café's number decides the tastes, so anyone with this code can work them out. The limits in
   package.stet keep the screens from dealing them again.
 
-**Quitting**
+**Starting and quitting**
+- A run saves the season only if it gets as far as play. That a start that fails leaves every file
+  as it was, though it tries out whether it could save, is only tested.
 - `q` ends a season in play only straight after a save that succeeded, or once the player has
   answered "Quit?" with `y`. That such a save leaves the season in the file is only tested.
 

@@ -103,6 +103,8 @@ fn run_on_screen(edit state: State) -> ui.Ending {
   claim never uses Game.next_day except [view.handle_key]
 
   (ending, received) = terminal.full_screen(time_to_stop, screen => with ScreenIo = screen.io() {
+    // Nothing can stop play now, so the file can be made. If that fails, the screen says so.
+    state.save() catch _ {}
     options = ui.Options { uses_mouse: false, uses_alt: false }
     ui.run(edit state, options, (edit draft, edit provider) => with ui.View = edit provider {
       view.show(edit draft.app)
@@ -125,7 +127,12 @@ fn play(options: Options) -> ui.Ending {
   var state = start(options)
 
   // A new file that can't be written is reported before there's anything to lose.
-  state.save()
+  if state.file is some(file) {
+    file.rehearse(record.encode(state.app.game)) catch e {
+      fail Failure { message: "can't save: {e}" }
+    }
+  }
+
   ending = run_on_screen(edit state)
   state.save()
   ending

@@ -1,4 +1,5 @@
 // The file that a season is kept in.
+import file_changes
 import io
 
 pub type ChangedElsewhere {}
@@ -19,6 +20,20 @@ pub fn open(path: Path) -> (SaveFile, List<u8>?) {
 
 fn contents_of(path: Path) -> List<u8>? {
   io.read(path) catch io.Error { reason: :missing, .. } { none }
+}
+
+type Rehearsed {}
+
+// Fails if the bytes need saving and can't be written, but leaves every file as it is.
+pub fn SaveFile.rehearse(self, encoded: List<u8>) {
+  if @ours.has(encoded) { return }
+  file_changes.save_by_writer(@path, f: (edit draft) => {
+    draft.add(encoded)
+    draft.sync()
+
+    // This drops the draft, where returning would put it in the file's place.
+    fail Rehearsed {}
+  }) catch Rehearsed(_) {}
 }
 
 // Writes the bytes unless the file has them. This won't overwrite what another run has saved.
