@@ -1,5 +1,7 @@
 // These tests run the real main on a simulated machine, so waiting takes no time.
 import bytes { Bytes }
+import file_details
+import io
 import sockets { FakeSignals }
 import system { FakeEnv, FakeLog, FakeStdin, FakeStdout }
 import tasks
@@ -214,6 +216,41 @@ test "a file that isn't a season is left alone" with scenarios {
     ended = run_command("diary")
     expect ended.exit_code == 1 and ended.stderr.contains("doesn't hold a season")
     expect read_file("diary") == "Dear diary"
+  })
+}
+
+const not_a_file = "it's a pipe, a socket or a device that can't be used here"
+
+test "a named pipe is refused at once, and left alone" with scenarios {
+  scenarios.run(main, autostart: false, () => {
+    main_host().run_function(() => file_details.make_pipe("pipe", 0o600))
+    program = start_command("pipe", has_terminal: true)
+    expect program.wait_for_exit(100ms) == 1
+    expect program.stderr() == "cats: can't load: \"pipe\": {not_a_file}\n"
+    expect main_host().run_function(() => io.stat("pipe")?.kind) == :pipe
+  })
+}
+
+test "a pipe that takes the file's place during play is reported" with scenarios {
+  scenarios.run(main, autostart: false, () => {
+    program = launch("season --seed 1", "Café no. 1")
+    remove_file("season")
+    main_host().run_function(() => file_details.make_pipe("season", 0o600))
+    press(program, "", "can't save: {not_a_file}")
+  })
+}
+
+test "a season carries on through a link to its file, and is saved there" with scenarios {
+  scenarios.run(main, autostart: false, () => {
+    first = launch("season --seed 1", "Café no. 1")
+    press(first, "  cjh1\r\rq", "")
+    expect first.wait_for_exit(1s) == 0
+    main_host().run_function(() => file_details.make_symlink("season", "link"))
+
+    second = launch("link", "· 1 try")
+    press(second, "X\r\rq", "")
+    expect second.wait_for_exit(1s) == 0
+    _ = launch("season", "· 2 tries")
   })
 }
 
