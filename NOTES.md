@@ -49,8 +49,11 @@ None.
 - The table's heading leaves out the game's name if the number of tries needs the room.
 - While the terminal is too small, the game is paused and its keys do nothing. Ctrl-C still quits.
 - The game saves only when it's given a FILE.
-- A new FILE is made as play begins. One that can't be written is reported first, even if there's no
-  terminal.
+- A new FILE is made as play begins. One that can't be written is reported first, even if there's
+  no terminal.
+- FILE has to be an ordinary file, or a link to one. A folder, a pipe or a device is refused at
+  once, with one line on standard error and exit 1. One that takes its place during play makes
+  saving fail.
 - A season's file is written within half a second of a change. A resumed game doesn't show its last
   try in the table, though the notebook has it.
 - `q` saves the season and quits. It asks first only if there's no file, or the save fails. At the

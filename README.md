@@ -125,5 +125,6 @@ plan counts as a try. Opening with one that you've already tried that day is fre
 - Saving: that a season reads back as it was, that a failing disk or a second run doesn't spoil it,
   that every screen reports a failing save, and that four seasons from earlier releases open with
   the same tries, stars and notebooks.
+- That a FILE that isn't an ordinary file, or a link to one, is refused at once.
 - That the game stands still while the terminal is too small.
 - That nothing panics in the rest of the interface, which is tried with random keys.

@@ -1,5 +1,6 @@
 // The file that a season is kept in.
 import file_changes
+import file_details
 import io
 
 pub type ChangedElsewhere {}
@@ -18,8 +19,14 @@ pub fn open(path: Path) -> (SaveFile, List<u8>?) {
   (SaveFile { path, ours: [contents] }, contents)
 }
 
+// This refuses a pipe or a device, since reading one might never end.
 fn contents_of(path: Path) -> List<u8>? {
-  io.read(path) catch io.Error { reason: :missing, .. } { none }
+  file_details.open_regular_file(path).read_all() catch e {
+    if e.reason is :missing { return none }
+
+    // This names it as the player did, where the library would call a folder "./folder".
+    fail io.error(path, e.reason)
+  }
 }
 
 type Rehearsed {}

@@ -11,7 +11,7 @@ for file in pipe link /dev/zero /dev/null folder; do
   code=0
   timeout 5 "$PROGRAM" "$file" </dev/null >output 2>errors || code=$?
   if [ "$code" != 1 ] || [ -s output ] || [ "$(wc -l <errors)" != 1 ] ||
-    ! grep -q "^cats: can't load: " errors; then
+    ! grep -q "^cats: can't load: \"$file\": " errors; then
     echo "$file: it exited with $code, and said: $(cat output errors)"
     exit 1
   fi
