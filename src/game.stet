@@ -152,12 +152,21 @@ pub fn Game.is_repeat(self) -> Bool { @tried.has(@plan) }
 pub fn Game.open(edit self) -> List<Seating> {
   // What the player watches is what the real cats do with the player's plan.
   claim result == run_day(@puzzle.tastes, @puzzle.day.lay_out(@plan))
+  claim identical(self, Game {
+    ..old self,
+    tried: @tried,
+    tries: @tries,
+    stars: @stars,
+    notebook: @notebook,
+    moves: @moves,
+  })
 
   // A plan that has been tried today costs nothing. Any other is one try, until the day is solved.
   claim if any earlier in old @tried { @day().looks_the_same(earlier, @plan) } {
     identical(self, old self)
   } else {
     identical(@tried, old @tried + [@plan])
+      and identical(@moves, old @moves + [:open(@plan)])
       and @tries == old @tries + if (old self).is_solved() { 0 } else { 1 }
   }
 
@@ -166,6 +175,17 @@ pub fn Game.open(edit self) -> List<Seating> {
     == ((old self).is_solved()
       or every request in @day().requests { @plan.grants(request, result) })
   claim @notebook.tells_all_of(@day().lay_out(@plan), result)
+
+  // A win earns the promised stars, and the notebook gains only what happened.
+  claim if @is_solved() and not (old self).is_solved() {
+    @stars == old @stars + [promised_stars(@tries, @had_help)]
+  } else {
+    @stars == old @stars
+  }
+
+  claim every seen in @notebook.sightings[old @notebook.sightings.size..] {
+    seen.day == @number and seen.is_true_of(@day().lay_out(@plan), result)
+  }
 
   prove every earlier in @tried { (earlier == @plan) == @day().looks_the_same(earlier, @plan) } by {
     @day().equal_plans_look_the_same(earlier, @plan)

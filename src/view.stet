@@ -6,7 +6,7 @@ import ./board
 import ./cafe { Cell, Supply, hour_count, spot_count }
 import ./day { Plan }
 import ./game { Game }
-import ./guests { Guest }
+import ./guests { Guest, Request }
 import ./notebook_page
 import ./pages
 import ./paint { page_columns, page_rows }

@@ -57,6 +57,24 @@ table guest_key(index: Size) -> Char {
   _ => '4'
 }
 
+// This stands apart from the loop below, whose proof would otherwise search through every key.
+fn key_in_guest(edit app: App, index: Size, request: Request, arrival: Cell) {
+  proved require is_at_table(app), app.game.day().requests.get(index) == request
+  proved require not app.game.plan.arrivals.has(request.guest), request.fits_visit_from(arrival)
+  proved require app.game.day().has_room_for(request, arrival, app.game.plan)
+  claim is_at_table(app) and app.game.only_replans(old app.game)
+  claim identical(app.game.plan.supplies, old app.game.plan.supplies)
+  claim every guest: Guest {
+    app.game.plan.arrivals.get(guest)
+      == if guest == request.guest { arrival } else { (old app.game.plan.arrivals).get(guest) }
+  }
+
+  go_to(edit app, arrival)
+  prove app.game.day().requests.get(index) == request and index < 4
+  prove app.game.day().has_room_for(request, arrival, app.game.plan)
+  handle_key(edit app, :char(guest_key(index)))
+}
+
 fn key_in_guests(edit app: App, plan: Plan) {
   proved require is_at_table(app), app.game.day().allows(plan), app.game.plan.arrivals.is_empty()
   claim is_at_table(app) and app.game.only_replans(old app.game)
@@ -77,12 +95,9 @@ fn key_in_guests(edit app: App, plan: Plan) {
     }
 
     arrival = plan.arrivals.get(request.guest) else continue
-    go_to(edit app, arrival)
-    prove app.game.day().requests.get(index) == request and index < 4
     prove not app.game.plan.arrivals.has(request.guest)
     prove request.fits_visit_from(arrival)
-    prove app.game.day().has_room_for(request, arrival, app.game.plan)
-    handle_key(edit app, :char(guest_key(index)))
+    key_in_guest(edit app, index, request, arrival)
   }
 }
 
