@@ -14,13 +14,16 @@ None.
 7. Every number that the game shows is the true one, in full, however many tries have been made.
    No count is rounded or capped, and tries aren't limited.
 8. A season that an earlier version saved opens with the same tries, stars and notebook, even where
-   it counted repeats.
+   it counted repeats. One from before there were readings opens with none.
 9. The cats' tastes are a secret until the season is over. The forecast, the notebook and the screens
    follow from what the player has seen, guessed and planned, and from nothing else.
 10. The cats find in each cell just what the player put there.
 11. Until a day is solved, each new plan that the player opens with costs exactly one try, and a plan
     that has been tried that day costs none.
 12. A start that fails makes no file and changes none.
+13. A reading shows exactly what the sightings leave possible. It never rules out a cat's real taste,
+    and gives away nothing that the player couldn't have worked out.
+14. Each reading is charged to one day at most, and no star that has been earned is taken back.
 
 ## Other rules that a player would notice
 - A cell holds one supply and one guest. A supply lasts for its own hour, and every try starts with
@@ -46,6 +49,18 @@ None.
   later.
 - A sheet of the notebook holds twelve sightings. Counts that don't fit on one line go on to the
   next, each beside its name.
+- Any key but `y` declines the offer of a reading, and does nothing else. That includes Shift-Tab
+  and other keys with Shift or Ctrl, though Ctrl-C still quits.
+- The offer of a reading, and what `o` or `s` has to say, take the place of the notebook's keys until
+  the next key.
+- A reading lists a blank's possible entries in the order that the arrows go through them, and calls
+  having no rival "none". If the counts need three lines, that list covers what the blank means.
+- `s` writes over a wrong guess in a settled blank, and turns back to the first sheet.
+- The line under the table says that a star is owed until the day that pays is solved. It then says
+  that the reading cost a star, but only if the day earned less for it. Neither shows during the
+  telling.
+- The ending's second number counts the blanks that are wrong but still possible. It leaves out the
+  right ones, and any love or haunt that's unfilled.
 - The table's heading leaves out the game's name if the number of tries needs the room.
 - While the terminal is too small, the game is paused and its keys do nothing. Ctrl-C still quits.
 - The game saves only when it's given a FILE.
