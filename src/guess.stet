@@ -1,6 +1,6 @@
 // The blanks that the player fills in on a cat's page of the notebook.
 import ./cafe { Cat, Spot }
-import ./taste { Lure, Taste, longest_nap }
+import ./taste { Lure, NapHours, Taste, longest_nap }
 
 pub table Blank | title: Str   | meaning: Str {
   first_love    | "Loves best" | "A spot with this beats any spot without it."
@@ -12,14 +12,49 @@ pub table Blank | title: Str   | meaning: Str {
   nap           | "Naps"       | "How long it sleeps after the hour in which it eats."
 }
 
-pub fn Blank.text(self, guess: Taste) -> Text {
+// What a blank holds.
+pub type Entry = love(Lure?) | haunt(Spot?) | rival(Cat?) | shyness(Bool) | nap(NapHours)
+
+// A cat may have no rival, so that "-" is an answer, and the others aren't.
+pub fn Entry.is_unfilled(self) -> Bool { self is :love(none) | :haunt(none) }
+
+pub fn Entry.text(self) -> Text {
   match self {
-    :first_love | :second_love | :third_love => guess.loves[Int(self)]?.name else "-"
-    :haunt => guess.haunt?.title else "-"
-    :rival => guess.rival?.title else "-"
-    :shyness => if guess.is_shy { "yes" } else { "no" }
-    :nap => guess.nap_hours.with_noun("hour", "hours")
+    :love(lure) => lure?.name else "-"
+    :haunt(spot) => spot?.title else "-"
+    :rival(cat) => cat?.title else "-"
+    :shyness(is_shy) => if is_shy { "yes" } else { "no" }
+    :nap(hours) => hours.with_noun("hour", "hours")
   }
+}
+
+pub fn Blank.entry(self, guess: Taste) -> Entry {
+  match self {
+    :first_love | :second_love | :third_love => :love(guess.loves[Int(self)])
+    :haunt => :haunt(guess.haunt)
+    :rival => :rival(guess.rival)
+    :shyness => :shyness(guess.is_shy)
+    :nap => :nap(guess.nap_hours)
+  }
+}
+
+pub fn Blank.text(self, guess: Taste) -> Text { @entry(guess).text() }
+
+// Returns all that the blank can hold, on any cat's page.
+pub fn Blank.entries(self) -> List<Entry> {
+  match self {
+    :first_love | :second_love | :third_love => none_or(Lure.all).map(lure => Entry.love(lure))
+    :haunt => none_or(Spot.all).map(spot => Entry.haunt(spot))
+    :rival => none_or(Cat.all).map(cat => Entry.rival(cat))
+    :shyness => [:shyness(false), :shyness(true)]
+    :nap => [:nap(1), :nap(2)]
+  }
+}
+
+pub fn none_or<T: Copy>(choices: [T]) -> List<T?> {
+  var all: List<T?> = [none]
+  for choice in choices { all.push(choice) }
+  all
 }
 
 // Returns the guess with this blank moved `step` places through its choices.
