@@ -17,7 +17,10 @@ part proofs/game
 pub const most_stars = 3
 
 // What the player has done that can't be taken back.
-pub type Move = open(Plan) | ask_owner | next_day
+pub type Move = open(Plan) | ask_owner | next_day | take_reading
+
+// What a reading costs.
+pub type Price = star_off(DayNumber) | free
 
 pub type Game {
   pub readonly seed: Seed,
@@ -31,6 +34,8 @@ pub type Game {
   pub readonly had_help: Bool = false,
   // The stars for each day that has been solved.
   pub readonly stars: List<Int> = [],
+  // The price of the reading that's on, if one is.
+  pub readonly reading: Price? = none,
   pub readonly notebook: Notebook,
   pub readonly moves: List<Move> = [],
   pub readonly is_over: Bool = false,
@@ -107,6 +112,9 @@ pub fn Game.cats(self) -> [Cat] { Cat.all[..level_of(@number).cats] }
 
 pub fn Game.is_solved(self) -> Bool { @stars.size == @number }
 
+// Whether a reading's day has yet to be solved.
+pub fn Game.owes_star(self) -> Bool { @reading is some(:star_off(day)) and @stars.size < day }
+
 // Whether nothing but the plan has changed.
 pub spec fn Game.only_replans(self, before: Game) -> Bool {
   identical(self, Game { ..before, plan: @plan })
@@ -178,7 +186,7 @@ pub fn Game.open(edit self) -> List<Seating> {
 
   // A win earns the promised stars, and the notebook gains only what happened.
   claim if @is_solved() and not (old self).is_solved() {
-    @stars == old @stars + [promised_stars(@tries, @had_help)]
+    @stars == old @stars + [promised_stars(@tries, @had_help, (old self).owes_star())]
   } else {
     @stars == old @stars
   }
@@ -220,7 +228,7 @@ pub fn Game.open_as_new(edit self) -> List<Seating> {
   claim @tries == old @tries + if (old self).is_solved() { 0 } else { 1 }
   claim if not (old self).is_solved()
       and every request in @day().requests { @plan.grants(request, result) } {
-    @stars == old @stars + [promised_stars(@tries, @had_help)]
+    @stars == old @stars + [promised_stars(@tries, @had_help, (old self).owes_star())]
   } else {
     @stars == old @stars
   }
@@ -287,7 +295,12 @@ pub fn Game.open_as_new(edit self) -> List<Seating> {
 
   if not @is_solved() {
     @tries += 1
-    if @puzzle.day.is_solved_by(@plan, @puzzle.tastes) { @stars.push(stars_for(@tries, @had_help)) }
+    if @puzzle.day.is_solved_by(@plan, @puzzle.tastes) {
+      earned = stars_for(@tries, @had_help)
+
+      // A reading never takes a day's last star.
+      @stars.push(if @owes_star() and earned > 1 { earned - 1 } else { earned })
+    }
   }
 
   @tried.push(@plan)
@@ -295,8 +308,13 @@ pub fn Game.open_as_new(edit self) -> List<Seating> {
 }
 
 // As the help screen puts it.
-pub spec fn promised_stars(tries: Int, had_help: Bool) -> Int {
-  if had_help { 0 } else if tries <= 2 { 3 } else if tries <= 4 { 2 } else { 1 }
+pub spec fn promised_stars(tries: Int, had_help: Bool, owes_star: Bool) -> Int {
+  if had_help { return 0 }
+  if owes_star {
+    return if tries <= 2 { 2 } else { 1 }
+  }
+
+  if tries <= 2 { 3 } else if tries <= 4 { 2 } else { 1 }
 }
 
 // Two tries cost nothing, since the first is partly an experiment.
@@ -316,6 +334,18 @@ pub fn Game.ask_owner(edit self) {
   @moves.push(:ask_owner)
   @plan = @puzzle.solution
   @had_help = true
+}
+
+// Returns what a reading would cost now. The next day to be solved pays, if there is one.
+pub fn Game.reading_price(self) -> Price {
+  if @stars.size < day_count { :star_off(@stars.size + 1) } else { :free }
+}
+
+// Starts a reading, unless one is on already.
+pub fn Game.take_reading(edit self) {
+  if @reading is not none { return }
+  @moves.push(:take_reading)
+  @reading = @reading_price()
 }
 
 pub type NotSolved {}
@@ -338,6 +368,7 @@ pub fn Game.next_day(edit self) {
     return
   }
 
+  if @reading == :star_off(@number) { @reading = none }
   @number += 1
   @puzzle = puzzle_for(@seed, @number, @tastes)
   (@plan, @tried, @tries, @had_help) = (Plan {}, [], 0, false)

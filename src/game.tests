@@ -21,8 +21,9 @@ test "a whole season can be played, and only then are the tastes shown" {
   expect Cat.all.all(cat => not game.notebook.page(cat).is_empty())
 }
 
-fn stars_after(failed_tries: Int) -> List<Int> {
+fn stars_after(failed_tries: Int, has_reading: Bool = false) -> List<Int> {
   var game = Game.new(1)
+  if has_reading { game.take_reading() }
   for hour in 0..failed_tries {
     game.set_plan(Plan { supplies: Map.of_pairs([(Cell { spot: :window, hour }, :cushion)]) })
     _ = game.open()
@@ -37,6 +38,67 @@ test stars_after {
   2 => [2]
   3 => [2]
   4 => [1]
+}
+
+test "a reading costs a star, but never the last one" {
+  expect [0, 1, 2, 3, 4].flat_map(failed => stars_after(failed, has_reading: true))
+    == [2, 2, 1, 1, 1]
+}
+
+type Step = take_reading | fail_a_try | solve | solve_with_help | next_day
+type Steps = List<Step> where it.size <= 24
+
+test "each reading is paid for once, and lasts until its day is left" (steps: Steps) {
+  set_time_limit(120s)
+  var game = Game.new(1), is_on = false, is_owed = false
+  for step in steps {
+    before = copy game.stars
+    match step {
+      :take_reading => {
+        game.take_reading()
+        if not is_on { (is_on, is_owed) = (true, before.size < 12) }
+      }
+      :fail_a_try => {
+        game.set_plan(Plan {})
+        _ = game.open_as_new()
+      }
+      :solve => game.solve_unaided()
+      :solve_with_help => {
+        game.ask_owner()
+        _ = game.open()
+      }
+      :next_day => {
+        if game.is_solved() and not is_owed and game.number < 12 { is_on = false }
+        game.next_day() catch _ {}
+      }
+    }
+
+    if game.stars != before {
+      by_tries = if game.tries <= 2 { 3 } else if game.tries <= 4 { 2 } else { 1 }
+      earned = if game.had_help { 0 } else if is_owed { max(by_tries - 1, 1) } else { by_tries }
+      expect game.stars == before + [earned]
+      is_owed = false
+    }
+
+    expect (game.reading is not none) == is_on and game.owes_star() == is_owed
+  }
+}
+
+test "day 12 pays for a reading until it's solved, and then one is free" {
+  var game = Game.new(1)
+  for _ in 1..day_count {
+    game.solve_unaided()
+    game.next_day()
+  }
+
+  is_early = each(true, false)
+  if is_early { game.take_reading() }
+  game.solve_unaided()
+  game.take_reading()
+  expect game.reading == if is_early { :star_off(12) } else { :free }
+  expect not game.owes_star()
+  game.next_day()
+  expect game.stars.sum() == if is_early { 35 } else { 36 }
 }
 
 test "the owner's plan works, and costs only that day's stars" {

@@ -39,6 +39,7 @@ fn replay(record: Record) -> Game {
       }
       :ask_owner => game.ask_owner()
       :next_day => game.next_day()
+      :take_reading => game.take_reading()
     }
   }
 

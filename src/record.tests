@@ -19,7 +19,15 @@ test "a season reads back as it was" {
   expect decode(encode(game)) == game
 }
 
-type Step = put(Cell, Supply) | clear | guess(Cat, Taste) | open | ask_owner | next_day
+type Step =
+  | put(Cell, Supply)
+  | clear
+  | guess(Cat, Taste)
+  | open
+  | ask_owner
+  | next_day
+  | take_reading
+
 type Steps = List<Step> where it.size <= 24
 
 test "a season reads back as it was, however it was played" (steps: Steps) {
@@ -37,6 +45,7 @@ test "a season reads back as it was, however it was played" (steps: Steps) {
       :open => _ = game.open()
       :ask_owner => game.ask_owner()
       :next_day => game.next_day() catch _ {}
+      :take_reading => game.take_reading()
     }
   }
 
@@ -55,7 +64,7 @@ test "moves that break the rules are refused" {
 
 test "moves after the season's end, which only a hand-made file has, don't change how it ended" {
   ended = played(12)
-  late = [each(Move.open(Plan {}), :open(ended.plan), :ask_owner, :next_day)]
+  late = [each(Move.open(Plan {}), :open(ended.plan), :ask_owner, :next_day, :take_reading)]
   game = with_moves(ended.moves + late) else panic("it was refused")
   expect game.stars == ended.stars and game.revealed_tastes() == ended.revealed_tastes()
 }
@@ -112,6 +121,17 @@ test "seasons that were saved when repeats counted keep their tries and stars" {
   expect score_of(first_release) == (2, List.filled(12, 0))
   expect score_of(four_a_day) == (4, List.filled(12, 0))
   expect score_of(forty_a_day) == (40, [3] + List.filled(11, 0))
+}
+
+// Day 1 was won at the first try, and day 2 begun, with the last code that had no readings.
+const day_two: [u8] = embed "golden/day-two.cats"
+
+test "seasons that were saved before readings have none, and owe nothing" {
+  set_time_limit(120s)
+  for saved in [first_release, four_a_day, repeats, day_two] {
+    game = decode(saved) else panic("it was refused")
+    expect game.reading is none and not game.owes_star()
+  }
 }
 
 // Returns a checksum of a café's days, the owner's plans and the cats' tastes.

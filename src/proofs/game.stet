@@ -11,6 +11,7 @@ pub spec fn Game.looks_like(self, other: Game) -> Bool {
     and @tries == other.tries
     and @had_help == other.had_help
     and @stars == other.stars
+    and @reading == other.reading
     and @notebook.sightings == other.notebook.sightings
     and @notebook.guesses == other.notebook.guesses
     and identical(@moves, other.moves)
