@@ -1,7 +1,7 @@
 // The state of the interface, and what the player can do to it.
 import ./cafe { Cell, Spot, Supply, hour_count, spot_count }
 import ./day { Plan }
-import ./game { Game }
+import ./game { Game, Price }
 import ./guess { Blank }
 import ./guests { Guest, Request }
 import ./notebook_page { Bookmark }
@@ -13,7 +13,7 @@ pub type Screen = rules | keys | planning | watching(Turn) | notebook
 
 // What the player is asked to confirm. If the season has a file, main answers `quit` by saving it,
 // and asks `quit_unsaved` if it can't.
-pub type Question = ask_owner | quit | quit_unsaved
+pub type Question = ask_owner | take_reading(Price) | quit | quit_unsaved
 
 // A plan, and where the cats were at each hour.
 pub data Outcome { plan: Plan, hours: List<Seating>, was_repeat: Bool = false }
@@ -185,4 +185,12 @@ pub fn App.change_guess(edit self, step: Int) {
   cat = @bookmark.cat
   @game.set_guess(cat, @bookmark.blank.turned(cat, @game.notebook.guesses[Int(cat)], step))
   @bookmark.sheet = 0
+}
+
+pub fn App.offer_reading(edit self) {
+  if @game.reading is none {
+    @question = :take_reading(@game.reading_price())
+  } else {
+    @warning = "You already have a reading."
+  }
 }

@@ -12,7 +12,7 @@ import ./words
 const cell_width = 10
 const stars_column = 74
 const loft_row = 14
-const repeat_row = 15
+const notice_row = 15
 const supplies_row = 16
 const guests_row = 17
 const message_row = 21
@@ -42,6 +42,7 @@ pub fn draw_planning(edit page: Frame, app: App) {
   }
 
   draw_stars(edit page, app.game.stars.sum())
+  draw_reading_notice(edit page, app.game)
   draw_cursor(edit page, app.cursor)
   if app.shows_forecast { page.put(1, 1, " FORECAST ", over(paint.highlight, strong)) }
   draw_message(edit page, app, shown)
@@ -239,7 +240,16 @@ fn draw_verdicts(edit page: Frame, game: Game, outcome: Outcome, is_faded: Bool,
 
 fn draw_repeat_notice(edit page: Frame, outcome: Outcome) {
   if outcome.was_repeat {
-    page.put(1, repeat_row, "This plan was tried before, and cost nothing.", gold)
+    page.put(1, notice_row, "This plan was tried before, and cost nothing.", gold)
+  }
+}
+
+// Like the stars, this isn't shown while a try is told, where it would give away a win.
+fn draw_reading_notice(edit page: Frame, game: Game) {
+  if game.owes_star() {
+    page.put(50, notice_row, "A star is owed for a reading.", gold)
+  } else if game.paid_star_today() {
+    page.put(50, notice_row, "A star went to the reading.", gold)
   }
 }
 

@@ -341,6 +341,12 @@ pub fn Game.reading_price(self) -> Price {
   if @stars.size < day_count { :star_off(@stars.size + 1) } else { :free }
 }
 
+// Whether today was solved for a star less than its tries would have earned. Asking the owner after
+// that doesn't change the answer.
+pub fn Game.paid_star_today(self) -> Bool {
+  @is_solved() and 0 < @stars[@number - 1] < stars_for(@tries, had_help: false)
+}
+
 // Starts a reading, unless one is on already.
 pub fn Game.take_reading(edit self) {
   if @reading is not none { return }

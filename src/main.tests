@@ -79,6 +79,42 @@ test "a plan that was tried before a break costs nothing after it" with scenario
   })
 }
 
+test "a reading and the star that's owed for it carry on from the file" with scenarios {
+  scenarios.run(main, autostart: false, () => {
+    first = launch("season --seed 1", "Café no. 1")
+    press(first, "  jjhh1f\r\rbo", "Day 2 will pay one star")
+    press(first, "yb", "A star is owed")
+    expect screen(first).contains("★ 3") and screen(first).contains("★★★")
+    first.type_text("q")
+    expect first.wait_for_exit(1s) == 0
+
+    second = launch("season", "A star is owed")
+    press(second, "bo", "You already have a reading.")
+    press(second, "bnbo", "You already have a reading.")
+    press(second, "b{second_day_keys}\r\r", "★ 5")
+    press(second, "n", "Day 3 of 12")
+    expect not screen(second).contains("reading")
+    press(second, "bo", "Day 3 will pay one star")
+  })
+}
+
+// Keys in a plan that wins day 2, from the table's first cell.
+const second_day_keys = "jjlf1jjlllc2"
+
+const season_on_day_two: [u8] = embed "golden/day-two.cats"
+
+test "a season that was saved before readings carries on without one" with scenarios {
+  scenarios.run(main, autostart: false, () => {
+    write_file("season", season_on_day_two)
+    program = launch("season", "Day 2 of 12")
+    expect screen(program).contains("★ 3") and not screen(program).contains("reading")
+    press(program, "b", "sun 4/5  cushion 0/0  fish 1/1  cream 0/0  lap 1/1")
+    expect screen(program).contains("[fish    ]") and screen(program).contains("explains 1 of 5.")
+    press(program, "o", "Day 2 will pay one star")
+    press(program, "nb{second_day_keys}\r\r", "★ 6")
+  })
+}
+
 test "a terminal that's made too small pauses the game, and Ctrl-C still saves" with scenarios {
   scenarios.run(main, autostart: false, () => {
     program = launch("season --seed 1", "Café no. 1")

@@ -31,7 +31,8 @@ pub fn draw(edit page: Frame, game: Game, bookmark: Bookmark) {
     ("Tab", "next cat"),
     ("←→", "blank"),
     ("↑↓", "change guess"),
-    ("Space", "more sightings"),
+    ("Space", "more"),
+    ("o", "reading"),
     ("b", "back"),
   ])
 }

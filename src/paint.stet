@@ -59,6 +59,11 @@ pub fn put_keys(edit page: Frame, keys: [(Str, Str)]) {
   }
 }
 
+// Replaces a whole row of the page.
+pub fn put_line(edit page: Frame, row: Int, text: Str, style: Style) {
+  page.put(0, row, " {text}".pad_end(page_columns), style)
+}
+
 // Writes a paragraph across the page.
 pub fn put_prose(edit page: Frame, first_row: Int, text: Str, style: Style) {
   for i, line in tui.wrap([Run { text, style }], page_columns - 2) {

@@ -10,6 +10,7 @@ import ./guests { Guest, Request }
 import ./notebook_page
 import ./pages
 import ./paint { page_columns, page_rows }
+import ./words
 
 part proofs/keys, proofs/view
 
@@ -35,7 +36,10 @@ fn play(edit app: App) {
   ui.intercept_keys(event => {
     // Keys such as Ctrl-C and Ctrl-Z are left to the library.
     :key(key, mods) = event else return false
-    if mods == :shift and key is :tab and app.screen is :notebook { app.turn_to_cat(-1) }
+    if mods != :plain and app.screen is :notebook {
+      modified_notebook_key(edit app, is_shift_tab: mods == :shift and key is :tab)
+    }
+
     if mods != :plain { return false }
     handle_key(edit app, key)
     true
@@ -75,16 +79,28 @@ fn draw_play(edit page: Frame, app: App) {
     :keys => pages.draw_keys(edit page)
     :planning => board.draw_planning(edit page, app)
     :watching(turn) => board.draw_watching(edit page, app.game, watched(app), turn)
-    :notebook => notebook_page.draw(edit page, app.game, app.bookmark)
+    :notebook => {
+      notebook_page.draw(edit page, app.game, app.bookmark)
+      draw_notebook_message(edit page, app)
+    }
   }
 
   draw_save_failure(edit page, app)
 }
 
+// The notebook has no line to spare, so this covers its keys.
+fn draw_notebook_message(edit page: Frame, app: App) {
+  if app.question is some(question) {
+    paint.put_line(edit page, page_rows - 1, words.question_text(question), paint.gold)
+  } else if not app.warning.is_empty() {
+    paint.put_line(edit page, page_rows - 1, app.warning, paint.bad)
+  }
+}
+
 // This covers the line above the keys, which no screen has anything vital on.
 fn draw_save_failure(edit page: Frame, app: App) {
   reason = app.save_failure else return
-  page.put(0, page_rows - 2, " can't save: {reason}".pad_end(page_columns), paint.bad)
+  paint.put_line(edit page, page_rows - 2, "can't save: {reason}", paint.bad)
 }
 
 fn handle_key(edit app: App, key: Key) {
@@ -112,6 +128,7 @@ fn handle_key(edit app: App, key: Key) {
     if key != :char('y') { return }
     return match question {
       :ask_owner => app.game.ask_owner()
+      :take_reading(_) => app.game.take_reading()
       :quit | :quit_unsaved => ui.quit()
     }
   }
@@ -164,7 +181,14 @@ fn notebook_key(edit app: App, key: Key) {
     :down | :char('j') => app.change_guess(1)
     :char(' ') | :page_down => app.turn_sheet(1)
     :page_up => app.turn_sheet(-1)
+    :char('o') => app.offer_reading()
     :char('b' | 'q') | :escape => app.screen = :planning
     else => {}
   }
+}
+
+// A key with Shift or Ctrl declines a reading too, and then does nothing else.
+fn modified_notebook_key(edit app: App, is_shift_tab: Bool) {
+  app.warning.clear()
+  if app.question.take() is none and is_shift_tab { app.turn_to_cat(-1) }
 }

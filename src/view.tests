@@ -532,7 +532,7 @@ test "the longest café number is whole, from the rules to the ending" {
 
 const all_keys = [
   "h", "j", "k", "l", "c", "f", "m", "1", "2", "3", "4", "x", "X", "\r", "\t", "\x1b[Z", " ", "b",
-  "?", "n", "o", "y", "\x1b[5~", "oy\r\rn",
+  "?", "n", "o", "y", "\x1b[5~", "oy\r\rn", "boy",
 ]
 
 type Presses = List<u8> where it.size <= 60
@@ -642,4 +642,69 @@ test "until a day is solved, each different table is one try" (steps: Steps) {
 
     expect app.game.tries == tries
   }
+}
+
+const owed_notice = "A star is owed for a reading."
+const paid_notice = "A star went to the reading."
+
+fn Player.has_reading(self) -> Bool { @app.game.reading is not none }
+
+// Solves day 2, with a fish and Ah-Hao on the sofa at 12:00, and a cushion and Prof Tsai on the
+// counter at 15:00.
+fn Player.win_second_day(edit self) -> Text {
+  @go_to(Cell { spot: :sofa, hour: 1 })
+  @press("f1jjlllc2\r\r")
+}
+
+test "any key but y declines a reading, and changes nothing" {
+  var player = first_day()
+  (page, app) = (player.press("\r\rb"), copy player.app)
+  expect shows(player.press("o"), "Day 1 will pay one star for it. (y/n)")
+
+  // The last three are Shift-Tab, Shift-Down and Ctrl-A.
+  key = each("n", "Y", "o", "s", "j", "b", "q", "\t", "\r", "\x1b[Z", "\x1b[1;2B", "\x01")
+  expect player.press(key) == page and player.app == app
+}
+
+test "a reading costs today one star, is no try, and ends with the day" {
+  var player = first_day()
+  _ = player.press("boy")
+  game = copy player.app.game
+  again = player.press("o")
+  expect shows(again, "You already have a reading.") and not again.contains("(y/n)")
+  expect not player.press(each("y", "\x1b[Z")).contains("already") and player.app.game == game
+
+  expect shows(player.press("b"), owed_notice)
+  expect not player.press("{winning_keys}\r").contains("reading")
+  solved = player.press("\r")
+  expect shows(solved, "1 try") and shows(solved, "★★☆") and shows(solved, paid_notice)
+  expect not shows(solved, owed_notice) and player.has_reading()
+
+  // Neither a repeat nor the owner's plan hides why.
+  repeated = player.press("\r\r")
+  expect shows(repeated, repeat_notice) and shows(repeated, paid_notice)
+  expect shows(player.press("oy"), paid_notice)
+
+  expect not player.press("n").contains("reading") and not player.has_reading()
+  expect shows(player.win_second_day(), "★ 5")
+}
+
+test "a reading is paid for by a day that has no star to give" {
+  var player = first_day()
+  (keys, stars, total) = each(
+    ("c\r\rxlc\r\rxlc\r\rxlc\r\rxhhh{winning_keys}\r\r", "★☆☆", "★ 4"),
+    ("oy\r\r", "☆☆☆", "★ 3"),
+  )
+  solved = player.press("boyb{keys}")
+  expect shows(solved, stars) and not solved.contains("reading")
+  expect shows(solved, if stars == "★☆☆" { "5 tries" } else { "1 try" })
+  _ = player.press("n")
+  expect not player.has_reading() and shows(player.win_second_day(), total)
+}
+
+test "a reading is offered as free only once day 12 is solved" {
+  var player = on_day(12)
+  expect shows(player.press("bo"), "Day 12 will pay one star for it.")
+  expect shows(player.press("nboy\r\rbo"), "It's free now.")
+  expect not player.press("yb").contains("reading") and player.has_reading()
 }

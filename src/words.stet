@@ -36,8 +36,14 @@ pub fn refusal_text(refusal: Refusal) -> Text {
 
 pub fn stars_text(stars: Int) -> Text { "★".repeat(stars) + "☆".repeat(most_stars - stars) }
 
-pub table question_text(question: Question) -> Str {
-  :ask_owner    => "Swap your plan for the owner's? A day solved that way earns no stars. (y/n)"
-  :quit         => "Quit? This season isn't saved. To keep one, start the game with a FILE. (y/n)"
-  :quit_unsaved => "Quit? This season isn't saved, as its file can't be written. (y/n)"
+pub fn question_text(question: Question) -> Text {
+  match question {
+    :ask_owner => "Swap your plan for the owner's? A day solved that way earns no stars. (y/n)"
+    :take_reading(:star_off(day)) => {
+      "Ask the owner for a reading? Day {day} will pay one star for it. (y/n)"
+    }
+    :take_reading(:free) => "Ask the owner for a reading? It's free now. (y/n)"
+    :quit => "Quit? This season isn't saved. To keep one, start the game with a FILE. (y/n)"
+    :quit_unsaved => "Quit? This season isn't saved, as its file can't be written. (y/n)"
+  }
 }
