@@ -8,6 +8,7 @@ import ./notebook {
   went_alike,
 }
 import ./puzzle { Puzzle }
+import ./reading { Reading }
 import ./season { DayNumber, Seed, day_count, deal_tastes, level_of }
 import ./seating { Seating, Tastes }
 import ./taste { Taste }
@@ -339,6 +340,11 @@ pub fn Game.ask_owner(edit self) {
 // Returns what a reading would cost now. The next day to be solved pays, if there is one.
 pub fn Game.reading_price(self) -> Price {
   if @stars.size < day_count { :star_off(@stars.size + 1) } else { :free }
+}
+
+// Returns what's possible for a cat, but only while a reading lasts.
+pub fn Game.reading_of(self, cat: Cat) -> Reading? {
+  if @reading is none { none } else { Reading(@notebook, cat) }
 }
 
 // Whether today was solved for a star less than its tries would have earned. Asking the owner after

@@ -2,9 +2,10 @@
 import extra/tui { Color, Frame, Run }
 import ./cafe { Cat, Seat, Spot, clock_time }
 import ./game { Game }
-import ./guess { Blank }
+import ./guess { Blank, Entry }
 import ./notebook { Notebook, Sighting, Tally }
 import ./paint { bad, faint, gold, good, over, plain, strong }
+import ./reading { Reading }
 import ./seating { settle }
 import ./taste { Lure, Scene, Taste }
 
@@ -18,14 +19,22 @@ const spot_width = 9
 const loft_column = 69
 const nap_column = 76
 
+const tally_label = "Taken when free:"
+
+const reading_legend =
+  "● settled: one entry is possible   ○ open: several are   ✗ yours is ruled out"
+
 pub fn sheet_count(notebook: Notebook, cat: Cat) -> Size {
   max(notebook.page(cat).size.ceil_div(sightings_per_sheet), 1)
 }
 
 pub fn draw(edit page: Frame, game: Game, bookmark: Bookmark) {
   draw_tabs(edit page, game, bookmark.cat)
-  draw_guess(edit page, game.notebook.guesses[Int(bookmark.cat)], bookmark.blank)
-  draw_tallies(edit page, Lure.all.map(lure => game.notebook.tally(bookmark.cat, lure)))
+  reading = game.reading_of(bookmark.cat)
+  draw_guess(edit page, game.notebook.guesses[Int(bookmark.cat)], bookmark.blank, reading)
+  tallies = Lure.all.map(lure => game.notebook.tally(bookmark.cat, lure))
+  draw_tallies(edit page, tallies)
+  if reading is some(shown) { draw_reading(edit page, shown, bookmark.blank, tallies) }
   draw_sightings(edit page, game.notebook, bookmark)
   paint.put_keys(edit page, [
     ("Tab", "next cat"),
@@ -54,33 +63,57 @@ fn draw_tabs(edit page: Frame, game: Game, open_at: Cat) {
   }
 }
 
-fn draw_guess(edit page: Frame, guess: Taste, selected: Blank) {
+fn draw_guess(edit page: Frame, guess: Taste, selected: Blank, reading: Reading?) {
   for i, blank in Blank.all {
-    column = 1 + 11 * i
+    // The first title is the longest, and needs more room if it has a mark.
+    column = 1 + 11 * i + if i > 0 and reading is not none { 2 } else { 0 }
     page.put(column + 1, 2, blank.title, faint)
-    text = blank.text(guess).pad_end(8)
+    var text = blank.text(guess), style = if blank == selected { strong } else { plain }
+    if reading is some(shown) {
+      (mark, mark_style) = if shown.is_settled(blank) { ("●", good) } else { ("○", plain) }
+      page.put(column - 1, 2, mark, mark_style)
+      if shown.rules_out(blank, blank.entry(guess)) { (text, style) = ("✗{text}", bad) }
+    }
+
     if blank == selected {
-      page.put(column, 3, "[{text}]", over(paint.highlight, strong))
+      page.put(column, 3, "[{text.pad_end(8)}]", over(paint.highlight, style))
     } else {
-      page.put(column, 3, " {text} ", over(paint.stripe(0), plain))
+      page.put(column, 3, " {text.pad_end(8)} ", over(paint.stripe(0), style))
     }
   }
 
   page.put(2, 4, selected.meaning, faint)
 }
 
+// What's possible goes just above the tallies, so the longest of those push it over the blank's
+// meaning.
+fn draw_reading(edit page: Frame, reading: Reading, selected: Blank, tallies: [Tally]) {
+  count = "{reading.settled_count()} of {Blank.all.size} settled"
+  page.put(paint.page_columns - 1 - count.size, 0, count, gold)
+  page.put(1, 1, reading_legend, faint)
+  names = reading.entries(selected).map(name_of).join(", ")
+  paint.put_line(edit page, first_tally_row(tallies) - 1, " Possible: {names}", gold)
+}
+
+fn name_of(entry: Entry) -> Text {
+  if entry is :rival(none) { "none" } else { entry.text() }
+}
+
 // `tallies` has one for each lure. Long ones spill into the empty row below, and then the one
 // above.
 fn draw_tallies(edit page: Frame, tallies: [Tally]) {
-  label = "Taken when free:"
-  lines = tally_lines(tallies, paint.page_columns - 2 - label.size)
-  first_row = if lines.size > 2 { tally_row - 1 } else { tally_row }
-  page.put(1, first_row, label, faint)
-  for i, line in lines { page.put_row(1 + label.size, first_row + i, line) }
+  first_row = first_tally_row(tallies)
+  page.put(1, first_row, tally_label, faint)
+  for i, line in tally_lines(tallies) { page.put_row(1 + tally_label.size, first_row + i, line) }
+}
+
+fn first_tally_row(tallies: [Tally]) -> Int {
+  if tally_lines(tallies).size > 2 { tally_row - 1 } else { tally_row }
 }
 
 // This isn't `tui.wrap`, which could part a count from its name.
-fn tally_lines(tallies: [Tally], columns: Size) -> List<List<Run>> {
+fn tally_lines(tallies: [Tally]) -> List<List<Run>> {
+  columns = paint.page_columns - 2 - tally_label.size
   var lines: List<List<Run>> = [[]]
   for lure in Lure.all {
     tally = tallies[Int(lure)]

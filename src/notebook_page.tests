@@ -17,6 +17,8 @@ fn share_of(lengths: (Digits, Digits)) -> (Size, Size) {
   (count_of(min(lengths.0, lengths.1)), count_of(max(lengths.0, lengths.1)))
 }
 
+const unread = Reading(Notebook.new(), :ah_ma)
+
 fn expect_whole_tallies(lengths: [(Digits, Digits); 5]) {
   tallies = lengths.map(pair => {
     (taken, offered) = share_of(pair)
@@ -30,6 +32,15 @@ fn expect_whole_tallies(lengths: [(Digits, Digits); 5]) {
 
   // The guess ends on row 4, and the sightings' headings are on row 8.
   for row, line in screen.lines() { expect 4 < row < 8 or line.is_empty() }
+
+  // A reading's longest list covers none of them.
+  with_reading = drawn_whole((edit page) => {
+    draw_tallies(edit page, tallies)
+    draw_reading(edit page, unread, :haunt, tallies)
+  })
+
+  expect shows(with_reading, "Possible: Window, Bookcase, Sofa, Tatami, Counter, Balcony")
+  expect screen.lines().all(line => with_reading.lines().has(line))
 }
 
 test "all five tallies are whole, however long each is" (lengths: [(Digits, Digits); 5]) {

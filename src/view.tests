@@ -1,7 +1,9 @@
 import system
 import ./cafe { Cat, Hour, Spot }
 import ./day { run_day }
+import ./guess { Blank }
 import ./notebook { Sighting }
+import ./reading { Reading }
 import ./record
 import ./screen_checks { drawn_whole, shows }
 import ./taste { Taste }
@@ -707,4 +709,105 @@ test "a reading is offered as free only once day 12 is solved" {
   expect shows(player.press("bo"), "Day 12 will pay one star for it.")
   expect shows(player.press("nboy\r\rbo"), "It's free now.")
   expect not player.press("yb").contains("reading") and player.has_reading()
+}
+
+// Returns the marks beside the blanks' titles.
+fn marks_on(page: Str) -> Text {
+  page.lines()[2].words().filter(word => word is "●" | "○").join("")
+}
+
+// Returns the guesses, with a cross before each that's ruled out.
+fn guesses_on(page: Str) -> Text {
+  page.lines()[3].replace("[", " ").replace("]", " ").words().list().join(" ")
+}
+
+fn possible_on(page: Str) -> Text { page.lines()[5].trim().trim_prefix("Possible: ") }
+
+test "a page shows nothing of a reading until one is taken, or after it ends" {
+  page = first_day().press(each("b", "\r\rbo", "\r\rbon", "boyb{winning_keys}\r\rnb\t"))
+  for sign in ["●", "○", "settled", "Possible", "ruled out"] { expect not page.contains(sign) }
+  expect not guesses_on(page).contains("✗")
+}
+
+test "before any try, a reading shows what the rules alone allow" {
+  var player = first_day()
+  ah_ma = player.press("boy")
+  expect shows(ah_ma, "2 of 7 settled") and marks_on(ah_ma) == "○○○○●●○"
+  expect possible_on(ah_ma) == "sun, cushion, fish, cream"
+  expect guesses_on(ah_ma) == "- - - - - no 1 hour"
+  for meaning in ["● settled:", "○ open:", "✗ yours is ruled out"] { expect shows(ah_ma, meaning) }
+
+  oolong = player.press("\tllll")
+  expect shows(oolong, "0 of 7 settled") and possible_on(oolong) == "none, Ah-Ma"
+}
+
+test "a reading marks each guess that's ruled out, as the guesses change" {
+  var player = first_day()
+  oolong = player.press("\r\rboy\tlll")
+  expect shows(oolong, "2 of 7 settled") and marks_on(oolong) == "○○○●●○○"
+  expect possible_on(oolong) == "Window" and guesses_on(oolong) == "- - - - ✗- no 1 hour"
+  expect guesses_on(player.press("j")) == "- - - Window ✗- no 1 hour"
+  expect guesses_on(player.press("j")) == "- - - ✗Bookcase ✗- no 1 hour"
+  expect guesses_on(player.press("j")) == "- - - ✗Sofa ✗- no 1 hour"
+  expect possible_on(player.press("l")) == "Ah-Ma"
+  expect guesses_on(player.press("j")) == "- - - ✗Sofa Ah-Ma no 1 hour"
+}
+
+test "a reading keeps up with each try" {
+  var player = first_day()
+  expect guesses_on(player.press("\r\rboyj")) == "sun - - - - no 1 hour"
+  solved = player.press("b{winning_keys}\r\r")
+  expect shows(solved, "2 tries") and shows(solved, "★★☆")
+  expect guesses_on(player.press("b")) == "✗sun - - - - no 1 hour"
+  expect ["", "l", "l", "l", "lll"].map(keys => possible_on(player.press(keys))) == [
+    "cushion, fish, cream",
+    "sun, cushion, fish, cream",
+    "sun, cushion, cream",
+    "Window, Bookcase, Sofa, Tatami, Counter, Balcony",
+    "1 hour, 2 hours",
+  ]
+}
+
+test "a reading covers a cat that moves in on the day that pays" {
+  var player = on_day(3)
+  mochi = player.press("oy\r\rboybnb\x1b[Zllll")
+  expect mochi.contains("[Mochi]") and possible_on(mochi) == "none, Ah-Ma, Oolong, Taro"
+}
+
+test "the owner's twelve plans leave some blanks open" {
+  var player = on_day(12)
+  _ = player.press("oy\r\rboy\x1b[Z")
+  for settled in [7, 4, 4, 4, 3] { expect shows(player.press("\t"), "{settled} of 7 settled") }
+  expect possible_on(player.press("llll")) == "none, Oolong"
+}
+
+test "a reading leaves a long page its counts and its twelve sightings" {
+  set_time_limit(120s)
+  var player = resumed(forty_a_day)
+  before = player.press("b\t\t")
+  during = player.press("oy")
+  expect shows(during, "of 7 settled") and during.lines()[6..23] == before.lines()[6..23]
+  expect during.lines()[4] == before.lines()[4]
+}
+
+test "a page shows just what the reading says, whatever the guess" (guess: Taste, cat: Cat) {
+  set_time_limit(120s)
+  var player = first_day()
+  player.app.game.set_guess(cat, guess)
+  player.app.bookmark.cat = cat
+  _ = player.press("\r\rbo")
+  reading = Reading(player.app.game.notebook, cat)
+  page = player.press("y")
+  possible = Blank.all.map(blank => reading.entries(blank))
+  expect marks_on(page) == possible.map(each => if each.size == 1 { "●" } else { "○" }).join("")
+  expect shows(page, "{possible.count(each => each.size == 1)} of 7 settled")
+  expect guesses_on(page)
+    == Blank.all
+      .map(blank => {
+        text = blank.text(guess)
+        is_unfilled = text == "-" and blank != :rival
+        if is_unfilled or possible[Int(blank)].has(blank.entry(guess)) { text } else { "✗{text}" }
+      })
+      .join(" ")
+  expect player.app.game.notebook.guesses[Int(cat)] == guess
 }
