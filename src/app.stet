@@ -194,3 +194,15 @@ pub fn App.offer_reading(edit self) {
     @warning = "You already have a reading."
   }
 }
+
+// This turns back to the first sheet, as any other change of guess does.
+pub fn App.write_settled(edit self) {
+  cat = @bookmark.cat
+  reading = @game.reading_of(cat) else {
+    @warning = "That needs a reading. Press o to ask the owner for one."
+    return
+  }
+
+  @game.set_guess(cat, reading.filled_in(@game.notebook.guesses[Int(cat)]))
+  @bookmark.sheet = 0
+}

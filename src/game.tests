@@ -163,7 +163,7 @@ fn screens_after(take game: Game, presses: [Str]) -> List<Text> {
 // These never open the café or take the owner's plan. The first two key in each game's solution.
 const idle_keys = [
   "jjhh1f", "jh1c", "h", "j", "k", "l", "c", "f", "m", "1", "2", "x", "X", "\t", " ", "b", "?", "n",
-  "on", "qn", "boy",
+  "on", "qn", "boy", "s",
 ]
 
 type Presses = List<u8> where it.size <= 40

@@ -57,6 +57,20 @@ pub fn none_or<T: Copy>(choices: [T]) -> List<T?> {
   all
 }
 
+// Returns the guess with this blank copied from another taste.
+pub fn Blank.copied(self, source: Taste, guess: Taste) -> Taste {
+  var changed = guess
+  match self {
+    :first_love | :second_love | :third_love => changed.loves[Int(self)] = source.loves[Int(self)]
+    :haunt => changed.haunt = source.haunt
+    :rival => changed.rival = source.rival
+    :shyness => changed.is_shy = source.is_shy
+    :nap => changed.nap_hours = source.nap_hours
+  }
+
+  changed
+}
+
 // Returns the guess with this blank moved `step` places through its choices.
 pub fn Blank.turned(self, cat: Cat, guess: Taste, step: Int) -> Taste {
   var changed = guess

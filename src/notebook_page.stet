@@ -41,7 +41,7 @@ pub fn draw(edit page: Frame, game: Game, bookmark: Bookmark) {
     ("←→", "blank"),
     ("↑↓", "change guess"),
     ("Space", "more"),
-    ("o", "reading"),
+    if reading is none { ("o", "reading") } else { ("s", "write settled") },
     ("b", "back"),
   ])
 }

@@ -63,3 +63,13 @@ pub fn Reading.settled_count(self) -> Size { Blank.all.count(blank => @is_settle
 pub fn Reading.rules_out(self, blank: Blank, entry: Entry) -> Bool {
   not entry.is_unfilled() and not @allows(blank, entry)
 }
+
+// Returns the guess with the settled entries written in.
+pub fn Reading.filled_in(self, guess: Taste) -> Taste {
+  var filled = guess
+  for blank in Blank.all {
+    if @is_settled(blank) { filled = blank.copied(@tastes[0], filled) }
+  }
+
+  filled
+}

@@ -182,6 +182,7 @@ fn notebook_key(edit app: App, key: Key) {
     :char(' ') | :page_down => app.turn_sheet(1)
     :page_up => app.turn_sheet(-1)
     :char('o') => app.offer_reading()
+    :char('s') => app.write_settled()
     :char('b' | 'q') | :escape => app.screen = :planning
     else => {}
   }

@@ -534,7 +534,7 @@ test "the longest café number is whole, from the rules to the ending" {
 
 const all_keys = [
   "h", "j", "k", "l", "c", "f", "m", "1", "2", "3", "4", "x", "X", "\r", "\t", "\x1b[Z", " ", "b",
-  "?", "n", "o", "y", "\x1b[5~", "oy\r\rn", "boy",
+  "?", "n", "o", "y", "\x1b[5~", "oy\r\rn", "boy", "s",
 ]
 
 type Presses = List<u8> where it.size <= 60
@@ -810,4 +810,29 @@ test "a page shows just what the reading says, whatever the guess" (guess: Taste
       })
       .join(" ")
   expect player.app.game.notebook.guesses[Int(cat)] == guess
+}
+
+test "outside a reading, s only says that it needs one" {
+  var player = first_day()
+  page = player.press(each("b", "\r\rb\t"))
+  game = copy player.app.game
+  expect shows(player.press("s"), "That needs a reading.") and player.app.game == game
+  expect player.press("on") == page and player.app.game == game
+}
+
+test "s writes the settled entries, and leaves open blanks and other cats alone" {
+  var player = first_day()
+  expect guesses_on(player.press("\r\rboy\tllljjjhhhjjjj")) == "cream - - ✗Sofa ✗- no 1 hour"
+  expect guesses_on(player.press("s")) == "cream - - Window Ah-Ma no 1 hour"
+  expect player.app.game.notebook.guesses.count(guess => guess != Taste {}) == 1
+
+  expect possible_on(player.press("\tlll")) == "Sofa" and possible_on(player.press("l")) == "Ah-Ma"
+  expect guesses_on(player.press("")) == "- - - - ✗- no 1 hour"
+}
+
+test "s can fill in a whole page, and turns back to its first sheet" {
+  var player = on_day(12)
+  expect player.press("oy\r\rboyllllljlj ").contains("Sheet 2 of")
+  page = player.press("s")
+  expect guesses_on(page) == "fish cream sun Window - no 1 hour" and page.contains("Sheet 1 of")
 }
