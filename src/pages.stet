@@ -4,6 +4,7 @@ import ./cafe { Cat, Supply }
 import ./game { Game, most_stars }
 import ./guess { Blank }
 import ./paint { bad, faint, gold, good, plain, strong }
+import ./reading { Reading }
 import ./season { day_count }
 import ./seating { Tastes }
 
@@ -76,22 +77,28 @@ pub fn draw_ending(edit page: Frame, game: Game, tastes: Tastes) {
   draw_banner(edit page, "The season is over", "You earned {score} at café no. {game.seed}.")
   for i, blank in Blank.all { page.put(blank_column(i), 4, blank.title, faint) }
 
-  var right = 0
+  var right = 0, possible = 0
   for cat in Cat.all {
-    row = 5 + 3 * Int(cat)
+    (row, reading) = (5 + 3 * Int(cat), Reading(game.notebook, cat))
     page.put(1, row, cat.title, paint.coat(cat))
     for i, blank in Blank.all {
-      (truth, guessed) = (blank.text(tastes[Int(cat)]), blank.text(game.notebook.guesses[Int(cat)]))
-      page.put(blank_column(i), row, truth, if guessed == truth { good } else { plain })
+      truth = blank.entry(tastes[Int(cat)])
+      guessed = blank.entry(game.notebook.guesses[Int(cat)])
+      page.put(blank_column(i), row, truth.text(), if guessed == truth { good } else { plain })
       if guessed == truth {
         right += 1
+      } else if reading.allows(blank, guessed) {
+        possible += 1
+        page.put(blank_column(i), row + 1, "? {guessed.text()}", gold)
       } else {
-        page.put(blank_column(i), row + 1, "✗ {guessed}", bad)
+        page.put(blank_column(i), row + 1, "✗ {guessed.text()}", bad)
       }
     }
   }
 
+  page.put(1, 20, "? wrong, but still possible   ✗ ruled out, or left unfilled", faint)
   page.put(1, 21, "Your notebook had {right} of {Cat.all.size * Blank.all.size} right.", gold)
+  page.append(" Your sightings couldn't rule out {possible} more.", gold)
   paint.put_keys(edit page, [("q", "quit")])
 }
 

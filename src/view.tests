@@ -836,3 +836,19 @@ test "s can fill in a whole page, and turns back to its first sheet" {
   page = player.press("s")
   expect guesses_on(page) == "fish cream sun Window - no 1 hour" and page.contains("Sheet 1 of")
 }
+
+test "the ending tells a guess that was still possible from one that's plainly wrong" {
+  var player = on_day(12)
+  ending = player.press("oy\r\rb{each("", "oy")}\t\tjjjljjjjjljjjjbn")
+  expect shows(ending, "had 9 of 35 right. Your sightings couldn't rule out 3 more.")
+  expect shows(ending, "? wrong, but still possible")
+
+  // These are the lines under Ah-Ma, Oolong, Taro, Mochi and Boba.
+  expect [6, 9, 12, 15, 18].map(row => ending.lines()[row].trim()) == [
+    "✗ -         ✗ -       ✗ -       ✗ -",
+    "✗ -         ✗ -       ✗ -       ✗ -       ✗ -",
+    "? fish      ? lap               ✗ -       ✗ -                 ✗ 1 hour",
+    "✗ -         ✗ -       ✗ -       ✗ -       ✗ -       ✗ no",
+    "✗ -         ✗ -       ✗ -       ✗ -       ? -                 ✗ 1 hour",
+  ]
+}
