@@ -41,6 +41,42 @@ plan counts as a try. Opening with one that you've already tried that day is fre
 | `n` | Go on to the next day, once every guest is pleased |
 | `q` | Quit |
 
+## Readings
+
+When you're stuck, the owner can read your notebook. These keys work in the notebook:
+
+| Key | What it does |
+|-|-|
+| `o` | Offer a reading, and say what it will cost. `y` accepts, and any other key declines |
+| `s` | During a reading, write the settled entries into the page that's showing |
+
+A taste is *possible* for a cat if it explains all of that cat's sightings, and has:
+- three different loves, at least one of them a snack, and a haunt;
+- no rival, or a senior one;
+- no love of laps if it's shy. Ah-Ma is neither shy nor fond of laps.
+
+Each cat is judged alone. An entry is possible in a blank if some possible taste has it there. A
+blank is *settled* (●) if just one entry is possible, and otherwise *open* (○). During a reading,
+each cat's page marks its blanks that way, counts the settled ones, and lists what's possible in the
+one that you've selected. An entry of yours that's ruled out gets a ✗. A "-" for a love or the haunt
+is just unfilled, but for the rival it means none, and can be ruled out.
+
+```text
+ Notebook   Ah-Ma ✗ [Oolong]✗  Taro ✗                            2 of 7 settled
+ ● settled: one entry is possible   ○ open: several are   ✗ yours is ruled out
+○ Loves best ○ then     ○ then     ● Haunt    ● Rival    ○ Shy      ○ Naps
+  cream        -          -         [✗Sofa   ]  ✗-         no         1 hour
+  Where it goes when nothing that it loves is to be had.
+  Possible: Window
+```
+
+A reading costs one star, off the next day that you solve, and lasts until you leave that day. The
+day still earns at least one star, or none if you took the owner's plan, and either way the reading
+is paid for. Asking isn't a try. Once day 12 is solved, a reading is free, and lasts to the end.
+
+With or without a reading, the ending marks a wrong guess with ? if it was still possible, and with
+✗ if it was ruled out or left unfilled.
+
 ## What's proved
 
 **The cats**

@@ -9,7 +9,7 @@ import ./seating { Seating }
 import ./story { Turn }
 import ./words
 
-pub type Screen = rules | keys | planning | watching(Turn) | notebook
+pub type Screen = rules | keys | readings | planning | watching(Turn) | notebook
 
 // What the player is asked to confirm. If the season has a file, main answers `quit` by saving it,
 // and asks `quit_unsaved` if it can't.

@@ -37,7 +37,7 @@ test "with no file, quitting needs a y, and Ctrl-C isn't a success" with scenari
   scenarios.run(main, autostart: false, () => {
     (keys, code) = each(("y", 0), ("\x03", 130))
     program = launch("", "You run a cat café")
-    press(program, "  q", "This season isn't saved")
+    press(program, "   q", "This season isn't saved")
     program.type_text(keys)
     expect program.wait_for_exit(1s) == code
   })
@@ -46,7 +46,7 @@ test "with no file, quitting needs a y, and Ctrl-C isn't a success" with scenari
 test "a season carries on from its file, however the last run ended" with scenarios {
   scenarios.run(main, autostart: false, () => {
     first = launch("season --seed 1", "Café no. 1")
-    press(first, "  jjhh1f\r\rnm", "Day 2 of 12")
+    press(first, "   jjhh1f\r\rnm", "Day 2 of 12")
     match each(0..4) {
       0 => first.type_text("q")
       1 => first.type_text("\x03")
@@ -67,7 +67,7 @@ test "a season carries on from its file, however the last run ended" with scenar
 test "a plan that was tried before a break costs nothing after it" with scenarios {
   scenarios.run(main, autostart: false, () => {
     first = launch("season --seed 1", "Café no. 1")
-    press(first, "  cjh1\r\r", "Wishes granted last time")
+    press(first, "   cjh1\r\r", "Wishes granted last time")
     table = screen(first).lines()[2..15].join("\n")
     first.type_text("q")
     expect first.wait_for_exit(1s) == 0
@@ -82,7 +82,7 @@ test "a plan that was tried before a break costs nothing after it" with scenario
 test "a reading and the star that's owed for it carry on from the file" with scenarios {
   scenarios.run(main, autostart: false, () => {
     first = launch("season --seed 1", "Café no. 1")
-    press(first, "  jjhh1f\r\rbo", "Day 2 will pay one star")
+    press(first, "   jjhh1f\r\rbo", "Day 2 will pay one star")
     press(first, "yb", "A star is owed")
     expect screen(first).contains("★ 3") and screen(first).contains("★★★")
     first.type_text("q")
@@ -118,7 +118,7 @@ test "a season that was saved before readings carries on without one" with scena
 test "a terminal that's made too small pauses the game, and Ctrl-C still saves" with scenarios {
   scenarios.run(main, autostart: false, () => {
     program = launch("season --seed 1", "Café no. 1")
-    press(program, "  c", "cushion ×0")
+    press(program, "   c", "cushion ×0")
     program.resize(80, 23)
     press(program, "", "Ctrl-C quits")
     program.type_text("c\x03")
@@ -131,7 +131,7 @@ test "two runs on one file don't overwrite each other" with scenarios {
   scenarios.run(main, autostart: false, () => {
     first = launch("season --seed 1", "Café no. 1")
     second = launch("season", "Day 1 of 12")
-    press(first, "  cq", "")
+    press(first, "   cq", "")
     expect first.wait_for_exit(1s) == 0
 
     press(second, "f", "another program has changed the file")
@@ -145,7 +145,7 @@ test "two runs on one file don't overwrite each other" with scenarios {
 test "a season isn't lost if its file is deleted after the last move" with scenarios {
   scenarios.run(main, autostart: false, () => {
     first = launch("season --seed 1", "Café no. 1")
-    press(first, "  jjhh1f\r\rn", "Day 2 of 12")
+    press(first, "   jjhh1f\r\rn", "Day 2 of 12")
     _ = tasks.sleep(1s)
     remove_file("season")
     first.type_text("q")
@@ -158,7 +158,7 @@ test "quitting needs a y if the last move can't be saved, however soon it comes"
   scenarios.run(main, autostart: false, () => {
     program = launch("season --seed 1", "Café no. 1")
     set_disk_fault(:full)
-    press(program, "  jjhh1f\r\rq", "This season isn't saved")
+    press(program, "   jjhh1f\r\rq", "This season isn't saved")
 
     // The player makes room, and tries again.
     set_disk_fault(:ok)
@@ -172,7 +172,7 @@ test "a guess that can't be saved is reported in the notebook" with scenarios {
   scenarios.run(main, autostart: false, () => {
     program = launch("season --seed 1", "Café no. 1")
     set_disk_fault(:full)
-    press(program, "  bj", "can't save")
+    press(program, "   bj", "can't save")
   })
 }
 
@@ -180,7 +180,7 @@ test "a failed save gives its reason, however long the file's name is" with scen
   scenarios.run(main, autostart: false, () => {
     program = launch("{"s".repeat(200)} --seed 1", "Café no. 1")
     set_disk_fault(:full)
-    press(program, "  c", "the disk is full")
+    press(program, "   c", "the disk is full")
   })
 }
 
@@ -188,7 +188,7 @@ test "a failed save is no longer reported once one has succeeded" with scenarios
   scenarios.run(main, autostart: false, () => {
     program = launch("season --seed 1", "Café no. 1")
     set_disk_fault(:full)
-    press(program, "  c", "can't save")
+    press(program, "   c", "can't save")
     set_disk_fault(:ok)
     expect becomes_true(1s, () => not screen(program).contains("can't save"))
   })
@@ -208,7 +208,7 @@ fn expect_failure_shown_while_it_lasts(program: HostProcess, file: Str, key: Str
 
 const screen_keys = [" ", "?", "b", "\r", "\t", "1", "n", "o"]
 
-type Presses = List<u8> where 1 <= it.size <= 8
+type Presses = List<u8> where 1 <= it.size <= 9
 type NameLength = Int where 1 <= it <= 200
 
 test "every screen says why saving fails, for just as long as it does" (
@@ -279,7 +279,7 @@ test "a pipe that takes the file's place during play is reported" with scenarios
 test "a season carries on through a link to its file, and is saved there" with scenarios {
   scenarios.run(main, autostart: false, () => {
     first = launch("season --seed 1", "Café no. 1")
-    press(first, "  cjh1\r\rq", "")
+    press(first, "   cjh1\r\rq", "")
     expect first.wait_for_exit(1s) == 0
     main_host().run_function(() => file_details.make_symlink("season", "link"))
 
@@ -372,7 +372,7 @@ test "the terminal is put back after a quit or SIGTERM"
       Terminal = FakeTerminal.new() {
   run_as_written()  // If the key or the signal were lost, the program would rightly keep running.
   if each(true, false) {
-    Stdin.after(1s, "  qy")
+    Stdin.after(1s, "   qy")
     expect main() == 0
   } else {
     Signals.after(1s, :term)

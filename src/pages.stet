@@ -38,10 +38,34 @@ const key_list = [
   ("q", "Quit"),
 ]
 
+const reading_keys = [
+  ("o", "In the notebook, ask for a reading. Press y to accept it"),
+  ("s", "During a reading, write the settled entries into the page"),
+]
+
+const about_readings = [
+  "A reading shows which entries your sightings leave possible in each blank. A blank is settled "
+    + "(●) if just one is, and otherwise open (○). An entry of yours that's ruled out gets a ✗.",
+  "An entry is possible if some possible taste has it. A taste is possible if it explains all of "
+    + "that cat's sightings, and has three different loves, at least one of them a snack, a haunt, "
+    + "and no rival or a senior one. A shy cat doesn't love laps, and Ah-Ma is neither shy nor "
+    + "fond of laps. Each cat is judged alone.",
+  "A reading costs one star, off the next day that you solve, and lasts until you leave that day. "
+    + "The day still earns at least one star, or none if you took the owner's plan. Asking isn't a "
+    + "try. Once day 12 is solved, a reading is free, and lasts to the end.",
+]
+
 fn draw_banner(edit page: Frame, title: Str, subtitle: Str) {
   for i, line in banner { page.put(1, i, line, paint.coat(:oolong)) }
   page.put(13, 1, title, strong)
   page.put(13, 2, subtitle, faint)
+}
+
+fn put_key_list(edit page: Frame, list: [(Str, Str)]) {
+  for i, (keys, action) in list {
+    page.put(2, 4 + i, keys, gold)
+    page.put(18, 4 + i, action, plain)
+  }
 }
 
 pub fn draw_rules(edit page: Frame, game: Game) {
@@ -53,10 +77,7 @@ pub fn draw_rules(edit page: Frame, game: Game) {
 
 pub fn draw_keys(edit page: Frame) {
   draw_banner(edit page, "Keys and symbols", "Press ? to read this again.")
-  for i, (keys, action) in key_list {
-    page.put(2, 4 + i, keys, gold)
-    page.put(18, 4 + i, action, plain)
-  }
+  put_key_list(edit page, key_list)
 
   page.put(2, 15, "☼", gold)
   page.append(" sun", plain)
@@ -68,6 +89,13 @@ pub fn draw_keys(edit page: Frame) {
 
   page.put(2, 17, "^.^ sitting    ^o^ eating    -.- asleep    A O T M B in the loft", plain)
   page.put(2, 19, "A cell holds one supply and one guest, for one hour.", plain)
+  paint.put_keys(edit page, [("Any key", "to go on")])
+}
+
+pub fn draw_readings(edit page: Frame) {
+  draw_banner(edit page, "Readings", "When you're stuck, the owner can read your notebook.")
+  put_key_list(edit page, reading_keys)
+  paint.put_prose(edit page, 7, about_readings.join("\n\n"), plain)
   paint.put_keys(edit page, [("Any key", "to play")])
 }
 

@@ -57,7 +57,7 @@ pub fn deal_tastes(seed: Seed) -> Tastes {
   tastes
 }
 
-// The help screen tells the player what's dealt here, so keep the two in step.
+// The help screens and readings both say what can be dealt here, so keep them all in step.
 fn deal_taste(edit rng: random.Rng, rank: Size, is_shy: Bool) -> Taste {
   (snack, other_snack) = if rng.below(2) == 0 { (Lure.fish, Lure.cream) } else { (:cream, :fish) }
   var others: List<Lure> = [:sun, :cushion, other_snack]

@@ -77,6 +77,7 @@ fn draw_play(edit page: Frame, app: App) {
   match app.screen {
     :rules => pages.draw_rules(edit page, app.game)
     :keys => pages.draw_keys(edit page)
+    :readings => pages.draw_readings(edit page)
     :planning => board.draw_planning(edit page, app)
     :watching(turn) => board.draw_watching(edit page, app.game, watched(app), turn)
     :notebook => {
@@ -135,7 +136,8 @@ fn handle_key(edit app: App, key: Key) {
 
   match app.screen {
     :rules => app.screen = :keys
-    :keys => app.screen = :planning
+    :keys => app.screen = :readings
+    :readings => app.screen = :planning
     :planning => plan_key(edit app, key)
     :watching(_) => watch_key(edit app, key)
     :notebook => notebook_key(edit app, key)

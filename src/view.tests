@@ -476,10 +476,19 @@ test "a nap that outlasts the day doesn't show how long it is" {
   expect (screens_of_nap(game, meal, 1) == screens_of_nap(game, meal, 2)) == (meal > 3)
 }
 
-test "the help has two pages, and leads back to the table" {
+test "the help has three pages, and leads back to the table" {
   var player = first_day()
   expect player.press("?").contains("even Ah-Ma will move a sleeping cat.")
-  expect player.press("x").contains("Keys and symbols") and player.press("x").contains("Day 1")
+  expect player.press("x").contains("Keys and symbols")
+
+  // The page is whole even while its last line but one says that saving fails.
+  player.app.save_failure = "the disk is full"
+  readings = player.press("x").words().list().join(" ")
+  for part in ["ask for a reading", "Each cat is judged alone.", "lasts to the end."] {
+    expect readings.contains(part)
+  }
+
+  expect player.press("x").contains("Day 1")
 }
 
 test "the rules say what counts as a try" {
@@ -523,7 +532,7 @@ test "the longest café number is whole, from the rules to the ending" {
   seed = Int.max_value()
   var player = Player(Game(seed))
   expect shows(player.press("?"), "Café no. {seed}")
-  _ = player.press("  ")
+  _ = player.press("   ")
   for number in 1..=12 {
     expect shows(player.press(""), "Day {number} of 12")
     for keys in ["oy\t", "\r", "\r", "b", "bn"] { _ = player.press(keys) }

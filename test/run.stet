@@ -50,7 +50,7 @@ const forty_a_day: [u8] = embed "../src/golden/forty-a-day.cats"
 fn main() {
   session((terminal, edit screen) => {
     wait_for(terminal, edit screen, "You run a cat café")
-    terminal.add("  ".bytes)
+    terminal.add("   ".bytes)
     for number in 1..=6 { play_day(terminal, edit screen, number) }
   })
 
