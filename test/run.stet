@@ -1,6 +1,6 @@
 // Plays a whole season in the built program, PROGRAM, on a terminal of its own, with a break in the
 // middle. The café is a random one, since any of them can be solved. Then it reads the notebook of
-// a long season.
+// a long season, without a reading and with one.
 import exec
 import net
 import settings
@@ -67,6 +67,10 @@ fn main() {
     wait_for(terminal, edit screen, "lap 170/668")
     terminal.add("\t\t\x1b[5~".bytes)
     wait_for(terminal, edit screen, "Sheet 131 of 131")
+
+    // Each of these keys has the page of 1,571 sightings read again, and they share one time limit.
+    terminal.add("oy{"j".repeat(120)}lll".bytes)
+    tasks.limit_waits(10s, () => wait_for(terminal, edit screen, "Possible: Balcony"))
     terminal.add("b".bytes)
   })
 }
