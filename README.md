@@ -126,15 +126,30 @@ With or without a reading, the ending marks a wrong guess with ? if it was still
   changes nothing. Each day starts with no plan tried. That a saved season remembers them is only
   tested.
 - The day is solved when a plan that you open with grants every wish. That earns three stars within
-  two tries, two within four and otherwise one, or none if the owner was asked.
+  two tries, two within four and otherwise one, or none if the owner was asked. If a star is owed
+  for a reading, three become two, and two become one.
 - Stars are never taken back, and no day is skipped or scored twice.
+
+**Readings**
+- A reading finds exactly the tastes that are possible by the rules above, and so exactly the
+  possible entries for each blank. It calls a blank settled exactly when there's one.
+- Every cat is dealt a taste that keeps to those rules. A reading never rules out any part of it,
+  and an entry that it calls settled is the real one.
+- Filling in a page writes its settled entries, and leaves its open blanks and the other cats
+  alone. Outside a reading it changes no guess. That `s` is its key is only tested.
+- A reading starts only at a `y` to its offer. Taking one changes no try, star or guess, and taking
+  another while it lasts changes nothing.
+- The next day to be solved pays for it, and nothing is owed after that. It lasts until you leave
+  that day, and is free exactly when day 12 is solved already. That a saved season remembers it is
+  only tested.
 
 **The secret**
 - The real tastes are given out only once all twelve days are solved.
 - A season starts with an empty table and a blank notebook, and no move changes a guess.
 - Two games that differ only in the real tastes and the owner's plan give the same forecast, refuse
   the same plans for the same reasons, and draw the same screens, apart from the ending. That's
-  proved of the 80 by 24 page. Placing it in the terminal, and the pace of a try, are only tested.
+  proved of the 80 by 24 page, with or without a reading. Placing it in the terminal, and the pace
+  of a try, are only tested.
 - If their cats are seen to do the same in a try, they get the same notebook and the same stars.
 - During play, nothing but their own keys opens the café, asks the owner or starts the next day.
   Those three are meant to tell you something, as a day's wishes are drawn from what the real cats
@@ -152,14 +167,17 @@ With or without a reading, the ending marks a wrong guess with ? if it was still
 
 ## What's only tested
 
-- Where the sun falls in each weather, and which tastes are dealt.
+- Where the sun falls in each weather, and which of the possible tastes are dealt.
 - That a day has its spare supplies, and, for one café, that its days need supplies.
 - That the screens show what the proofs are about. The tests read a season's tables and notebook
   back from the screen, cell by cell. They also check that the screens fit 80 by 24, and that the
   notebook's counts and the number of tries are shown in full at every length that they can reach.
 - That the notebook's newest sightings come first, the telling of a day, and the ending's score.
+- That a page shows what the reading says and marks the guesses that it rules out, that any other
+  key declines the offer, what the offer and the table say about the price, and the ending's three
+  kinds of blank.
 - Saving: that a season reads back as it was, that a failing disk or a second run doesn't spoil it,
-  that every screen reports a failing save, and that four seasons from earlier releases open with
+  that every screen reports a failing save, and that five seasons from earlier releases open with
   the same tries, stars and notebooks.
 - That a FILE that isn't an ordinary file, or a link to one, is refused at once.
 - That the game stands still while the terminal is too small.

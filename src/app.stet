@@ -1,5 +1,5 @@
 // The state of the interface, and what the player can do to it.
-import ./cafe { Cell, Spot, Supply, hour_count, spot_count }
+import ./cafe { Cat, Cell, Spot, Supply, hour_count, spot_count }
 import ./day { Plan }
 import ./game { Game, Price }
 import ./guess { Blank }
@@ -197,6 +197,16 @@ pub fn App.offer_reading(edit self) {
 
 // This turns back to the first sheet, as any other change of guess does.
 pub fn App.write_settled(edit self) {
+  claim every other: Cat {
+    (other == @bookmark.cat and @game.reading is not none)
+      or @game.notebook.guesses[Int(other)] == old @game.notebook.guesses[Int(other)]
+  }
+
+  claim if (old @game).reading_of(@bookmark.cat) is some(shown) {
+    @game.notebook.guesses[Int(@bookmark.cat)]
+      == shown.filled_in(old @game.notebook.guesses[Int(@bookmark.cat)])
+  }
+
   cat = @bookmark.cat
   reading = @game.reading_of(cat) else {
     @warning = "That needs a reading. Press o to ask the owner for one."

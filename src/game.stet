@@ -3,12 +3,13 @@
 import ./cafe { Cat, Hour, Seats, cat_count, hour_count }
 import ./day { Day, Plan, Refusal, run_day, same_seats }
 import ./dealer { deal_day }
+import ./guess { Blank }
 import ./notebook {
   Notebook, after_hours, hours_are_noted_alike, repeat_is_told, sighting_is_true, sighting_of,
   went_alike,
 }
 import ./puzzle { Puzzle }
-import ./reading { Reading }
+import ./reading { Reading, is_possible }
 import ./season { DayNumber, Seed, day_count, deal_tastes, level_of }
 import ./seating { Seating, Tastes }
 import ./taste { Taste }
@@ -44,6 +45,7 @@ pub type Game {
   // The cats' tastes never change, and each day is played by them.
   claim every method { @tastes == old @tastes }
   claim @tastes.size == cat_count
+  claim every cat: Cat { @tastes[Int(cat)].suits(cat) }
   claim every i, taste in @puzzle.tastes { taste == @tastes[i] }
   // Each day has its own cats and all its guests.
   claim @puzzle.tastes.size == level_of(@number).cats
@@ -82,6 +84,23 @@ pub type Game {
   // Stars are only earned by opening the café, and are never taken back.
   claim every method except [open, open_as_new] { @stars == old @stars }
   claim every method { (old @stars).is_prefix_of(@stars) and @number >= old @number }
+  // A reading's day is never past, and no other day can be solved before it. One is only free at
+  // the end.
+  claim if @reading is some(:star_off(day)) { @number <= day <= @stars.size + 1 }
+  claim if @reading is some(:free) { @stars.size == day_count }
+  // It starts only when it's taken, and lasts until its day is left.
+  claim every method except [take_reading] {
+    @reading
+      == if @number > old @number and old @reading == :star_off(old @number) {
+        none
+      } else {
+        old @reading
+      }
+  }
+  // The next day to be solved settles the debt, so no other day pays for the same reading.
+  claim every method except [take_reading] {
+    @owes_star() == ((old self).owes_star() and @stars.size == old @stars.size)
+  }
   // Until the next day, the puzzle stays the same, and no try and no help is forgotten.
   claim every method {
     if @number == old @number {
@@ -92,7 +111,7 @@ pub type Game {
 pub fn Game.new(seed: Seed) -> Game {
   claim never panics
   claim result.number == 1 and result.tries == 0 and not result.had_help and result.stars == []
-  claim result.tried == []
+  claim result.tried == [] and result.reading is none
 
   // The player starts with no hint.
   claim result.plan == Plan {} and result.notebook.sightings == []
@@ -339,11 +358,23 @@ pub fn Game.ask_owner(edit self) {
 
 // Returns what a reading would cost now. The next day to be solved pays, if there is one.
 pub fn Game.reading_price(self) -> Price {
+  claim match result {
+    :star_off(day) => day == if @is_solved() { @number + 1 } else { @number }
+    :free => @is_solved() and @number == day_count
+  }
+
   if @stars.size < day_count { :star_off(@stars.size + 1) } else { :free }
 }
 
 // Returns what's possible for a cat, but only while a reading lasts.
 pub fn Game.reading_of(self, cat: Cat) -> Reading? {
+  claim (result is none) == (@reading is none)
+  claim if result is some(shown) {
+    every taste: Taste {
+      shown.tastes.has(taste) == is_possible(@notebook, cat, taste)
+    }
+  }
+
   if @reading is none { none } else { Reading(@notebook, cat) }
 }
 
@@ -355,6 +386,14 @@ pub fn Game.paid_star_today(self) -> Bool {
 
 // Starts a reading, unless one is on already.
 pub fn Game.take_reading(edit self) {
+  // It isn't a try, and changes no star and no guess.
+  claim identical(self, Game { ..old self, reading: @reading, moves: @moves })
+  claim if old @reading is not none {
+    identical(self, old self)
+  } else {
+    @reading == (old self).reading_price() and @owes_star() == (@stars.size < day_count)
+  }
+
   if @reading is not none { return }
   @moves.push(:take_reading)
   @reading = @reading_price()

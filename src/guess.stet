@@ -42,6 +42,8 @@ pub fn Blank.text(self, guess: Taste) -> Text { @entry(guess).text() }
 
 // Returns all that the blank can hold, on any cat's page.
 pub fn Blank.entries(self) -> List<Entry> {
+  claim every taste: Taste { result.has(@entry(taste)) }
+
   match self {
     :first_love | :second_love | :third_love => none_or(Lure.all).map(lure => Entry.love(lure))
     :haunt => none_or(Spot.all).map(spot => Entry.haunt(spot))
@@ -51,7 +53,7 @@ pub fn Blank.entries(self) -> List<Entry> {
   }
 }
 
-pub fn none_or<T: Copy>(choices: [T]) -> List<T?> {
+fn none_or<T: Copy>(choices: [T]) -> List<T?> {
   var all: List<T?> = [none]
   for choice in choices { all.push(choice) }
   all
@@ -59,6 +61,10 @@ pub fn none_or<T: Copy>(choices: [T]) -> List<T?> {
 
 // Returns the guess with this blank copied from another taste.
 pub fn Blank.copied(self, source: Taste, guess: Taste) -> Taste {
+  claim every blank: Blank {
+    blank.entry(result) == blank.entry(if blank == self { source } else { guess })
+  }
+
   var changed = guess
   match self {
     :first_love | :second_love | :third_love => changed.loves[Int(self)] = source.loves[Int(self)]

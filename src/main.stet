@@ -101,6 +101,7 @@ fn run_on_screen(edit state: State) -> ui.Ending {
   claim never uses Game.open_as_new except [Game.open]
   claim never uses Game.ask_owner except [view.handle_key]
   claim never uses Game.next_day except [view.handle_key]
+  claim never uses Game.take_reading except [view.handle_key]
 
   (ending, received) = terminal.full_screen(time_to_stop, screen => with ScreenIo = screen.io() {
     // Nothing can stop play now, so the file can be made. If that fails, the screen says so.

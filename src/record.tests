@@ -128,6 +128,7 @@ const day_two: [u8] = embed "golden/day-two.cats"
 
 test "seasons that were saved before readings have none, and owe nothing" {
   set_time_limit(120s)
+  expect score_of(day_two) == (0, [3])
   for saved in [first_release, four_a_day, repeats, day_two] {
     game = decode(saved) else panic("it was refused")
     expect game.reading is none and not game.owes_star()

@@ -47,10 +47,13 @@ pub fn newcomer(number: DayNumber) -> Cat? {
 pub fn deal_tastes(seed: Seed) -> Tastes {
   claim never panics
   claim result.size == cat_count
+  claim every cat: Cat { result[Int(cat)].suits(cat) }
 
   var rng = random.stream(seed, 0), tastes = List<Taste>()
   shy_one = rng.between(1, cat_count - 1)
   for rank in 0..cat_count {
+    invariant tastes.size == rank and every i, taste in tastes { taste.suits(Cat.all[i]) }
+
     tastes.push(deal_taste(edit rng, rank, is_shy: rank == shy_one))
   }
 
@@ -59,6 +62,9 @@ pub fn deal_tastes(seed: Seed) -> Tastes {
 
 // The help screens and readings both say what can be dealt here, so keep them all in step.
 fn deal_taste(edit rng: random.Rng, rank: Size, is_shy: Bool) -> Taste {
+  proved require rank < cat_count, rank > 0 or not is_shy
+  claim result.suits(Cat.all[rank])
+
   (snack, other_snack) = if rng.below(2) == 0 { (Lure.fish, Lure.cream) } else { (:cream, :fish) }
   var others: List<Lure> = [:sun, :cushion, other_snack]
 

@@ -37,6 +37,20 @@ pub data Taste {
   nap_hours: NapHours = 1,
 }
 
+// Whether a cat could have this taste, as the help screen puts it, whatever it was seen to do.
+pub spec fn Taste.suits(self, cat: Cat) -> Bool {
+  [some(first), some(second), some(third)] = @loves else return false
+  loves_laps = first == :lap or second == :lap or third == :lap
+  first != second
+    and first != third
+    and second != third
+    and (first is :fish | :cream or second is :fish | :cream or third is :fish | :cream)
+    and @haunt is not none
+    and if @rival is some(rival) { Int(rival) < Int(cat) }
+    and if @is_shy { not loves_laps }
+    and if cat == :ah_ma { not @is_shy and not loves_laps }
+}
+
 // What a cat sees when its turn comes.
 pub data Scene {
   seats: Seats,

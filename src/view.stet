@@ -112,6 +112,11 @@ fn handle_key(edit app: App, key: Key) {
     Game.ask_owner never called
   }
 
+  // A reading is only taken at a yes to its price.
+  claim if not (old app.question is some(:take_reading(_)) and key == :char('y')) {
+    Game.take_reading never called
+  }
+
   // The view can't know that a season in play is in its file, so it only quits at a yes.
   claim if not old app.game.is_over
       and not (old app.question is some(:quit | :quit_unsaved) and key == :char('y')) {

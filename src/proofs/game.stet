@@ -76,3 +76,15 @@ pub proof fn Game.wins_with_owners_plan(self, helped: Game) {
 pub spec fn Game.has_owners_plan_for(self, other: Game) -> Bool {
   identical(@plan, other.puzzle.solution)
 }
+
+// A reading never rules out a cat's real taste, so whatever it calls settled is right.
+pub proof fn reading_keeps_the_truth(game: Game, cat: Cat, blank: Blank) {
+  claim Reading(game.notebook, cat).allows(blank, blank.entry(game.tastes[Int(cat)]))
+  claim not Reading(game.notebook, cat).rules_out(blank, blank.entry(game.tastes[Int(cat)]))
+  claim if Reading(game.notebook, cat).is_settled(blank) {
+    every guess: Taste {
+      blank.entry(Reading(game.notebook, cat).filled_in(guess))
+        == blank.entry(game.tastes[Int(cat)])
+    }
+  }
+}
