@@ -161,9 +161,10 @@ fn screens_after(take game: Game, presses: [Str]) -> List<Text> {
 }
 
 // These never open the café or take the owner's plan. The first two key in each game's solution.
+// The one that takes a reading gets back to the table first, as its "oy" has to be in the notebook.
 const idle_keys = [
   "jjhh1f", "jh1c", "h", "j", "k", "l", "c", "f", "m", "1", "2", "x", "X", "\t", " ", "b", "?", "n",
-  "on", "qn", "boy", "s",
+  "on", "qn", "   qnboy", "s",
 ]
 
 type Presses = List<u8> where it.size <= 40
