@@ -24,6 +24,9 @@ None.
 13. A reading shows exactly what the sightings leave possible. It never rules out a cat's real taste,
     and gives away nothing that the player couldn't have worked out.
 14. Each reading is charged to one day at most, and no star that has been earned is taken back.
+15. What `w` says is true of the try or forecast that's showing, and it explains exactly the guests
+    who have a ✗.
+16. Asking why is free, and changes no plan, try, star or guess.
 
 ## Other rules that a player would notice
 - A cell holds one supply and one guest. A supply lasts for its own hour, and every try starts with
@@ -61,6 +64,13 @@ None.
   telling.
 - The ending's second number counts the blanks that are wrong but still possible. It leaves out the
   right ones, and any love or haunt that's unfilled.
+- Any key but `w` takes its answer away, even one with Shift or Ctrl. At a y/n question, `w` only
+  means no.
+- When a cat passes a spot over in a try, `w` goes by what that hour showed, and never by the real
+  tastes (rule 9). It says "for the fish" only if the cat ate it, the place had nothing else, and
+  the guest's spot had no fish, and likewise for cream. Otherwise it says what the place had.
+- In a forecast, `w` names the guess that decided it: shyness, then a rival, then the dearest love
+  that tells the two spots apart, then the haunt, and then which is higher in the table.
 - The table's heading leaves out the game's name if the number of tries needs the room.
 - While the terminal is too small, the game is paused and its keys do nothing. Ctrl-C still quits.
 - The game saves only when it's given a FILE.
@@ -73,7 +83,8 @@ None.
   try in the table, though the notebook has it.
 - `q` saves the season and quits. It asks first only if there's no file, or the save fails. At the
   ending it never asks.
-- While saving fails, every screen says why on the line above its keys, and play goes on.
+- While saving fails, every screen says why on the line above its keys, and play goes on. An answer
+  to `w` may need that line, so while one shows, the failure takes the place of the keys.
 - A file that's deleted or moved during play is written again.
 - The game never overwrites a file that isn't a season, or one that another run has changed. It
   says so as soon as that happens, even if no move was made. It refuses a `--seed` that isn't the
