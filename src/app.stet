@@ -4,10 +4,11 @@ import ./day { Plan }
 import ./game { Game, Price }
 import ./guess { Blank }
 import ./guests { Guest, Request }
+import ./letdown { Letdown, letdown_of }
 import ./notebook_page { Bookmark }
 import ./seating { Seating }
 import ./story { Turn }
-import ./words
+import ./words { Tense }
 
 pub type Screen = rules | keys | readings | planning | watching(Turn) | notebook
 
@@ -20,12 +21,19 @@ pub data Outcome { plan: Plan, hours: List<Seating>, was_repeat: Bool = false }
 
 pub fn Outcome.pleases(self, request: Request) -> Bool { @plan.pleases(request, @hours) }
 
+// Returns each guest who went without, in the order of their numbers.
+pub fn Outcome.letdowns(self, requests: [Request]) -> List<(Guest, Letdown)> {
+  requests.filter_map(request => (request.guest, try letdown_of(request, @plan, @hours)))
+}
+
 pub data App {
   game: Game,
   screen: Screen = :planning,
   last_try: Outcome? = none,
   cursor: Cell = Cell { spot: :window, hour: 0 },
   shows_forecast: Bool = false,
+  // How many times in a row the player has just asked why a guest went without.
+  times_asked: Size = 0,
   bookmark: Bookmark = Bookmark {},
   question: Question? = none,
   // Why the last key did nothing.
@@ -143,6 +151,18 @@ pub fn App.shown_outcome(self) -> Outcome? {
   claim if @shows_forecast { result is some(shown) and shown.hours == @game.forecast() }
 
   if @shows_forecast { Outcome { plan: @game.plan, hours: @game.forecast() } } else { @last_try }
+}
+
+// Returns the answer to the player's last question why, for as long as it shows.
+pub fn App.answer(self) -> Text? {
+  if @times_asked == 0 { return none }
+  outcome = @shown_outcome() else return words.nothing_to_explain
+  letdowns = outcome.letdowns(@game.day().requests)
+  tense: Tense = if @shows_forecast { :forecast } else { :past }
+  if letdowns.is_empty() { return "Every guest {tense.was} pleased." }
+
+  (guest, letdown) = letdowns[(@times_asked - 1) % letdowns.size]
+  words.letdown_text(guest, letdown, tense)
 }
 
 pub fn App.open(edit self) {

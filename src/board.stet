@@ -263,6 +263,8 @@ fn draw_message(edit page: Frame, app: App, shown: Outcome?) {
     return paint.put_prose(edit page, message_row, app.warning, bad)
   }
 
+  if app.answer() is some(answer) { return paint.put_prose(edit page, message_row, answer, gold) }
+
   page.put(1, message_row, status(app, shown), if app.game.is_solved() { good } else { plain })
   if shown is some(outcome)
       and outcome.hours[app.cursor.hour].sitter(app.cursor.spot) is some(cat) {

@@ -40,7 +40,11 @@ fn play(edit app: App) {
       modified_notebook_key(edit app, is_shift_tab: mods == :shift and key is :tab)
     }
 
-    if mods != :plain { return false }
+    if mods != :plain {
+      app.times_asked = 0
+      return false
+    }
+
     handle_key(edit app, key)
     true
   })
@@ -124,6 +128,7 @@ fn handle_key(edit app: App, key: Key) {
   }
 
   app.warning.clear()
+  if key != :char('w') { app.times_asked = 0 }
   if app.game.is_over {
     if key == :char('q') { ui.quit() }
     return
@@ -160,6 +165,7 @@ fn plan_key(edit app: App, key: Key) {
     :char('X') => app.clear_table()
     :enter => app.open()
     :tab => app.shows_forecast = not app.shows_forecast
+    :char('w') => app.times_asked += 1
     :char('b') => app.screen = :notebook
     :char('n') => app.next_day()
     :char('o') => app.question = :ask_owner

@@ -543,7 +543,7 @@ test "the longest café number is whole, from the rules to the ending" {
 
 const all_keys = [
   "h", "j", "k", "l", "c", "f", "m", "1", "2", "3", "4", "x", "X", "\r", "\t", "\x1b[Z", " ", "b",
-  "?", "n", "o", "y", "\x1b[5~", "oy\r\rn", "boy", "s",
+  "?", "n", "o", "y", "\x1b[5~", "oy\r\rn", "boy", "s", "w",
 ]
 
 type Presses = List<u8> where it.size <= 60
@@ -860,4 +860,77 @@ test "the ending tells a guess that was still possible from one that's plainly w
     "✗ -         ✗ -       ✗ -       ✗ -       ✗ -       ✗ no",
     "✗ -         ✗ -       ✗ -       ✗ -       ? -                 ✗ 1 hour",
   ]
+}
+
+// Presses each key in its cell. The hours are as the clock has them.
+fn Player.fill_in(edit self, cells: [(Str, Spot, Int)]) {
+  for (key, spot, time) in cells {
+    @go_to(Cell { spot, hour: time - 11 })
+    _ = @press(key)
+  }
+}
+
+// Presses w, and returns what's under the guests, as one line.
+fn Player.ask_why(edit self) -> Text {
+  @press("w").lines()[21..23].join(" ").words().list().join(" ")
+}
+
+test "there's nothing to explain before a try, and then a guest who was left out" {
+  var player = first_day()
+  expect player.ask_why().starts_with("There's nothing to explain yet.")
+  _ = player.press("\r\r")
+  expect player.ask_why() == "Old Wang wasn't seated." and shows(player.press(""), "1 try")
+}
+
+test "w explains the try as it was played, whatever the plan is now" {
+  var player = first_day()
+  player.fill_in([("f", :window, 14), ("1\r\r", :sofa, 15)])
+  asleep = "Old Wang: at 15:00 Ah-Ma was asleep on the Window."
+  expect player.ask_why() == asleep
+  player.fill_in([("1", :sofa, 16)])
+  expect player.ask_why() == asleep
+
+  player.fill_in([("Xf1\r\r", :sofa, 15)])
+  expect shows(player.press(""), "2 tries") and shows(player.press(""), "★★★")
+  expect player.ask_why() == "Every guest was pleased."
+  _ = player.press("n")
+  expect player.ask_why() == words.nothing_to_explain
+}
+
+// Both of day 2's guests go without.
+fn after_two_letdowns() -> Player {
+  var player = on_day(2)
+  player.fill_in([("f", :sofa, 11), ("1", :sofa, 12), ("m2\r\r", :counter, 15)])
+  player
+}
+
+const about_hao = "Ah-Hao: at 12:00 Ah-Ma was there, but asleep."
+const about_tsai = "Prof Tsai: at 15:00 Ah-Ma had the Counter, and Oolong went to the Window."
+
+test "each w takes the next guest and goes round, until another key starts it again" {
+  var player = after_two_letdowns()
+  for answer in [about_hao, about_tsai, about_hao] { expect player.ask_why() == answer }
+  expect not player.press("\x1b[C").contains("Ah-Hao:") and player.app.cursor.hour == 5
+  expect player.ask_why() == about_hao
+}
+
+test "asking changes nothing, and the next key does just what it would have done" {
+  // The last three are a key with no job, Shift-Down and Ctrl-A.
+  key = each(each(all_keys.filter(other => other != "w")), "z", "\x1b[1;2B", "\x01")
+  var curious = after_two_letdowns(), other = after_two_letdowns()
+  _ = curious.press("www")
+  expect curious.press(key) == other.press(key) and curious.app == other.app
+}
+
+test "w does nothing while a try is told or in the notebook, and only declines a question" {
+  var player = after_two_letdowns()
+  (keys, question) = each(("\r", ""), ("b", ""), ("", "q"), ("", "o"), ("b", "o"))
+  (screen, app) = (player.press(keys), copy player.app)
+  expect player.press("{question}w") == screen and player.app == app
+}
+
+test "w explains a try that disappoints after the day is solved" {
+  var player = first_day()
+  _ = player.press("{winning_keys}\r\rX\r\r")
+  expect player.ask_why() == "Old Wang wasn't seated."
 }

@@ -1,9 +1,11 @@
 // What the game says to the player.
 import ./app { Question }
-import ./cafe { Supply, clock_time }
+import ./cafe { Place, Spot, Supply, clock_time }
 import ./day { Refusal }
 import ./game { most_stars }
-import ./guests { Area, Wish }
+import ./guests { Area, Guest, Wish }
+import ./letdown { Letdown, Mishap }
+import ./seating { Activity }
 
 pub fn wish_text(wish: Wish) -> Text {
   match wish {
@@ -46,4 +48,45 @@ pub fn question_text(question: Question) -> Text {
     :quit => "Quit? This season isn't saved. To keep one, start the game with a FILE. (y/n)"
     :quit_unsaved => "Quit? This season isn't saved, as its file can't be written. (y/n)"
   }
+}
+
+pub const nothing_to_explain =
+  "There's nothing to explain yet. Open the café, or turn the forecast on."
+
+// A try has happened, and a forecast only might.
+pub table Tense | was: Str   | went: Str  | had: Str {
+  past          | "was"      | "went"     | "had"
+  forecast      | "would be" | "would go" | "would have"
+}
+
+pub fn letdown_text(guest: Guest, letdown: Letdown, tense: Tense) -> Text {
+  match letdown {
+    :not_seated => "{guest.full_title} {if tense is :past { "wasn't" } else { "isn't" }} seated."
+    :at(cell, mishap) => {
+      "{guest.full_title}: at {clock_time(cell.hour)} {mishap_text(mishap, cell.spot, tense)}."
+    }
+  }
+}
+
+fn mishap_text(mishap: Mishap, spot: Spot, tense: Tense) -> Text {
+  match mishap {
+    :cat_came(cat) => "{cat.title} {tense.was} on the {spot.title}, and this guest is allergic"
+    :wrong_activity(cat, activity) => "{cat.title} {tense.was} there, but {activity_text(activity)}"
+    :asleep_elsewhere(cat, place) => "{cat.title} {tense.was} asleep on the {place_name(place)}"
+    :spot_taken(holder, cat, place) => {
+      held = if holder.is_asleep { "{tense.was} asleep on" } else { "{tense.had}" }
+      "{holder.cat.title} {held} the {spot.title}, and {cat.title} {tense.went} to the {place_name(place)}"
+    }
+    :passed_over(cat, stay) => "{cat.title} {tense.went} to the {place_name(stay.place)}"
+  }
+}
+
+table activity_text(activity: Activity) -> Str {
+  :sitting => "just sitting"
+  :eating  => "eating"
+  :napping => "asleep"
+}
+
+fn place_name(place: Place) -> Str {
+  if place is :spot(spot) { spot.title } else { "loft" }
 }
