@@ -1,10 +1,11 @@
 // The state of the interface, and what the player can do to it.
-import ./cafe { Cat, Cell, Spot, Supply, hour_count, spot_count }
+import ./cafe { Cat, Cell, Seats, Spot, Supply, hour_count, spot_count }
 import ./day { Plan }
 import ./game { Game, Price }
 import ./guess { Blank }
 import ./guests { Guest, Request }
 import ./letdown { Letdown, letdown_of }
+import ./motive { Motive, seen_motive }
 import ./notebook_page { Bookmark }
 import ./seating { Seating }
 import ./story { Turn }
@@ -16,8 +17,13 @@ pub type Screen = rules | keys | readings | planning | watching(Turn) | notebook
 // and asks `quit_unsaved` if it can't.
 pub type Question = ask_owner | take_reading(Price) | quit | quit_unsaved
 
-// A plan, and where the cats were at each hour.
-pub data Outcome { plan: Plan, hours: List<Seating>, was_repeat: Bool = false }
+// A plan, what it offered at each hour, and where the cats were.
+pub data Outcome {
+  plan: Plan,
+  layout: [Seats; hour_count],
+  hours: List<Seating>,
+  was_repeat: Bool = false,
+}
 
 pub fn Outcome.pleases(self, request: Request) -> Bool { @plan.pleases(request, @hours) }
 
@@ -150,7 +156,8 @@ fn App.propose(edit self, take plan: Plan) {
 pub fn App.shown_outcome(self) -> Outcome? {
   claim if @shows_forecast { result is some(shown) and shown.hours == @game.forecast() }
 
-  if @shows_forecast { Outcome { plan: @game.plan, hours: @game.forecast() } } else { @last_try }
+  if not @shows_forecast { return @last_try }
+  Outcome { plan: @game.plan, layout: @game.day().lay_out(@game.plan), hours: @game.forecast() }
 }
 
 // Returns the answer to the player's last question why, for as long as it shows.
@@ -162,12 +169,19 @@ pub fn App.answer(self) -> Text? {
   if letdowns.is_empty() { return "Every guest {tense.was} pleased." }
 
   (guest, letdown) = letdowns[(@times_asked - 1) % letdowns.size]
-  words.letdown_text(guest, letdown, tense)
+  motive: Motive? = if letdown is :at(cell, :passed_over(_, stay)) {
+    seen_motive(outcome.layout[cell.hour], cell.spot, stay)
+  } else {
+    none
+  }
+
+  words.letdown_text(guest, letdown, motive, tense)
 }
 
 pub fn App.open(edit self) {
   was_repeat = @game.is_repeat()
-  @last_try = Outcome { hours: @game.open(), plan: @game.plan, was_repeat }
+  layout = @game.day().lay_out(@game.plan)
+  @last_try = Outcome { hours: @game.open(), plan: @game.plan, layout, was_repeat }
   @shows_forecast = false
   @screen = :watching(story.first_turn)
 }

@@ -459,7 +459,8 @@ fn screens_of_nap(game: Game, meal: Hour, nap_hours: Int) -> List<Text> {
 
   cats = [Taste { loves: [:fish, none, none], nap_hours }, Taste {}, Taste {}]
   plan = player.app.game.plan
-  player.app.last_try = Outcome { plan, hours: run_day(copy cats[..], game.day().lay_out(plan)) }
+  layout = game.day().lay_out(plan)
+  player.app.last_try = Outcome { plan, layout, hours: run_day(copy cats[..], layout) }
   while player.app.screen is :watching(_) {
     screens.push(player.press(""))
     _ = player.press(" ")
@@ -933,4 +934,33 @@ test "w explains a try that disappoints after the day is solved" {
   var player = first_day()
   _ = player.press("{winning_keys}\r\rX\r\r")
   expect player.ask_why() == "Old Wang wasn't seated."
+}
+
+test "a cat that left for a fish is blamed, and not the junior that took its place" {
+  var player = first_day()
+  player.fill_in([("f", :balcony, 15), ("1\r\r", :sofa, 15)])
+  expect watched(player.app).hours[4].sitter(:sofa) == :taro
+  answer = "Old Wang: at 15:00 Ah-Ma went to the Balcony, for the fish."
+  expect player.ask_why() == answer
+
+  // The fish was there in the try, wherever it is now.
+  _ = player.press("X")
+  expect player.ask_why() == answer
+}
+
+test "a long visit is explained at the hour that went wrong" {
+  var player = on_day(5)
+  player.fill_in([("m3", :tatami, 12), ("f", :window, 14), ("2\r\r", :tatami, 13)])
+  expect player.ask_why() == "Ms Su wasn't seated."
+  expect player.ask_why() == "Little Mei: at 14:00 Ah-Ma went to the Window, for the fish."
+  expect player.ask_why()
+    == "Dr Chen: at 12:00 Ah-Ma was on the Tatami, and this guest is allergic."
+}
+
+// Ah-Ma loves the sun, and fish more, but one try doesn't show that.
+test "w says what a place had, if the try doesn't show what drew the cat" {
+  var player = first_day()
+  (key, offers) = each(("", "the sun"), ("c", "the sun and a cushion"), ("f", "the sun and a fish"))
+  player.fill_in([(key, :counter, 15), ("1\r\r", :sofa, 15)])
+  expect player.ask_why() == "Old Wang: at 15:00 Ah-Ma went to the Counter, which had {offers}."
 }

@@ -5,7 +5,9 @@ import ./day { Refusal }
 import ./game { most_stars }
 import ./guests { Area, Guest, Wish }
 import ./letdown { Letdown, Mishap }
+import ./motive { Motive, lures_at }
 import ./seating { Activity }
+import ./taste { Lure }
 
 pub fn wish_text(wish: Wish) -> Text {
   match wish {
@@ -59,11 +61,12 @@ pub table Tense | was: Str   | went: Str  | had: Str {
   forecast      | "would be" | "would go" | "would have"
 }
 
-pub fn letdown_text(guest: Guest, letdown: Letdown, tense: Tense) -> Text {
+pub fn letdown_text(guest: Guest, letdown: Letdown, motive: Motive?, tense: Tense) -> Text {
   match letdown {
     :not_seated => "{guest.full_title} {if tense is :past { "wasn't" } else { "isn't" }} seated."
     :at(cell, mishap) => {
-      "{guest.full_title}: at {clock_time(cell.hour)} {mishap_text(mishap, cell.spot, tense)}."
+      why = if motive is some(known) { ", {motive_text(known, tense)}" } else { "" }
+      "{guest.full_title}: at {clock_time(cell.hour)} {mishap_text(mishap, cell.spot, tense)}{why}."
     }
   }
 }
@@ -79,6 +82,25 @@ fn mishap_text(mishap: Mishap, spot: Spot, tense: Tense) -> Text {
     }
     :passed_over(cat, stay) => "{cat.title} {tense.went} to the {place_name(stay.place)}"
   }
+}
+
+fn motive_text(motive: Motive, tense: Tense) -> Text {
+  match motive {
+    :love(lure) => "for the {lure.name}"
+    :nothing_suited => "as no free spot {tense.was} to its liking"
+    :unknown(seat) => {
+      lures = lures_at(seat).map(lure => lure_text(lure))
+      "which {tense.had} {if lures.is_empty() { "nothing on offer" } else { lures.join(" and ") }}"
+    }
+  }
+}
+
+table lure_text(lure: Lure) -> Str {
+  :sun     => "the sun"
+  :cushion => "a cushion"
+  :fish    => "a fish"
+  :cream   => "some cream"
+  :lap     => "another guest"
 }
 
 table activity_text(activity: Activity) -> Str {
