@@ -964,3 +964,30 @@ test "w says what a place had, if the try doesn't show what drew the cat" {
   player.fill_in([(key, :counter, 15), ("1\r\r", :sofa, 15)])
   expect player.ask_why() == "Old Wang: at 15:00 Ah-Ma went to the Counter, which had {offers}."
 }
+
+test "a forecast is explained while it's on, and costs no try" {
+  var player = first_day()
+  _ = player.press("bjjjb")
+  player.fill_in([("f", :balcony, 15), ("1\t", :sofa, 15)])
+  expect player.ask_why() == "Old Wang: at 15:00 Ah-Ma would go to the Balcony, for the fish."
+  _ = player.press("\t")
+  expect player.ask_why() == words.nothing_to_explain and player.app.game.tries == 0
+}
+
+test "a forecast is explained by the guesses, right or wrong, and the last try without them" {
+  var player = first_day()
+  player.fill_in([("c", :counter, 15), ("1\r\r\t", :sofa, 15)])
+  expect player.ask_why()
+    == "Old Wang: at 15:00 Ah-Ma would go to the loft, as no free spot would be to its liking."
+
+  // Guess that Ah-Ma loves cushions, which she doesn't.
+  _ = player.press("bjjb")
+  expect player.ask_why() == "Old Wang: at 15:00 Ah-Ma would go to the Counter, for the cushion."
+  player.fill_in([("x", :counter, 15), ("c", :sofa, 15)])
+  expect player.ask_why() == "Every guest would be pleased."
+  _ = player.press("1")
+  expect player.ask_why() == "Old Wang isn't seated."
+  _ = player.press("\t")
+  expect player.ask_why()
+    == "Old Wang: at 15:00 Ah-Ma went to the Counter, which had the sun and a cushion."
+}

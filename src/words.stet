@@ -86,7 +86,11 @@ fn mishap_text(mishap: Mishap, spot: Spot, tense: Tense) -> Text {
 
 fn motive_text(motive: Motive, tense: Tense) -> Text {
   match motive {
+    :shyness => "as it's shy of guests"
+    :rival(rival) => "to keep away from {rival.title}"
     :love(lure) => "for the {lure.name}"
+    :haunt => "its haunt"
+    :tie => "which is just as good, and higher in the table"
     :nothing_suited => "as no free spot {tense.was} to its liking"
     :unknown(seat) => {
       lures = lures_at(seat).map(lure => lure_text(lure))
