@@ -102,10 +102,11 @@ fn draw_notebook_message(edit page: Frame, app: App) {
   }
 }
 
-// This covers the line above the keys, which no screen has anything vital on.
+// This covers the line above the keys, where only an answer to w is vital. It then covers the keys.
 fn draw_save_failure(edit page: Frame, app: App) {
   reason = app.save_failure else return
-  paint.put_line(edit page, page_rows - 2, "can't save: {reason}", paint.bad)
+  row = if app.times_asked > 0 { page_rows - 1 } else { page_rows - 2 }
+  paint.put_line(edit page, row, "can't save: {reason}", paint.bad)
 }
 
 fn handle_key(edit app: App, key: Key) {

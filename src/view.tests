@@ -991,3 +991,15 @@ test "a forecast is explained by the guesses, right or wrong, and the last try w
   expect player.ask_why()
     == "Old Wang: at 15:00 Ah-Ma went to the Counter, which had the sun and a cushion."
 }
+
+test "an answer of two lines is whole while saving fails, and so is the failure" {
+  var player = first_day()
+  player.fill_in([("1\t", :sofa, 15)])
+  answer = player.ask_why()
+  expect answer.char_count() > page_columns
+
+  player.app.save_failure = "the disk is full"
+  expect player.ask_why() == answer
+  expect player.press("").lines()[23].trim() == "can't save: the disk is full"
+  expect player.press("l").lines()[22].trim() == "can't save: the disk is full"
+}

@@ -1,4 +1,8 @@
-import ./cafe { Cat }
+import ./cafe { Cat, Cell, Seat }
+import ./letdown { Holder }
+import ./paint
+import ./screen_checks { drawn_whole }
+import ./seating { Stay }
 
 test "every wish fits its column in the list of guests" {
   (cat, next) = (each(Cat.all), each(Cat.all))
@@ -16,4 +20,26 @@ test "every wish fits its column in the list of guests" {
 test stars_text {
   0 => "☆☆☆"
   2 => "★★☆"
+}
+
+test "every answer to w fits on the two lines under the guests" {
+  guest = Guest.all.max_by(each => each.full_title.size) else panic("there are guests")
+  cat = Cat.all.max_by(each => each.title.size) else panic("there are cats")
+  spot = Spot.all.max_by(each => each.title.size) else panic("there are spots")
+  passed_over = Mishap.passed_over(cat, Stay { place: :spot(spot) })
+  (mishap, motive): (Mishap, Motive?) = each(
+    (Mishap.cat_came(cat), none),
+    (:wrong_activity(cat, each(Activity.all)), none),
+    (:asleep_elsewhere(cat, :spot(spot)), none),
+    (:spot_taken(Holder { cat, is_asleep: each(false, true) }, cat, :spot(spot)), none),
+    (
+      passed_over,
+      each(Motive.shyness, :rival(cat), :love(:cushion), :haunt, :tie, :nothing_suited),
+    ),
+    (passed_over, :unknown(Seat { is_sunny: true, supply: each(Supply.all), has_guest: true })),
+  )
+
+  text = letdown_text(guest, :at(Cell { spot, hour: 5 }, mishap), motive, each(Tense.all))
+  lines = drawn_whole((edit page) => paint.put_prose(edit page, 0, text, paint.plain))
+  expect lines.trim().lines().size <= 2 and lines.words().list().join(" ") == text
 }
