@@ -35,11 +35,31 @@ plan counts as a try. Opening with one that you've already tried that day is fre
 | `1` to `4` | Seat a guest, in a cell that shows their number |
 | `x`, `X` | Clear the cell, or the whole table |
 | Enter | Open the café |
+| `w` | Ask why a guest went without, and again for the next one |
 | `b` | Read the notebook, and write down guesses |
 | Tab | Forecast the plan from your guesses |
 | `o` | Ask the owner for a plan that works, for no stars |
 | `n` | Go on to the next day, once every guest is pleased |
 | `q` | Quit |
+
+## Asking why
+
+At the table, `w` explains the first guest who has a ✗, in the try or the forecast that's showing.
+Each further `w` takes the next one, and any other key takes the answer away. Asking is free, and a
+try is explained as it was played, even if you've changed the plan since.
+
+```text
+ Old Wang: at 15:00 Ah-Ma went to the Balcony, for the fish.
+```
+
+The answer is about the first hour that went wrong, and gives the first of these that applies:
+1. The guest wasn't seated.
+2. The guest is allergic, and a cat was there.
+3. The cat was there, but wasn't asleep, or wasn't eating, as they'd asked.
+4. The cat was asleep somewhere else.
+5. A senior or a sleeping cat already had the spot.
+6. The cat passed the spot over. Its tastes stay a secret, so for a try you're told only what could
+   be seen where it went. For a forecast, you're told which of your guesses decided it.
 
 ## Readings
 

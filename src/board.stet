@@ -290,7 +290,7 @@ fn status(app: App, shown: Outcome?) -> Text {
       return "Wishes granted if your notebook's guesses are right: {score}."
     }
 
-    return "Wishes granted last time: {score}. Check the notebook, and try another plan."
+    return "Wishes granted last time: {score}. Press w to ask why, or check the notebook."
   }
 
   if season.newcomer(game.number) is some(cat) {

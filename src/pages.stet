@@ -31,6 +31,7 @@ const key_list = [
   ("1 2 3 4", "Seat a guest in a cell that shows their number"),
   ("x  X", "Clear the cell, or the whole table"),
   ("Enter", "Open the café"),
+  ("w", "Ask why a guest went without, and again for the next one"),
   ("b", "Read the notebook, and write down your guesses"),
   ("Tab", "Forecast the plan from those guesses"),
   ("o", "Ask the owner for a plan that works, for no stars"),
@@ -79,7 +80,7 @@ pub fn draw_keys(edit page: Frame) {
   draw_banner(edit page, "Keys and symbols", "Press ? to read this again.")
   put_key_list(edit page, key_list)
 
-  page.put(2, 15, "☼", gold)
+  page.put(2, 16, "☼", gold)
   page.append(" sun", plain)
   for supply in Supply.all {
     icon = paint.icon(supply)
@@ -87,8 +88,8 @@ pub fn draw_keys(edit page: Frame) {
     page.append(" {supply.name}", plain)
   }
 
-  page.put(2, 17, "^.^ sitting    ^o^ eating    -.- asleep    A O T M B in the loft", plain)
-  page.put(2, 19, "A cell holds one supply and one guest, for one hour.", plain)
+  page.put(2, 18, "^.^ sitting    ^o^ eating    -.- asleep    A O T M B in the loft", plain)
+  page.put(2, 20, "A cell holds one supply and one guest, for one hour.", plain)
   paint.put_keys(edit page, [("Any key", "to go on")])
 }
 

@@ -1003,3 +1003,9 @@ test "an answer of two lines is whole while saving fails, and so is the failure"
   expect player.press("").lines()[23].trim() == "can't save: the disk is full"
   expect player.press("l").lines()[22].trim() == "can't save: the disk is full"
 }
+
+test "the count of a try's wishes mentions w, and so does the help" {
+  var player = after_two_letdowns()
+  expect shows(player.press(""), "Wishes granted last time: 0 of 2. Press w to ask why,")
+  expect shows(player.press("? "), "w               Ask why a guest went without,")
+}
