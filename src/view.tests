@@ -450,10 +450,11 @@ test "the forecast follows the guesses and the plan, and gives way to what reall
   expect not real.contains("FORECAST") and real.contains("last time: 0 of 1.")
 }
 
-// Returns every screen of a day on which Ah-Ma eats a fish at this hour: each turn, and then the
-// table with the cursor at each hour.
+// Returns every screen of a day on which Ah-Ma eats a fish at this hour: each turn, the table with
+// the cursor at each hour, and why Old Wang missed her at 15:00.
 fn screens_of_nap(game: Game, meal: Hour, nap_hours: Int) -> List<Text> {
   var player = Player(game), screens = List<Text>()
+  player.fill_in([("1", :sofa, 15)])
   player.app.cursor = Cell { spot: :window, hour: meal }
   _ = player.press("f\r")
 
@@ -467,6 +468,7 @@ fn screens_of_nap(game: Game, meal: Hour, nap_hours: Int) -> List<Text> {
   }
 
   for _ in 0..6 { screens.push(player.press("l")) }
+  screens.push(player.press("w"))
   screens
 }
 
@@ -1008,4 +1010,39 @@ test "the count of a try's wishes mentions w, and so does the help" {
   var player = after_two_letdowns()
   expect shows(player.press(""), "Wishes granted last time: 0 of 2. Press w to ask why,")
   expect shows(player.press("? "), "w               Ask why a guest went without,")
+}
+
+type Supplies = List<(Cell, Supply)> where it.size <= 6
+
+test "w goes round just the guests with a cross, whatever the plan and the guesses" (
+  supplies: Supplies,
+  seats: [u8; 4],
+  guesses: [Taste; 5],
+  is_forecast: Bool,
+) {
+  set_time_limit(120s)
+  var player = on_day(12)
+  for cat in Cat.all { player.app.game.set_guess(cat, guesses[Int(cat)]) }
+  for (cell, supply) in supplies {
+    player.app.cursor = cell
+    player.app.toggle_supply(supply)
+  }
+
+  requests = copy player.app.game.day().requests
+  for i, request in requests {
+    starts = request.starts()
+    player.app.cursor = starts.get(seats[i] % (starts.size + 1)) else continue
+    player.app.toggle_guest(i)
+  }
+
+  rows = player.press(if is_forecast { "\t" } else { "\r\rX" })
+    .lines()[17..21]
+    .filter(row => row.ends_with("✗"))
+  crossed = requests
+    .map(request => request.guest.full_title)
+    .filter(name => rows.any(row => shows(row, name)))
+  game = copy player.app.game
+  for name in crossed + crossed { expect player.ask_why().starts_with(name) }
+  expect player.ask_why().starts_with("Every guest") == crossed.is_empty()
+  expect player.app.game == game
 }
