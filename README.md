@@ -163,13 +163,23 @@ With or without a reading, the ending marks a wrong guess with ? if it was still
   that day, and is free exactly when day 12 is solved already. That a saved season remembers it is
   only tested.
 
+**Asking why**
+- A reason is found for exactly the guests whose wishes weren't granted, in the order of their
+  numbers. It's the first one in the list that applies, and is true of the first hour that went
+  wrong: the cats that it names were where it says, and doing what it says.
+- If the reason in a try is a snack, the cat really loves it, there was nothing else where it went,
+  and the guest's spot didn't have that snack.
+- When a guess passes over a free spot, the part of it that's named is one that decided that.
+- That these are given the try or forecast that's showing, and how they're worded, are only tested.
+- `w` changes no plan, try, star or guess.
+
 **The secret**
 - The real tastes are given out only once all twelve days are solved.
 - A season starts with an empty table and a blank notebook, and no move changes a guess.
 - Two games that differ only in the real tastes and the owner's plan give the same forecast, refuse
   the same plans for the same reasons, and draw the same screens, apart from the ending. That's
-  proved of the 80 by 24 page, with or without a reading. Placing it in the terminal, and the pace
-  of a try, are only tested.
+  proved of the 80 by 24 page, with or without a reading or an answer to `w`. Placing it in the
+  terminal, and the pace of a try, are only tested.
 - If their cats are seen to do the same in a try, they get the same notebook and the same stars.
 - During play, nothing but their own keys opens the café, asks the owner or starts the next day.
   Those three are meant to tell you something, as a day's wishes are drawn from what the real cats
@@ -196,6 +206,8 @@ With or without a reading, the ending marks a wrong guess with ? if it was still
 - That a page shows what the reading says and marks the guesses that it rules out, that any other
   key declines the offer, what the offer and the table say about the price, and the ending's three
   kinds of blank.
+- That `w` goes round the guests, that another key takes its answer away, what it says a place had,
+  and that the longest answers fit, even while saving fails.
 - Saving: that a season reads back as it was, that a failing disk or a second run doesn't spoil it,
   that every screen reports a failing save, and that five seasons from earlier releases open with
   the same tries, stars and notebooks.

@@ -29,6 +29,9 @@ pub fn Outcome.pleases(self, request: Request) -> Bool { @plan.pleases(request, 
 
 // Returns each guest who went without, in the order of their numbers.
 pub fn Outcome.letdowns(self, requests: [Request]) -> List<(Guest, Letdown)> {
+  claim result.map(each => each.0)
+    == requests.filter(request => not @plan.grants(request, @hours)).map(request => request.guest)
+
   requests.filter_map(request => (request.guest, try letdown_of(request, @plan, @hours)))
 }
 

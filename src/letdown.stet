@@ -18,8 +18,83 @@ pub type Mishap =
 // A cat that had a spot before the wanted one chose.
 pub data Holder { cat: Cat, is_asleep: Bool }
 
+// Whether the guest wants this cat, in the first or the second hour of the visit.
+spec fn asks_for(wish: Wish, cat: Cat, is_first_hour: Bool) -> Bool {
+  match wish {
+    :company(wanted) | :long_visit(wanted) | :sketch(wanted) | :treat(wanted) => cat == wanted
+    :two_cats(first, second) => cat == if is_first_hour { first } else { second }
+    :peace => false
+  }
+}
+
+spec fn does(now: Seating, cat: Cat, activity: Activity) -> Bool {
+  Int(cat) < now.stays.size and now.stays[Int(cat)].activity == activity
+}
+
+spec fn is_awake_elsewhere(now: Seating, cat: Cat, place: Place, spot: Spot) -> Bool {
+  now.is_awake(Int(cat)) and now.stays[Int(cat)].place == place and place != :spot(spot)
+}
+
+spec fn holds_before(now: Seating, holder: Cat, cat: Cat, spot: Spot) -> Bool {
+  now.has_in(holder, spot) and (Int(holder) < Int(cat) or does(now, holder, :napping))
+}
+
+// Whether this happened, it spoiled the wish, and no earlier kind of mishap applies.
+spec fn Mishap.is_true_of(self, now: Seating, spot: Spot, wish: Wish, is_first_hour: Bool) -> Bool {
+  match self {
+    :cat_came(cat) => wish is :peace and now.has_in(cat, spot)
+    :wrong_activity(cat, activity) => {
+      now.has_in(cat, spot)
+        and does(now, cat, activity)
+        and ((wish == :sketch(cat) and activity != :napping)
+          or (wish == :treat(cat) and activity != :eating))
+    }
+    :asleep_elsewhere(cat, place) => {
+      asks_for(wish, cat, is_first_hour)
+        and does(now, cat, :napping)
+        and now.stays[Int(cat)].place == place
+        and place != :spot(spot)
+    }
+    :spot_taken(holder, cat, place) => {
+      asks_for(wish, cat, is_first_hour)
+        and is_awake_elsewhere(now, cat, place, spot)
+        and holds_before(now, holder.cat, cat, spot)
+        and holder.is_asleep == does(now, holder.cat, :napping)
+    }
+    :passed_over(cat, stay) => {
+      asks_for(wish, cat, is_first_hour)
+        and is_awake_elsewhere(now, cat, stay.place, spot)
+        and now.stays[Int(cat)] == stay
+        and every other: Cat { not holds_before(now, other, cat, spot) }
+    }
+  }
+}
+
 // Returns none if the guest was pleased.
 pub fn letdown_of(request: Request, plan: Plan, hours: [Seating]) -> Letdown? {
+  claim (result is none) == plan.grants(request, hours)
+  claim (result == :not_seated) == not plan.arrivals.has(request.guest)
+  claim if result is some(:at(cell, mishap)) {
+    plan.seats(request, cell)
+      and cell.hour < hours.size
+      and mishap.is_true_of(
+        hours[cell.hour],
+        cell.spot,
+        request.wish,
+        is_first_hour: plan.arrivals.get(request.guest) == cell,
+      )
+  }
+
+  // A second hour is only blamed if the first went well.
+  claim if result is some(:at(cell, _))
+      and plan.arrivals.get(request.guest) is some(arrival)
+      and cell != arrival {
+    any cat: Cat {
+      asks_for(request.wish, cat, is_first_hour: true)
+        and hours[arrival.hour].has_in(cat, arrival.spot)
+    }
+  }
+
   arrival = plan.arrivals.get(request.guest) else return :not_seated
   for hour in arrival.hour..arrival.hour + request.wish.hours() {
     mishap = mishap_in(hours[hour], arrival.spot, request.wish, is_first_hour: hour == arrival.hour)

@@ -1,7 +1,7 @@
 // What can be said about why a cat passed over a guest's spot, without the real tastes.
 import ./cafe { Cat, Place, Seat, Seats, Spot }
-import ./seating { Stay }
-import ./taste { Lure, Scene, Taste }
+import ./seating { Stay, settle }
+import ./taste { Lure, Scene, Taste, love_count, offers }
 
 pub type Motive =
   | shyness
@@ -24,8 +24,53 @@ pub fn seen_motive(seats: Seats, passed: Spot, stay: Stay) -> Motive {
   :unknown(seat)
 }
 
+// A love that's named for a try is real, and nothing else that the cat loves was there.
+pub proof fn seen_love_is_real(taste: Taste, scene: Scene, passed: Spot) {
+  claim if seen_motive(scene.seats, passed, settle(taste, scene)) is :love(lure) {
+    taste.loves.has(lure)
+      and not offers(scene.seats[Int(passed)], lure)
+      and taste.choose(scene) is :spot(chosen)
+      and every other: Lure { offers(scene.seats[Int(chosen)], other) == (other == lure) }
+  }
+}
+
+// Whether this is why a cat with the taste didn't take a spot.
+spec fn Motive.is_true_of(self, taste: Taste, scene: Scene, passed: Spot, place: Place) -> Bool {
+  there = scene.seats[Int(passed)]
+  match self {
+    :shyness => taste.is_shy and there.has_guest
+    :rival(rival) => taste.rival == rival
+      and scene.taken[Int(rival)] is some(theirs)
+      and (Int(theirs) == Int(passed) + 1 or Int(theirs) == Int(passed) - 1)
+    :nothing_suited => every spot: Spot { not taste.would_take(scene, spot) }
+    :love(lure) => place is :spot(chosen) and any rank in 0..love_count {
+      taste.loves[rank] == lure
+        and offers(scene.seats[Int(chosen)], lure)
+        and not offers(there, lure)
+        and ties_on(taste.loves[..rank], scene.seats[Int(chosen)], there)
+    }
+    :haunt => place is :spot(chosen)
+      and ties_on(taste.loves, scene.seats[Int(chosen)], there)
+      and taste.haunt == chosen
+    :tie => place is :spot(chosen)
+      and ties_on(taste.loves, scene.seats[Int(chosen)], there)
+      and taste.haunt != chosen
+      and taste.haunt != passed
+      and Int(chosen) < Int(passed)
+    :unknown(_) => false
+  }
+}
+
+spec fn ties_on(loves: [Lure?], a: Seat, b: Seat) -> Bool {
+  every love in loves { offers(a, love) == offers(b, love) }
+}
+
 // A forecast comes from the player's own guess, so all of its reason can be told.
 pub fn guessed_motive(guess: Taste, scene: Scene, passed: Spot, place: Place) -> Motive {
+  claim if place == guess.choose(scene) and place != :spot(passed) and scene.is_free(passed) {
+    result.is_true_of(guess, scene, passed, place)
+  }
+
   if guess.is_shy and scene.seats[Int(passed)].has_guest { return :shyness }
   if guess.rival is some(rival) and guess.shuns(scene, passed) { return :rival(rival) }
   :spot(chosen) = place else return :nothing_suited

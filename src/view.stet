@@ -122,6 +122,11 @@ fn handle_key(edit app: App, key: Key) {
     Game.take_reading never called
   }
 
+  // Asking why is free.
+  claim if key == :char('w') {
+    identical(app.game, old app.game) and identical(app.last_try, old app.last_try)
+  }
+
   // The view can't know that a season in play is in its file, so it only quits at a yes.
   claim if not old app.game.is_over
       and not (old app.question is some(:quit | :quit_unsaved) and key == :char('y')) {
