@@ -1,6 +1,6 @@
 // Plays a whole season in the built program, PROGRAM, on a terminal of its own, with a break in the
 // middle. The café is a random one, since any of them can be solved. Then it reads the notebook of
-// a long season, without a reading and with one.
+// a long season, without a reading and with one, and asks why its guests went without.
 import exec
 import net
 import settings
@@ -71,6 +71,9 @@ fn main() {
     // Each of these keys has the page of 1,571 sightings read again, and they share one time limit.
     terminal.add("oy{"j".repeat(120)}lll".bytes)
     tasks.limit_waits(10s, () => wait_for(terminal, edit screen, "Possible: Balcony"))
-    terminal.add("b".bytes)
+
+    // These go round the last day's four guests a hundred times.
+    terminal.add("bX\r\r{"w".repeat(400)}".bytes)
+    tasks.limit_waits(10s, () => wait_for(terminal, edit screen, "wasn't seated."))
   })
 }
