@@ -169,7 +169,7 @@ With or without a reading, the ending marks a wrong guess with ? if it was still
   wrong: the cats that it names were where it says, and doing what it says.
 - If the reason in a try is a snack, the cat really loves it, there was nothing else where it went,
   and the guest's spot didn't have that snack.
-- When a guess passes over a free spot, the part of it that's named is one that decided that.
+- If a guess has a cat pass over a free spot, the reason that's given is true of that guess.
 - That these are given the try or forecast that's showing, and how they're worded, are only tested.
 - `w` changes no plan, try, star or guess.
 
