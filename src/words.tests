@@ -43,3 +43,18 @@ test "every answer to w fits on the two lines under the guests" {
   lines = drawn_whole((edit page) => paint.put_prose(edit page, 0, text, paint.plain))
   expect lines.trim().lines().size <= 2 and lines.words().list().join(" ") == text
 }
+
+test "a sleeper that has the spot is said to be asleep" {
+  mishap = Mishap.spot_taken(Holder { cat: :taro, is_asleep: true }, :ah_ma, :loft)
+  expect mishap_text(mishap, :sofa, :past)
+    == "Taro was asleep on the Sofa, and Ah-Ma went to the loft"
+}
+
+test motive_text {
+  :shyness, :forecast       => "as it's shy of guests"
+  :rival(:ah_ma), :forecast => "to keep away from Ah-Ma"
+  :haunt, :forecast         => "its haunt"
+  :tie, :forecast           => "which is just as good, and higher in the table"
+  :unknown(Seat {}), :past  => "which had nothing on offer"
+  :unknown(Seat { supply: :cream, has_guest: true }), :past => "which had some cream and another guest"
+}
