@@ -59,7 +59,9 @@ The answer is about the first hour that went wrong, and gives the first of these
 4. The cat was asleep somewhere else.
 5. A senior or a sleeping cat already had the spot.
 6. The cat passed the spot over. Its tastes stay a secret, so for a try you're told only what could
-   be seen where it went. For a forecast, you're told which of your guesses decided it.
+   be seen where it went. Even if it went "for the fish", a rival or its shyness may be what kept
+   it from the guest. For a forecast, you're told one reason from your guesses, and there may be
+   others.
 
 ## Readings
 
@@ -99,6 +101,11 @@ With or without a reading, the ending marks a wrong guess with ? if it was still
 
 ## What's proved
 
+The rules below are proved. Unless a rule says otherwise, three things around them are only tested:
+- that each key is read from the terminal, and does its own job and nothing else;
+- that the screen shows the results;
+- that a saved season comes back as it was, with its tried plans, stars, notebook and reading.
+
 **The cats**
 - Every cat has exactly one place at each hour, no two cats share a spot, and nobody moves a
   sleeping cat.
@@ -106,7 +113,8 @@ With or without a reading, the ending marks a wrong guess with ? if it was still
   that it's shy of, or next to a rival that was there first. If that leaves nothing, it goes to the
   loft.
 - It ranks the spots by its loves in order, then by its haunt, and then by which is higher in the
-  table. It misses a safe spot that it ranks higher only if a senior or a sleeping cat has it.
+  table. It misses a spot that it ranks higher only if such a guest or rival keeps it away, or a
+  senior or a sleeping cat has it.
 - It eats exactly when it's awake by a snack that it loves. It then sleeps there for as long as its
   naps last, and it sleeps at no other time.
 - The cats' tastes never change during a season, and every day is played by them.
@@ -126,8 +134,7 @@ With or without a reading, the ending marks a wrong guess with ? if it was still
 **Every day can be won**
 - Each day has all its guests, and the owner has a plan that's accepted and grants all their wishes.
 - Any plan that would be accepted can be keyed in from the table. Keying in the owner's and opening
-  the café solves the day. This starts from the keys, and reading them from a terminal is only
-  tested.
+  the café solves the day.
 - No seed makes dealing panic, and no file's contents make loading it panic. That a deal comes to an
   end is only tested, since it draws cells at random until it has enough.
 
@@ -142,9 +149,8 @@ With or without a reading, the ending marks a wrong guess with ? if it was still
 
 **Stars**
 - Until the day is solved, each new plan that you open with costs exactly one try. A plan with the
-  same supply and guest in every cell as one that you've tried that day is told as usual, and
-  changes nothing. Each day starts with no plan tried. That a saved season remembers them is only
-  tested.
+  same supply and guest in every cell as one that you've tried that day plays out as before, and
+  changes nothing. Each day starts with no plan tried.
 - The day is solved when a plan that you open with grants every wish. That earns three stars within
   two tries, two within four and otherwise one, or none if the owner was asked. If a star is owed
   for a reading, three become two, and two become one.
@@ -156,44 +162,49 @@ With or without a reading, the ending marks a wrong guess with ? if it was still
 - Every cat is dealt a taste that keeps to those rules. A reading never rules out any part of it,
   and an entry that it calls settled is the real one.
 - Filling in a page writes its settled entries, and leaves its open blanks and the other cats
-  alone. Outside a reading it changes no guess. That `s` is its key is only tested.
+  alone. Outside a reading it changes no guess.
 - A reading starts only at a `y` to its offer. Taking one changes no try, star or guess, and taking
   another while it lasts changes nothing.
 - The next day to be solved pays for it, and nothing is owed after that. It lasts until you leave
-  that day, and is free exactly when day 12 is solved already. That a saved season remembers it is
-  only tested.
+  that day, and is free exactly when day 12 is solved already.
 
 **Asking why**
 - A reason is found for exactly the guests whose wishes weren't granted, in the order of their
-  numbers. It's the first one in the list that applies, and is true of the first hour that went
+  numbers.
+- The reason is the first of the six above that applies, and is true of the first hour that went
   wrong: the cats that it names were where it says, and doing what it says.
-- If the reason in a try is a snack, the cat really loves it, there was nothing else where it went,
-  and the guest's spot didn't have that snack.
-- If a guess has a cat pass over a free spot, the reason that's given is true of that guess.
-- That these are given the try or forecast that's showing, and how they're worded, are only tested.
+- If a cat in a try is said to have gone "for the fish" or "for the cream", it really loves that
+  snack, the place had nothing else, and the guest's spot didn't have that snack. It may still have
+  liked the guest's spot better, and been kept away.
+- If a cat in a forecast passes over a free spot, the reason that's given is true of your guesses
+  about that cat. Changing that one guess may not bring it back.
 - `w` changes no plan, try, star or guess.
+- Putting the answer together is only tested: that it's about the try or forecast that's showing,
+  that each guest gets their own reason, and its wording.
 
 **The secret**
 - The real tastes are given out only once all twelve days are solved.
-- A season starts with an empty table and a blank notebook, and no move changes a guess.
+- A season starts with an empty table and a blank notebook. A try, the owner's plan and a new day
+  change none of your guesses.
 - Two games that differ only in the real tastes and the owner's plan give the same forecast, refuse
   the same plans for the same reasons, and draw the same screens, apart from the ending. That's
   proved of the 80 by 24 page, with or without a reading or an answer to `w`. Placing it in the
   terminal, and the pace of a try, are only tested.
-- If their cats are seen to do the same in a try, they get the same notebook and the same stars.
-- During play, nothing but their own keys opens the café, asks the owner or starts the next day.
-  Those three are meant to tell you something, as a day's wishes are drawn from what the real cats
-  do.
-- Two things here are only tested: that the other keys leave no hint behind them, and that the last
-  try doesn't show how long a cat would have slept on after closing time.
+- If the cats of two such games are seen to do the same in a try, both games get the same notebook
+  and the same stars.
+- During play, only Enter opens the café, only a `y` to the offer gets the owner's plan, and only
+  `n` starts the next day. Those three are meant to tell you something about the cats, since even a
+  day's wishes are drawn from what the real cats do.
+- Two things here are only tested: that no other key gives a hint of the real tastes, and that the
+  last try doesn't show how long a cat would have slept on after closing time.
 - The café's number decides the tastes, so anyone with this code can work them out. The limits in
   package.stet keep the screens from dealing them again.
 
 **Starting and quitting**
-- A run saves the season only if it gets as far as play. That a start that fails leaves every file
-  as it was, though it tries out whether it could save, is only tested.
-- `q` ends a season in play only straight after a save that succeeded, or once the player has
-  answered "Quit?" with `y`. That such a save leaves the season in the file is only tested.
+- The season is saved only once play has begun. Before that, the game checks that it could save.
+  That this check leaves every file as it was is only tested.
+- Until the season is over, `q` quits only straight after a save that succeeded, or once you've
+  answered "Quit?" with `y`.
 
 ## What's only tested
 
