@@ -38,3 +38,41 @@ The first two follow NOTES.md, but could send a player the wrong way.
    for as long as the game is suspended, though NOTES.md says "within half a second". It was saved
    on `fg`, and on closing the terminal, so it would take a kill or a power cut to lose it. Should
    the game save before it suspends?
+
+## 2027-01-09, at f1a961c
+No bug found. This looked where the review above didn't, and its four questions are still open.
+
+Tried in the built program, on a terminal:
+- The notebook, readings and ending of twelve whole seasons, with random plans and guesses. Each was
+  quit and resumed during four readings. About 8,000 rows of sightings, their marks and counts,
+  1,400 "Possible" lists and every ending agreed with a separate model.
+- Ten seasons saved by builds of e57aee1 and 81c231a, with the owner's plan winning each day. Each
+  opened with the same day, tries, plan, guesses and sightings.
+- A file or a folder that the player may not write, and a file that they may not read. A full disk,
+  a failing one and a slow one, all by injected faults. Quitting, signals and a kill in the middle
+  of a save, and six runs saving one file at once. No file was spoiled, and a save that kept failing
+  was always reported.
+- A paste, Alt and keypad keys, Chinese and broken text, keys typed behind `q`, odd arguments,
+  NO_COLOR, a terminal of 1,000 by 300, and one that shrinks while a try is told.
+
+Tried through a caller of the dealer: days 1 to 5 of 8,000 more cafés, days 4 and 5 of another
+10,000, and days 6 to 12 of 1,500. No kind of wish came before its day. Apart from 259 first days,
+only day 5 of café 8586 needed no supplies, which NOTES.md allows.
+
+### For the owner to decide
+1. **The help promises rivals that a café may not have.** Its first page says "One junior is shy of
+   guests, and most won't settle next to some senior rival", under the café's own number. The first
+   half holds in every café, but in café 18 no cat has a rival, as its ending shows. Of 19,500
+   cafés, 94 had no cat with a rival, 862 had one and 4,102 had two. A player who reasons from
+   "most" would guess wrong there. Should it say that a junior may have a rival?
+2. **The forecast hides a new cat's arrival.** In café 1, solve day 3, turn the forecast on and press
+   `n`. It stays on, so day 4 opens with "Wishes granted if your notebook's guesses are right", and
+   not "Mochi has moved in". With no guesses, the only sign is an M in the loft. Should a new day
+   turn the forecast off?
+3. **A disk that fails slowly makes every key slow.** With each sync failing after 2 seconds, an
+   arrow key took up to 4 seconds to show, and `q` took 6. The game also stood still, with no
+   message, for the 13 seconds that a second run's stalled save held the file. Should it wait longer
+   between failed saves, and give up on a busy file?
+4. **The game can call a season unsaved when its file has all of it.** Resume from a read-only file,
+   pick up a fish, wait a second and put it back. `q` says "This season isn't saved", and the game
+   exits with 1. Nothing is lost. Should the warning go once the season matches its file again?
