@@ -994,6 +994,57 @@ test "a forecast is explained by the guesses, right or wrong, and the last try w
     == "Old Wang: at 15:00 Ah-Ma went to the Counter, which had the sun and a cushion."
 }
 
+// Makes this the guess about the cat, and then asks about the first guest who would go without.
+fn Player.ask_with_guess(edit self, cat: Cat, guess: Taste) -> Text {
+  @app.game.set_guess(cat, guess)
+  _ = @press("bb")
+  @ask_why()
+}
+
+const loves_fish = Taste { loves: [:fish, none, none] }
+
+test "a forecast names shyness and a love, each for just as long as it's in the way" {
+  var player = first_day()
+  player.fill_in([("f", :balcony, 15), ("1\t", :sofa, 15)])
+  expect player.ask_with_guess(:ah_ma, loves_fish)
+    == "Old Wang: at 15:00 Ah-Ma would go to the Balcony, for the fish."
+  expect player.ask_with_guess(:ah_ma, Taste { ..loves_fish, is_shy: true })
+    == "Old Wang: at 15:00 Ah-Ma would go to the Balcony, for the fish, and as it's shy of guests."
+
+  player.fill_in([("x", :balcony, 15), ("f", :sofa, 15)])
+  expect player.ask_why() == "Old Wang: at 15:00 Ah-Ma would go to the loft, as it's shy of guests."
+}
+
+test "a forecast says that a shy cat wouldn't like the guest's spot anyway" {
+  var player = first_day()
+  player.fill_in([("f", :balcony, 15), ("1\t", :sofa, 15)])
+  expect player.ask_with_guess(:ah_ma, Taste { is_shy: true })
+    == "Old Wang: at 15:00 Ah-Ma would go to the loft, as the Sofa isn't to its liking, and as "
+      + "it's shy of guests."
+}
+
+// Old Wang wants Taro. The cream is to leave Ah-Ma asleep next to him.
+fn next_to_ah_ma() -> Player {
+  var player = on_day(3)
+  player.fill_in([("m", :window, 13), ("f", :balcony, 14), ("1", :bookcase, 14)])
+  player
+}
+
+test "a forecast names a rival, a love and shyness, and all three are whole" {
+  var player = next_to_ah_ma()
+  player.app.save_failure = each(none, "the disk is full")
+  player.app.game.set_guess(:ah_ma, Taste { loves: [:cream, none, none] })
+  _ = player.press("\t")
+
+  went = "Old Wang: at 14:00 Taro would go to the Balcony"
+  expect player.ask_with_guess(:taro, Taste { loves: [:lap, :fish, none], rival: :ah_ma })
+    == "{went}, to keep away from Ah-Ma."
+  expect player.ask_with_guess(:taro, Taste { ..loves_fish, rival: :ah_ma })
+    == "{went}, for the fish, and to keep away from Ah-Ma."
+  expect player.ask_with_guess(:taro, Taste { ..loves_fish, rival: :ah_ma, is_shy: true })
+    == "{went}, for the fish, to keep away from Ah-Ma, and as it's shy of guests."
+}
+
 test "an answer of two lines is whole while saving fails, and so is the failure" {
   var player = first_day()
   player.fill_in([("1\t", :sofa, 15)])
