@@ -9,6 +9,7 @@ pub type Motive =
   | love(Lure)
   | haunt
   | tie             // which the higher spot wins
+  | unliked(Spot)   // the guest's, so it went to the loft
   | nothing_suited  // so it went to the loft
   | unknown(Seat)   // what there was where it went
 
@@ -34,15 +35,15 @@ pub proof fn seen_love_is_real(taste: Taste, scene: Scene, passed: Spot) {
   }
 }
 
-// Whether this is why a cat with the taste didn't take a spot.
-spec fn Motive.is_true_of(self, taste: Taste, scene: Scene, passed: Spot, place: Place) -> Bool {
+// Whether this keeps a cat with the taste from a spot, when it goes to `place`.
+spec fn Motive.is_in_the_way(self, taste: Taste, scene: Scene, passed: Spot, place: Place) -> Bool {
   there = scene.seats[Int(passed)]
   match self {
     :shyness => taste.is_shy and there.has_guest
     :rival(rival) => taste.rival == rival
       and scene.taken[Int(rival)] is some(theirs)
       and (Int(theirs) == Int(passed) + 1 or Int(theirs) == Int(passed) - 1)
-    :nothing_suited => every spot: Spot { not taste.would_take(scene, spot) }
+    :unliked(spot) => spot == passed and place is :loft and not taste.likes(scene.seats, passed)
     :love(lure) => place is :spot(chosen) and any rank in 0..love_count {
       taste.loves[rank] == lure
         and offers(scene.seats[Int(chosen)], lure)
@@ -57,7 +58,7 @@ spec fn Motive.is_true_of(self, taste: Taste, scene: Scene, passed: Spot, place:
       and taste.haunt != chosen
       and taste.haunt != passed
       and Int(chosen) < Int(passed)
-    :unknown(_) => false
+    :nothing_suited | :unknown(_) => false
   }
 }
 
@@ -67,8 +68,11 @@ spec fn ties_on(loves: [Lure?], a: Seat, b: Seat) -> Bool {
 
 // A forecast comes from the player's own guess, so all of its reason can be told.
 pub fn guessed_motive(guess: Taste, scene: Scene, passed: Spot, place: Place) -> Motive {
-  claim if place == guess.choose(scene) and place != :spot(passed) and scene.is_free(passed) {
-    result.is_true_of(guess, scene, passed, place)
+  // It names everything that's in the way, and nothing else.
+  claim if place != :spot(passed) {
+    every motive: Motive {
+      (result == motive) == motive.is_in_the_way(guess, scene, passed, place)
+    }
   }
 
   if guess.is_shy and scene.seats[Int(passed)].has_guest { return :shyness }
@@ -82,6 +86,27 @@ pub fn guessed_motive(guess: Taste, scene: Scene, passed: Spot, place: Place) ->
   }
 
   if guess.haunt == chosen { :haunt } else { :tie }
+}
+
+// No player is sent after the wrong guess. Suppose that they take back any shyness and rival that
+// were named. If more was named, the cat still stays away. If not, it would now take the guest's
+// spot, and sooner than the one that it went to.
+pub proof fn named_guesses_matter(guess: Taste, scene: Scene, passed: Spot) {
+  require scene.is_free(passed), guess.choose(scene) != :spot(passed)
+
+  spec place = guess.choose(scene)
+  spec named = [guessed_motive(guess, scene, passed, place)]
+  spec bolder = Taste {
+    ..guess,
+    is_shy: guess.is_shy and not named.has(:shyness),
+    rival: if guess.rival is some(rival) and named.has(:rival(rival)) { none } else { guess.rival },
+  }
+
+  claim if every motive in named { motive is :shyness | :rival(_) } {
+    bolder.would_take(scene, passed) and bolder.choose(scene) != place
+  } else {
+    bolder.choose(scene) != :spot(passed)
+  }
 }
 
 pub fn lures_at(seat: Seat) -> List<Lure> { Lure.all.filter(lure => lure.is_at(seat)) }

@@ -91,6 +91,7 @@ fn motive_text(motive: Motive, tense: Tense) -> Text {
     :love(lure) => "for the {lure.name}"
     :haunt => "its haunt"
     :tie => "which is just as good, and higher in the table"
+    :unliked(spot) => "as the {spot.title} isn't to its liking"
     :nothing_suited => "as no free spot {tense.was} to its liking"
     :unknown(seat) => {
       lures = lures_at(seat).map(lure => lure_text(lure))
