@@ -27,6 +27,8 @@ None.
 15. What `w` says is true of the try or forecast that's showing, and it explains exactly the guests
     who have a ✗.
 16. Asking why is free, and changes no plan, try, star or guess.
+17. When a cat in a forecast passes a spot over, `w` names everything in the guesses that keeps it
+    from that spot, and nothing that doesn't.
 
 ## Other rules that a player would notice
 - A cell holds one supply and one guest. A supply lasts for its own hour, and every try starts with
@@ -69,8 +71,8 @@ None.
 - When a cat passes a spot over in a try, `w` goes by what that hour showed, and never by the real
   tastes (rule 9). It says "for the fish" only if the cat ate it, the place had nothing else, and
   the guest's spot had no fish, and likewise for cream. Otherwise it says what the place had.
-- In a forecast, `w` names the guess that decided it: shyness, then a rival, then the dearest love
-  that tells the two spots apart, then the haunt, and then which is higher in the table.
+- In a forecast, `w` gives its reasons in this order: how the cat ranks the two places, its rival,
+  and its shyness. The love that it names is the dearest that tells the two spots apart.
 - The table's heading leaves out the game's name if the number of tries needs the room.
 - While the terminal is too small, the game is paused and its keys do nothing. Ctrl-C still quits.
 - The game saves only when it's given a FILE.

@@ -60,8 +60,15 @@ The answer is about the first hour that went wrong, and gives the first of these
 5. A senior or a sleeping cat already had the spot.
 6. The cat passed the spot over. Its tastes stay a secret, so for a try you're told only what could
    be seen where it went. Even if it went "for the fish", a rival or its shyness may be what kept
-   it from the guest. For a forecast, you're told one reason from your guesses, and there may be
-   others.
+   it from the guest.
+
+When a cat in a forecast passes a spot over, you're told where it would go, and each of these that's
+true of your guesses:
+- Shyness and rivals aside, it ranks that place above the guest's spot, for a love, as its haunt, or
+  by a tie. If it would go to the loft, the guest's spot isn't to its liking, which means that it
+  has nothing that the cat loves, and isn't its haunt.
+- Its rival is next to the guest's spot.
+- It's shy of guests.
 
 ## Readings
 
@@ -176,8 +183,10 @@ The rules below are proved. Unless a rule says otherwise, three things around th
 - If a cat in a try is said to have gone "for the fish" or "for the cream", it really loves that
   snack, the place had nothing else, and the guest's spot didn't have that snack. It may still have
   liked the guest's spot better, and been kept away.
-- If a cat in a forecast passes over a free spot, the reason that's given is true of your guesses
-  about that cat. Changing that one guess may not bring it back.
+- If a cat in a forecast passes over a free spot, the reasons are exactly those above that are true
+  of your guesses about it, and there's always one. If only its shyness or its rival is named, then
+  without them it would take the guest's spot, unless that opens up another that it likes better.
+  If more is named, it would stay away even without them.
 - `w` changes no plan, try, star or guess.
 - Putting the answer together is only tested: that it's about the try or forecast that's showing,
   that each guest gets their own reason, and its wording.

@@ -5,7 +5,7 @@ import ./game { Game, Price }
 import ./guess { Blank }
 import ./guests { Guest, Request }
 import ./letdown { Letdown, letdown_of }
-import ./motive { Motive, guessed_motive, seen_motive }
+import ./motive { Motive, guessed_motives, seen_motive }
 import ./notebook_page { Bookmark }
 import ./seating { Seating }
 import ./story { Turn }
@@ -172,17 +172,17 @@ pub fn App.answer(self) -> Text? {
   if letdowns.is_empty() { return "Every guest {tense.was} pleased." }
 
   (guest, letdown) = letdowns[(@times_asked - 1) % letdowns.size]
-  words.letdown_text(guest, letdown, @motive(outcome, letdown), tense)
+  words.letdown_text(guest, letdown, @motives(outcome, letdown), tense)
 }
 
-// Returns none unless a cat passed the guest's spot over.
-fn App.motive(self, shown: Outcome, letdown: Letdown) -> Motive? {
-  :at(cell, :passed_over(cat, stay)) = letdown else return none
+// There are none unless a cat passed the guest's spot over.
+fn App.motives(self, shown: Outcome, letdown: Letdown) -> List<Motive> {
+  :at(cell, :passed_over(cat, stay)) = letdown else return []
   seats = shown.layout[cell.hour]
-  if not @shows_forecast { return seen_motive(seats, cell.spot, stay) }
+  if not @shows_forecast { return [seen_motive(seats, cell.spot, stay)] }
 
   scene = shown.hours[cell.hour].scene_for(cat, seats)
-  guessed_motive(@game.notebook.guesses[Int(cat)], scene, cell.spot, stay.place)
+  guessed_motives(@game.notebook.guesses[Int(cat)], scene, cell.spot, stay.place)
 }
 
 pub fn App.open(edit self) {

@@ -66,26 +66,38 @@ spec fn ties_on(loves: [Lure?], a: Seat, b: Seat) -> Bool {
   every love in loves { offers(a, love) == offers(b, love) }
 }
 
-// A forecast comes from the player's own guess, so all of its reason can be told.
-pub fn guessed_motive(guess: Taste, scene: Scene, passed: Spot, place: Place) -> Motive {
+// A forecast comes from the player's own guess, so all of its reasons can be told.
+pub fn guessed_motives(guess: Taste, scene: Scene, passed: Spot, place: Place) -> List<Motive> {
   // It names everything that's in the way, and nothing else.
   claim if place != :spot(passed) {
     every motive: Motive {
-      (result == motive) == motive.is_in_the_way(guess, scene, passed, place)
+      result.has(motive) == motive.is_in_the_way(guess, scene, passed, place)
     }
   }
 
-  if guess.is_shy and scene.seats[Int(passed)].has_guest { return :shyness }
-  if guess.rival is some(rival) and guess.shuns(scene, passed) { return :rival(rival) }
-  :spot(chosen) = place else return :nothing_suited
+  var motives = List<Motive>()
+  if ranking_motive(guess, scene.seats, passed, place) is some(motive) { motives.push(motive) }
+  if guess.rival is some(rival) and scene.is_next_to(rival, passed) { motives.push(:rival(rival)) }
+  if guess.is_shy and scene.seats[Int(passed)].has_guest { motives.push(:shyness) }
+  motives
+}
+
+// Returns why the cat ranks the place above the spot, shyness and rivals aside, if it does.
+fn ranking_motive(guess: Taste, seats: Seats, passed: Spot, place: Place) -> Motive? {
+  :spot(chosen) = place else {
+    return if guess.appeal(seats, passed) == 0 { :unliked(passed) } else { none }
+  }
+
   for love in guess.loves {
     lure = love else continue
-    if lure.is_at(scene.seats[Int(chosen)]) and not lure.is_at(scene.seats[Int(passed)]) {
-      return :love(lure)
+    (at_chosen, at_passed) = (lure.is_at(seats[Int(chosen)]), lure.is_at(seats[Int(passed)]))
+    if at_chosen != at_passed {
+      return if at_chosen { :love(lure) } else { none }
     }
   }
 
-  if guess.haunt == chosen { :haunt } else { :tie }
+  if guess.haunt == chosen { return :haunt }
+  if guess.haunt != passed and Int(chosen) < Int(passed) { :tie } else { none }
 }
 
 // No player is sent after the wrong guess. Suppose that they take back any shyness and rival that
@@ -95,7 +107,7 @@ pub proof fn named_guesses_matter(guess: Taste, scene: Scene, passed: Spot) {
   require scene.is_free(passed), guess.choose(scene) != :spot(passed)
 
   spec place = guess.choose(scene)
-  spec named = [guessed_motive(guess, scene, passed, place)]
+  spec named = guessed_motives(guess, scene, passed, place)
   spec bolder = Taste {
     ..guess,
     is_shy: guess.is_shy and not named.has(:shyness),

@@ -68,11 +68,13 @@ pub fn Scene.sitter(self, spot: Spot) -> Cat? {
   Cat.all.first_where(cat => @taken[Int(cat)] == spot)
 }
 
+pub fn Scene.is_next_to(self, cat: Cat, spot: Spot) -> Bool {
+  @taken[Int(cat)] is some(theirs) and (Int(theirs) - Int(spot)).abs() == 1
+}
+
 // Returns whether the cat keeps away from a spot, whatever it offers.
 pub fn Taste.shuns(self, scene: Scene, spot: Spot) -> Bool {
-  is_by_rival = @rival is some(rival)
-    and scene.taken[Int(rival)] is some(rival_spot)
-    and (Int(rival_spot) - Int(spot)).abs() == 1
+  is_by_rival = @rival is some(rival) and scene.is_next_to(rival, spot)
   is_by_rival or (@is_shy and scene.seats[Int(spot)].has_guest)
 }
 

@@ -980,7 +980,7 @@ test "a forecast is explained by the guesses, right or wrong, and the last try w
   var player = first_day()
   player.fill_in([("c", :counter, 15), ("1\r\r\t", :sofa, 15)])
   expect player.ask_why()
-    == "Old Wang: at 15:00 Ah-Ma would go to the loft, as no free spot would be to its liking."
+    == "Old Wang: at 15:00 Ah-Ma would go to the loft, as the Sofa isn't to its liking."
 
   // Guess that Ah-Ma loves cushions, which she doesn't.
   _ = player.press("bjjb")
@@ -1047,6 +1047,7 @@ test "a forecast names a rival, a love and shyness, and all three are whole" {
 
 test "an answer of two lines is whole while saving fails, and so is the failure" {
   var player = first_day()
+  player.app.game.set_guess(:ah_ma, Taste { is_shy: true })
   player.fill_in([("1\t", :sofa, 15)])
   answer = player.ask_why()
   expect answer.char_count() > page_columns

@@ -61,11 +61,11 @@ pub table Tense | was: Str   | went: Str  | had: Str {
   forecast      | "would be" | "would go" | "would have"
 }
 
-pub fn letdown_text(guest: Guest, letdown: Letdown, motive: Motive?, tense: Tense) -> Text {
+pub fn letdown_text(guest: Guest, letdown: Letdown, motives: [Motive], tense: Tense) -> Text {
   match letdown {
     :not_seated => "{guest.full_title} {if tense is :past { "wasn't" } else { "isn't" }} seated."
     :at(cell, mishap) => {
-      why = if motive is some(known) { ", {motive_text(known, tense)}" } else { "" }
+      why = motives_text(motives, tense)
       "{guest.full_title}: at {clock_time(cell.hour)} {mishap_text(mishap, cell.spot, tense)}{why}."
     }
   }
@@ -82,6 +82,17 @@ fn mishap_text(mishap: Mishap, spot: Spot, tense: Tense) -> Text {
     }
     :passed_over(cat, stay) => "{cat.title} {tense.went} to the {place_name(stay.place)}"
   }
+}
+
+// Each motive follows a comma, and the last of several has an "and".
+fn motives_text(motives: [Motive], tense: Tense) -> Text {
+  var text = ""
+  for i, motive in motives {
+    text.add(if 0 < i and i == motives.size - 1 { ", and " } else { ", " })
+    text.add(motive_text(motive, tense))
+  }
+
+  text
 }
 
 fn motive_text(motive: Motive, tense: Tense) -> Text {

@@ -27,19 +27,20 @@ test "every answer to w fits on the two lines under the guests" {
   cat = Cat.all.max_by(each => each.title.size) else panic("there are cats")
   spot = Spot.all.max_by(each => each.title.size) else panic("there are spots")
   passed_over = Mishap.passed_over(cat, Stay { place: :spot(spot) })
-  (mishap, motive): (Mishap, Motive?) = each(
-    (Mishap.cat_came(cat), none),
-    (:wrong_activity(cat, each(Activity.all)), none),
-    (:asleep_elsewhere(cat, :spot(spot)), none),
-    (:spot_taken(Holder { cat, is_asleep: each(false, true) }, cat, :spot(spot)), none),
+  (mishap, motives): (Mishap, List<Motive>) = each(
+    (Mishap.cat_came(cat), []),
+    (:wrong_activity(cat, each(Activity.all)), []),
+    (:asleep_elsewhere(cat, :spot(spot)), []),
+    (:spot_taken(Holder { cat, is_asleep: each(false, true) }, cat, :spot(spot)), []),
     (
       passed_over,
-      each(Motive.shyness, :rival(cat), :love(:cushion), :haunt, :tie, :nothing_suited),
+      [each(Motive.love(:cushion), :haunt, :tie, :unliked(spot)), :rival(cat), :shyness],
     ),
-    (passed_over, :unknown(Seat { is_sunny: true, supply: each(Supply.all), has_guest: true })),
+    (passed_over, [:nothing_suited]),
+    (passed_over, [:unknown(Seat { is_sunny: true, supply: each(Supply.all), has_guest: true })]),
   )
 
-  text = letdown_text(guest, :at(Cell { spot, hour: 5 }, mishap), motive, each(Tense.all))
+  text = letdown_text(guest, :at(Cell { spot, hour: 5 }, mishap), motives, each(Tense.all))
   lines = drawn_whole((edit page) => paint.put_prose(edit page, 0, text, paint.plain))
   expect lines.trim().lines().size <= 2 and lines.words().list().join(" ") == text
 }
