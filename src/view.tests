@@ -1045,6 +1045,13 @@ test "a forecast names a rival, a love and shyness, and all three are whole" {
     == "{went}, for the fish, to keep away from Ah-Ma, and as it's shy of guests."
 }
 
+// Taro would rather have had the lap, but Ah-Ma is his rival.
+test "a try says that a cat ate a snack, and not that it went for it" {
+  var player = next_to_ah_ma()
+  _ = player.press("\r\r")
+  expect player.ask_why() == "Old Wang: at 14:00 Taro went to the Balcony and ate the fish."
+}
+
 test "an answer of two lines is whole while saving fails, and so is the failure" {
   var player = first_day()
   player.app.game.set_guess(:ah_ma, Taste { is_shy: true })
