@@ -35,6 +35,25 @@ pub proof fn seen_love_is_real(taste: Taste, scene: Scene, passed: Spot) {
   }
 }
 
+// Whatever the real taste is, a try gives no cause that's false. Anything else that it says was
+// there to be seen.
+pub proof fn seen_motive_is_true(taste: Taste, scene: Scene, passed: Spot) {
+  require scene.is_free(passed), taste.choose(scene) != :spot(passed)
+
+  spec stay = settle(taste, scene)
+  spec motive = seen_motive(scene.seats, passed, stay)
+  claim motive.is_in_the_way(taste, scene, passed, stay.place) or motive.was_seen(scene.seats, stay)
+}
+
+// Whether this only says what happened where the cat went.
+spec fn Motive.was_seen(self, seats: Seats, stay: Stay) -> Bool {
+  match self {
+    :nothing_suited => stay.place is :loft
+    :unknown(seat) => stay.place is :spot(chosen) and seat == seats[Int(chosen)]
+    else => false
+  }
+}
+
 // Whether this keeps a cat with the taste from a spot, when it goes to `place`.
 spec fn Motive.is_in_the_way(self, taste: Taste, scene: Scene, passed: Spot, place: Place) -> Bool {
   there = scene.seats[Int(passed)]
