@@ -69,8 +69,8 @@ None.
 - Any key but `w` takes its answer away, even one with Shift or Ctrl. At a y/n question, `w` only
   means no.
 - When a cat passes a spot over in a try, `w` goes by what that hour showed, and never by the real
-  tastes (rule 9). It says "for the fish" only if the cat ate it, the place had nothing else, and
-  the guest's spot had no fish, and likewise for cream. Otherwise it says what the place had.
+  tastes (rule 9). It says that the cat "ate the fish" only if it did, the place had nothing else,
+  and the guest's spot had no fish, and likewise for cream. Otherwise it says what the place had.
 - In a forecast, `w` gives its reasons in this order: how the cat ranks the two places, its rival,
   and its shyness. The love that it names is the dearest that tells the two spots apart.
 - The table's heading leaves out the game's name if the number of tries needs the room.

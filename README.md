@@ -49,7 +49,7 @@ Each further `w` takes the next one, and any other key takes the answer away. As
 try is explained as it was played, even if you've changed the plan since.
 
 ```text
- Old Wang: at 15:00 Ah-Ma went to the Balcony, for the fish.
+ Old Wang: at 15:00 Ah-Ma went to the Balcony and ate the fish.
 ```
 
 The answer is about the first hour that went wrong, and gives the first of these that applies:
@@ -59,8 +59,8 @@ The answer is about the first hour that went wrong, and gives the first of these
 4. The cat was asleep somewhere else.
 5. A senior or a sleeping cat already had the spot.
 6. The cat passed the spot over. Its tastes stay a secret, so for a try you're told only what could
-   be seen where it went. Even if it went "for the fish", a rival or its shyness may be what kept
-   it from the guest.
+   be seen where it went. Even if it ate a snack there, a rival or its shyness may be what kept it
+   from the guest.
 
 When a cat in a forecast passes a spot over, you're told where it would go, and each of these that's
 true of your guesses:
@@ -180,9 +180,9 @@ The rules below are proved. Unless a rule says otherwise, three things around th
   numbers.
 - The reason is the first of the six above that applies, and is true of the first hour that went
   wrong: the cats that it names were where it says, and doing what it says.
-- If a cat in a try is said to have gone "for the fish" or "for the cream", it really loves that
-  snack, the place had nothing else, and the guest's spot didn't have that snack. It may still have
-  liked the guest's spot better, and been kept away.
+- If a cat in a try passes over a free spot, no love, haunt, rival or shyness is wrongly given as the
+  cause. If it's said to have eaten a snack, it did, the place had nothing else, and the guest's
+  spot didn't have that snack. It may still have liked the guest's spot better, and been kept away.
 - If a cat in a forecast passes over a free spot, the reasons are exactly those above that are true
   of your guesses about it, and there's always one. If only its shyness or its rival is named, then
   without them it would take the guest's spot, unless that opens up another that it likes better.

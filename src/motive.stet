@@ -10,24 +10,26 @@ pub type Motive =
   | haunt
   | tie             // which the higher spot wins
   | unliked(Spot)   // the guest's, so it went to the loft
+  | meal(Lure)      // which it ate, whatever it went for
   | nothing_suited  // so it went to the loft
   | unknown(Seat)   // what there was where it went
 
-// Goes by what anyone could see. A meal shows a love, but the cat may have come for anything else
-// that was there, and a snack that both spots had doesn't tell them apart.
+// Goes by what anyone could see. That never shows a cause, since a rival or shyness may have kept
+// the cat from a spot that it liked better. A meal is told only if it's all that the place had, and
+// the guest's spot didn't have it.
 pub fn seen_motive(seats: Seats, passed: Spot, stay: Stay) -> Motive {
   :spot(chosen) = stay.place else return :nothing_suited
   seat = seats[Int(chosen)]
   if stay.activity is :eating and lures_at(seat) is [only] and not only.is_at(seats[Int(passed)]) {
-    return :love(only)
+    return :meal(only)
   }
 
   :unknown(seat)
 }
 
-// A love that's named for a try is real, and nothing else that the cat loves was there.
+// A snack that's named for a try is a real love, and nothing else that the cat loves was there.
 pub proof fn seen_love_is_real(taste: Taste, scene: Scene, passed: Spot) {
-  claim if seen_motive(scene.seats, passed, settle(taste, scene)) is :love(lure) {
+  claim if seen_motive(scene.seats, passed, settle(taste, scene)) is :meal(lure) {
     taste.loves.has(lure)
       and not offers(scene.seats[Int(passed)], lure)
       and taste.choose(scene) is :spot(chosen)
@@ -48,6 +50,10 @@ pub proof fn seen_motive_is_true(taste: Taste, scene: Scene, passed: Spot) {
 // Whether this only says what happened where the cat went.
 spec fn Motive.was_seen(self, seats: Seats, stay: Stay) -> Bool {
   match self {
+    :meal(snack) => stay.activity is :eating
+      and snack is :fish | :cream
+      and stay.place is :spot(chosen)
+      and offers(seats[Int(chosen)], snack)
     :nothing_suited => stay.place is :loft
     :unknown(seat) => stay.place is :spot(chosen) and seat == seats[Int(chosen)]
     else => false
@@ -77,7 +83,7 @@ spec fn Motive.is_in_the_way(self, taste: Taste, scene: Scene, passed: Spot, pla
       and taste.haunt != chosen
       and taste.haunt != passed
       and Int(chosen) < Int(passed)
-    :nothing_suited | :unknown(_) => false
+    :meal(_) | :nothing_suited | :unknown(_) => false
   }
 }
 

@@ -12,8 +12,8 @@ fn seen(sofa: Seat, balcony: Seat, activity: Activity) -> Motive {
 }
 
 test seen {
-  guest, fish, :eating                           => :love(:fish)
-  Seat { ..guest, supply: :fish }, Seat { supply: :cream }, :eating => :love(:cream)
+  guest, fish, :eating                           => :meal(:fish)
+  Seat { ..guest, supply: :fish }, Seat { supply: :cream }, :eating => :meal(:cream)
   guest, fish, :sitting                          => :unknown(fish)
   guest, sunny_fish, :eating                     => :unknown(sunny_fish)
   Seat { ..guest, supply: :fish }, fish, :eating => :unknown(fish)

@@ -942,7 +942,7 @@ test "a cat that left for a fish is blamed, and not the junior that took its pla
   var player = first_day()
   player.fill_in([("f", :balcony, 15), ("1\r\r", :sofa, 15)])
   expect watched(player.app).hours[4].sitter(:sofa) == :taro
-  answer = "Old Wang: at 15:00 Ah-Ma went to the Balcony, for the fish."
+  answer = "Old Wang: at 15:00 Ah-Ma went to the Balcony and ate the fish."
   expect player.ask_why() == answer
 
   // The fish was there in the try, wherever it is now.
@@ -950,11 +950,17 @@ test "a cat that left for a fish is blamed, and not the junior that took its pla
   expect player.ask_why() == answer
 }
 
+test "a try says that a cat ate the cream" {
+  var player = first_day()
+  player.fill_in([("m", :balcony, 15), ("1\r\r", :sofa, 15)])
+  expect player.ask_why() == "Old Wang: at 15:00 Ah-Ma went to the Balcony and ate the cream."
+}
+
 test "a long visit is explained at the hour that went wrong" {
   var player = on_day(5)
   player.fill_in([("m3", :tatami, 12), ("f", :window, 14), ("2\r\r", :tatami, 13)])
   expect player.ask_why() == "Ms Su wasn't seated."
-  expect player.ask_why() == "Little Mei: at 14:00 Ah-Ma went to the Window, for the fish."
+  expect player.ask_why() == "Little Mei: at 14:00 Ah-Ma went to the Window and ate the fish."
   expect player.ask_why()
     == "Dr Chen: at 12:00 Ah-Ma was on the Tatami, and this guest is allergic."
 }

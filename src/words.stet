@@ -84,11 +84,14 @@ fn mishap_text(mishap: Mishap, spot: Spot, tense: Tense) -> Text {
   }
 }
 
-// Each motive follows a comma, and the last of several has an "and".
+// Returns the rest of the sentence that says where a cat went.
 fn motives_text(motives: [Motive], tense: Tense) -> Text {
   var text = ""
   for i, motive in motives {
-    text.add(if 0 < i and i == motives.size - 1 { ", and " } else { ", " })
+    is_last_of_several = 0 < i and i == motives.size - 1
+    text.add(
+      if motive is :meal(_) { " and " } else if is_last_of_several { ", and " } else { ", " }
+    )
     text.add(motive_text(motive, tense))
   }
 
@@ -103,6 +106,7 @@ fn motive_text(motive: Motive, tense: Tense) -> Text {
     :haunt => "its haunt"
     :tie => "which is just as good, and higher in the table"
     :unliked(spot) => "as the {spot.title} isn't to its liking"
+    :meal(snack) => "ate the {snack.name}"
     :nothing_suited => "as no free spot {tense.was} to its liking"
     :unknown(seat) => {
       lures = lures_at(seat).map(lure => lure_text(lure))

@@ -36,7 +36,7 @@ test "every answer to w fits on the two lines under the guests" {
       passed_over,
       [each(Motive.love(:cushion), :haunt, :tie, :unliked(spot)), :rival(cat), :shyness],
     ),
-    (passed_over, [:nothing_suited]),
+    (passed_over, [each(Motive.meal(:cream), :nothing_suited)]),
     (passed_over, [:unknown(Seat { is_sunny: true, supply: each(Supply.all), has_guest: true })]),
   )
 
