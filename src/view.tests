@@ -498,6 +498,23 @@ test "the rules say what counts as a try" {
   expect first_day().press("?").contains("Only a new plan counts as a try.")
 }
 
+// Returns the first page of the help below the café's number, as one line.
+fn rules_of(game: Game) -> Text {
+  Player(game).press("?").lines()[3..].join(" ").words().list().join(" ")
+}
+
+test "the rules say that a junior may have a rival, even in a café where none does" {
+  set_time_limit(120s)
+  rules = rules_of(Game(18))
+  expect rules.contains("Any junior may have a senior rival, and won't settle next to it.")
+  expect rules.contains("will move a sleeping cat. Their tastes never change")
+  expect rules == rules_of(Game(1))
+
+  var app = App { game: Game(18) }
+  for _ in 1..=12 { type_keys(edit app, "oy\r\rn") }
+  expect app.game.revealed_tastes() is some(tastes) and tastes.all(taste => taste.rival is none)
+}
+
 test "quitting and asking the owner both need a y" {
   var player = first_day()
   expect player.press("q").contains("Quit?") and not player.press("n").contains("Quit?")
