@@ -19,8 +19,8 @@ const welcome = [
     + "one cat, and the loft holds all who find nothing they want.",
   "Each cat loves three of these, in its own order: sun, cushion, fish, cream and a guest's lap. "
     + "Failing those, it goes to its haunt. A tie goes to a lesser love, then to the haunt, and "
-    + "then to the spot that's higher in the table. One junior is shy of guests, and most won't "
-    + "settle next to some senior rival.",
+    + "then to the spot that's higher in the table. One junior is shy of guests. Any junior may "
+    + "have a senior rival, and won't settle next to it.",
   "A cat that loves a snack eats it, and then naps there for an hour or two. Not even Ah-Ma will "
     + "move a sleeping cat.",
 ]
