@@ -955,6 +955,31 @@ test "w explains a try that disappoints after the day is solved" {
   expect player.ask_why() == "Old Wang wasn't seated."
 }
 
+fn status_on(screen: Str) -> Text { screen.lines()[21].trim() }
+
+test "a solved day counts the wishes of a try that disappoints" {
+  var player = first_day()
+  pleased = "★★★ You've pleased every guest. Press n to close for the night."
+  expect status_on(player.press("{winning_keys}\r\r")) == pleased
+
+  screen = player.press("X\r\r")
+  expect screen.lines()[17].ends_with("✗") and shows(screen, "1 try")
+  expect status_on(screen) == "★★★ Wishes granted: 0 of 1. Press w to ask why, or n to go on."
+
+  // The cross stays until the café is opened again, and so does the count.
+  expect status_on(player.press("1f")) == status_on(screen)
+  again = player.press("\r\r")
+  expect status_on(again) == pleased and shows(again, "1 try")
+}
+
+test "the last day counts them too, and says that n ends the season" {
+  var player = on_day(12)
+  expect status_on(player.press("oy\r\r"))
+    == "☆☆☆ That's the last day! Finish your notebook, then press n to check it."
+  expect status_on(player.press("X\r\r"))
+    == "☆☆☆ Wishes granted: 0 of 4. Press w to ask why, or n to end the season."
+}
+
 test "a cat that left for a fish is blamed, and not the junior that took its place" {
   var player = first_day()
   player.fill_in([("f", :balcony, 15), ("1\r\r", :sofa, 15)])
