@@ -6,6 +6,7 @@ import ./notebook { Sighting }
 import ./reading { Reading }
 import ./record
 import ./screen_checks { drawn_whole, shows }
+import ./season
 import ./taste { Taste }
 
 type Player { app: App, session: ui.Session }
@@ -978,6 +979,43 @@ test "the last day counts them too, and says that n ends the season" {
     == "☆☆☆ That's the last day! Finish your notebook, then press n to check it."
   expect status_on(player.press("X\r\r"))
     == "☆☆☆ Wishes granted: 0 of 4. Press w to ask why, or n to end the season."
+}
+
+// These win a day, spoil its plan in part or in whole, and change what the table shows.
+type Whim = owners_plan | unseat(u8) | clear | open | forecast | ask_why | next_day
+type Whims = List<Whim> where it.size <= 10
+
+test "what's said under the guests agrees with their marks" (whims: Whims, is_last_day: Bool) {
+  set_time_limit(120s)
+  var player = on_day(if is_last_day { 12 } else { 2 })
+  for whim in [Whim.owners_plan, :open] + whims {
+    if whim is :unseat(pick) {
+      arrivals = player.app.game.plan.arrivals.values()
+      player.app.cursor = arrivals.get(pick % season.most_guests) else continue
+    }
+
+    screen = player.press(match whim {
+      :owners_plan => "oy"
+      :unseat(_) => "x"
+      :clear => "X"
+      :open => "\r\r"
+      :forecast => "\t"
+      :ask_why => "w"
+      :next_day => "n"
+    })
+
+    if player.app.game.is_over { return }
+    (guests, said) = (screen.lines()[17..21], status_on(screen).lower_ascii())
+    hearts = guests.count(row => row.ends_with("♥"))
+    crosses = guests.count(row => row.ends_with("✗"))
+    if crosses == 0 { continue }
+
+    expect not said.contains("every guest")
+    if whim is not (:ask_why | :next_day) {
+      expect said.contains(" {hearts} of {hearts + crosses}.")
+      expect player.app.shows_forecast or said.contains("press w")
+    }
+  }
 }
 
 test "a cat that left for a fish is blamed, and not the junior that took its place" {
