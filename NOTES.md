@@ -29,6 +29,7 @@ None.
 16. Asking why is free, and changes no plan, try, star or guess.
 17. When a cat in a forecast passes a spot over, `w` names everything in the guesses that keeps it
     from that spot, and nothing that doesn't.
+18. The game never says that every guest is pleased while a ✗ is showing.
 
 ## Other rules that a player would notice
 - A cell holds one supply and one guest. A supply lasts for its own hour, and every try starts with
@@ -50,6 +51,8 @@ None.
   during the telling, and afterward unless the plan is changed or the forecast is on.
 - A day's plans are remembered in its file, and each new day starts with none.
 - Once a day is solved, more tries are free, and still add to the notebook.
+- While a try that disappointed someone shows on a solved day, the line under the guests has the
+  day's stars, counts the wishes granted, and mentions `w` and `n`.
 - The notebook skips a choice that it already has, and a nap's length if the meal was at 15:00 or
   later.
 - A sheet of the notebook holds twelve sightings. Counts that don't fit on one line go on to the

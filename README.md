@@ -226,6 +226,8 @@ The rules below are proved. Unless a rule says otherwise, three things around th
 - That a page shows what the reading says and marks the guesses that it rules out, that any other
   key declines the offer, what the offer and the table say about the price, and the ending's three
   kinds of blank.
+- That the line under the guests agrees with their marks, even on a solved day, and that the help
+  promises no more shy cats or rivals than 1,000 cafés have.
 - That `w` goes round the guests, that another key takes its answer away, what it says a place had,
   and that the longest answers fit, even while saving fails.
 - Saving: that a season reads back as it was, that a failing disk or a second run doesn't spoil it,

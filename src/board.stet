@@ -274,18 +274,10 @@ fn draw_message(edit page: Frame, app: App, shown: Outcome?) {
 
 fn status(app: App, shown: Outcome?) -> Text {
   game = app.game
-  if game.is_solved() and not app.shows_forecast {
-    stars = words.stars_text(game.stars[game.number - 1])
-    if game.number == day_count {
-      return "{stars} That's the last day! Finish your notebook, then press n to check it."
-    }
-
-    return "{stars} You've pleased every guest. Press n to close for the night."
-  }
+  if game.is_solved() and not app.shows_forecast { return solved_status(game, shown) }
 
   if shown is some(outcome) {
-    requests = game.day().requests
-    score = "{requests.count(request => outcome.pleases(request))} of {requests.size}"
+    score = score_text(game, outcome)
     if app.shows_forecast {
       return "Wishes granted if your notebook's guesses are right: {score}."
     }
@@ -298,4 +290,24 @@ fn status(app: App, shown: Outcome?) -> Text {
   }
 
   "Seat the guests, set out the supplies, and press Enter to open."
+}
+
+// A later try may disappoint, though the day stays solved.
+fn solved_status(game: Game, last_try: Outcome?) -> Text {
+  (stars, is_last_day) = (words.stars_text(game.stars[game.number - 1]), game.number == day_count)
+  if last_try is some(outcome) and not game.day().requests.all(each => outcome.pleases(each)) {
+    next = if is_last_day { "end the season" } else { "go on" }
+    return "{stars} Wishes granted: {score_text(game, outcome)}. Press w to ask why, or n to {next}."
+  }
+
+  if is_last_day {
+    return "{stars} That's the last day! Finish your notebook, then press n to check it."
+  }
+
+  "{stars} You've pleased every guest. Press n to close for the night."
+}
+
+fn score_text(game: Game, outcome: Outcome) -> Text {
+  requests = game.day().requests
+  "{requests.count(request => outcome.pleases(request))} of {requests.size}"
 }
