@@ -127,6 +127,44 @@ test "a terminal that's made too small pauses the game, and Ctrl-C still saves" 
   })
 }
 
+// Types the keys and Ctrl-Z with no pause. A scene resumes the program after a second, as fg would.
+fn suspend_after(program: HostProcess, keys: Str) {
+  program.type_text("{keys}\x1a")
+  _ = tasks.sleep(100ms)
+  expect screen(program).is_blank()
+}
+
+test "a try is in the file while the game is suspended, and then play goes on" with scenarios {
+  scenarios.run(main, autostart: false, () => {
+    program = launch("season --seed 1", "Café no. 1")
+    suspend_after(program, "   f\r")
+    write_file("copy", read_file_bytes("season") else panic("there's no file"))
+    expect screen(launch("copy", "· 1 try")).contains("Window   ┏☼><> ")
+
+    press(program, "", "· 1 try")
+    press(program, "\rlc", "cushion ×0")
+  })
+}
+
+test "Ctrl-Z suspends even if the save fails, and the failure shows afterward" with scenarios {
+  scenarios.run(main, autostart: false, () => {
+    program = launch("season --seed 1", "Café no. 1")
+    set_disk_fault(:full)
+    suspend_after(program, "   f\r")
+    press(program, "", "can't save: the disk is full")
+  })
+}
+
+test "with no file, Ctrl-Z just suspends" with scenarios {
+  scenarios.run(main, autostart: false, () => {
+    program = launch("--seed 1", "Café no. 1")
+    before = all_files()
+    suspend_after(program, "   f\r")
+    press(program, "", "· 1 try")
+    expect all_files() == before and not screen(program).contains("can't save")
+  })
+}
+
 test "two runs on one file don't overwrite each other" with scenarios {
   scenarios.run(main, autostart: false, () => {
     first = launch("season --seed 1", "Café no. 1")

@@ -7,14 +7,7 @@ import settings
 import tasks
 import extra/tui
 import /src/save_file
-
-// Plays the program's output on `screen`, which is a terminal emulator, until that shows `text`.
-fn wait_for(terminal: net.Conn, edit screen: tui.Pane, text: Str) {
-  while not screen.frame(0).text().contains(text) {
-    output = tasks.limit_waits(10s, () => terminal.next()) catch _ { none }
-    _ = screen.push(output else panic("it didn't show {text}, but {screen.frame(0).text()}"))
-  }
-}
+import ./emulator { wait_for }
 
 // Starts the program, calls `play` with its terminal, and then quits.
 fn session<E>(play: fn(net.Conn, edit tui.Pane) fails E) {
