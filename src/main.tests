@@ -264,6 +264,46 @@ test "every screen says why saving fails, for just as long as it does" (
 
 const finished_season: [u8] = embed "golden/season.cats"
 
+// Between them these make every kind of move, and reach every screen but the ending.
+const move_keys = [" ", "?", "b", "\r", "\t", "o", "y", "f", "lc", "j", "X", "w", "boy", "oy\r\rn"]
+
+// The season that quitting leaves is the one to compare with.
+fn expect_saved_while_suspended(program: HostProcess, keys: Str) {
+  suspend_after(program, keys)
+  meanwhile = read_file_bytes("season")
+  _ = tasks.sleep(2s)
+  program.type_text("\x03")
+  expect program.wait_for_exit(1s) == 130
+  expect meanwhile == read_file_bytes("season")
+}
+
+test "a suspended game's file has every move, on any screen" (presses: Presses, is_shrunk: Bool)
+    with scenarios {
+  set_time_limit(120s)
+  scenarios.run(main, autostart: false, () => {
+    program = launch("season --seed 1", "Café no. 1")
+    var keys = "   " + presses.map(n => move_keys[n % move_keys.size]).join("")
+    if is_shrunk {
+      program.type_text(replace(edit keys, ""))
+      _ = tasks.sleep(10ms)
+      program.resize(80, 23)
+      _ = tasks.sleep(10ms)
+      expect screen(program).contains("need more room")
+    }
+
+    expect_saved_while_suspended(program, keys)
+  })
+}
+
+test "a game that's suspended at its ending has that in its file too" with scenarios {
+  set_time_limit(120s)
+  scenarios.run(main, autostart: false, () => {
+    program = launch("season --seed 1", "Café no. 1")
+    expect_saved_while_suspended(program, "   " + "oy\r\rn".repeat(12))
+    _ = launch("season", "The season is over")
+  })
+}
+
 test "the ending says why saving fails too" with scenarios {
   scenarios.run(main, autostart: false, () => {
     write_file("season", finished_season)
