@@ -30,6 +30,7 @@ None.
 17. When a cat in a forecast passes a spot over, `w` names everything in the guesses that keeps it
     from that spot, and nothing that doesn't.
 18. The game never says that every guest is pleased while a ✗ is showing.
+19. A game that's suspended with Ctrl-Z has every move in its file, unless saving failed.
 
 ## Other rules that a player would notice
 - A cell holds one supply and one guest. A supply lasts for its own hour, and every try starts with
@@ -86,6 +87,8 @@ None.
   saving fail.
 - A season's file is written within half a second of a change. A resumed game doesn't show its last
   try in the table, though the notebook has it.
+- Ctrl-Z saves and then suspends, on every screen. If the save fails it suspends anyway, and the
+  failure shows after `fg`. A stop signal from another program doesn't wait for a save.
 - `q` saves the season and quits. It asks first only if there's no file, or the save fails. At the
   ending it never asks.
 - While saving fails, every screen says why on the line above its keys, and play goes on. An answer

@@ -41,6 +41,7 @@ plan counts as a try. Opening with one that you've already tried that day is fre
 | `o` | Ask the owner for a plan that works, for no stars |
 | `n` | Go on to the next day, once every guest is pleased |
 | `q` | Quit |
+| Ctrl-Z | Save, if there's a file, and suspend the game until `fg` |
 
 ## Asking why
 
@@ -233,6 +234,8 @@ The rules below are proved. Unless a rule says otherwise, three things around th
 - Saving: that a season reads back as it was, that a failing disk or a second run doesn't spoil it,
   that every screen reports a failing save, and that five seasons from earlier releases open with
   the same tries, stars and notebooks.
+- That Ctrl-Z saves every move before it suspends the game, on every screen, and suspends it even if
+  that fails.
 - That a FILE that isn't an ordinary file, or a link to one, is refused at once.
 - That the game stands still while the terminal is too small.
 - That nothing panics in the rest of the interface, which is tried with random keys.

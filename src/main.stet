@@ -77,6 +77,18 @@ fn State.autosave(edit self) {
   }
 }
 
+// The timer that saves stops with the program. This passes Ctrl-Z on to the library, which then
+// suspends, whether or not the save worked.
+fn State.save_before_suspending(edit self) {
+  ui.intercept_keys(event => {
+    if event is :key(:char('z'), :ctrl) {
+      @save() catch _ {}
+    }
+
+    false
+  })
+}
+
 // There's no need to ask before quitting if the season can be saved there and then.
 fn State.quit_if_saved(edit self) {
   claim before ui.quit() { last State.save returned _ }
@@ -110,6 +122,7 @@ fn run_on_screen(edit state: State) -> ui.Ending {
     ui.run(edit state, options, (edit draft, edit provider) => with ui.View = edit provider {
       view.show(edit draft.app)
       draft.autosave()
+      draft.save_before_suspending()
       draft.quit_if_saved()
     })
   }) catch e {
