@@ -30,4 +30,7 @@ fn main() {
     terminal.add(keys.bytes)
     wait_for(terminal, edit screen, expected)
   }
+
+  // The shell has nothing left to run, so it's killed on purpose.
+  _ = take shell
 }
