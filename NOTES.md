@@ -1,7 +1,9 @@
 # Notes
 
 ## Open questions
-None.
+1. When a cat in a try goes to the loft, `w` says "as no free spot was to its liking", even if only
+   its shyness or its rival kept it from a spot that it loves. In a forecast, "liking" means just
+   the loves and the haunt. Should a try say only that it went to the loft?
 
 ## Rules that must always hold
 1. Every cat is in exactly one place each hour, and no two cats share a spot.
@@ -70,6 +72,7 @@ None.
   telling.
 - The ending's second number counts the blanks that are wrong but still possible. It leaves out the
   right ones, and any love or haunt that's unfilled.
+- The forecast stays on into a new day.
 - Any key but `w` takes its answer away, even one with Shift or Ctrl. At a y/n question, `w` only
   means no.
 - When a cat passes a spot over in a try, `w` goes by what that hour showed, and never by the real
@@ -93,6 +96,7 @@ None.
   ending it never asks.
 - While saving fails, every screen says why on the line above its keys, and play goes on. An answer
   to `w` may need that line, so while one shows, the failure takes the place of the keys.
+- A slow disk may slow the keys. A failed save is reported even if the move has been undone since.
 - A file that's deleted or moved during play is written again.
 - The game never overwrites a file that isn't a season, or one that another run has changed. It
   says so as soon as that happens, even if no move was made. It refuses a `--seed` that isn't the

@@ -1,4 +1,6 @@
 # Reviews
+The owner has decided all eight questions below. The last three needed no change, the others led to
+one, and NOTES.md has today's rules.
 
 ## 2027-01-09, at e11ce2c
 No bug found.
