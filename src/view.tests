@@ -28,8 +28,8 @@ fn Player.press(edit self, keys: Str) -> Text {
 // last two hours.
 fn first_day() -> Player { Player(Game(1)) }
 
-fn on_day(number: Int) -> Player {
-  var game = Game(1)
+fn on_day(number: Int, cafe_number: season.Seed = 1) -> Player {
+  var game = Game(cafe_number)
   while game.number < number {
     game.ask_owner()
     _ = game.open()
@@ -1051,6 +1051,45 @@ test "w says what a place had, if the try doesn't show what drew the cat" {
   (key, offers) = each(("", "the sun"), ("c", "the sun and a cushion"), ("f", "the sun and a fish"))
   player.fill_in([(key, :counter, 15), ("1\r\r", :sofa, 15)])
   expect player.ask_why() == "Old Wang: at 15:00 Ah-Ma went to the Counter, which had {offers}."
+}
+
+// Oolong loves cushions, but its rival, Ah-Ma, is on the window until a fish draws her off.
+test "a try gives no reason for the loft when a rival kept the cat away" {
+  var player = on_day(3)
+  player.fill_in([("c2\r\r", :bookcase, 15)])
+  expect player.ask_why() == "Old Wang wasn't seated."
+  expect player.ask_why() == "Ah-Hao: at 15:00 Oolong went to the loft."
+
+  player.fill_in([("f\r\r", :counter, 15)])
+  expect player.ask_why() == "Old Wang wasn't seated."
+  expect player.ask_why() == "Ah-Hao: at 15:00 Oolong was there, but just sitting."
+}
+
+// This Oolong loves the sun, and the sunny balcony is its haunt.
+test "a try gives no reason for the loft when shyness kept the cat away" {
+  var player = on_day(4, cafe_number: 9)
+  player.fill_in([("f", :window, 16), ("2\r\r", :balcony, 16)])
+  expect player.ask_why() == "Ms Su wasn't seated."
+  expect player.ask_why() == "Nurse Yeh: at 16:00 Oolong went to the loft."
+}
+
+test "a try gives no reason for the loft when no spot had anything, though a forecast does" {
+  var player = on_day(2)
+  player.fill_in([("2\r\r", :tatami, 14)])
+  expect player.ask_why() == "Ah-Hao wasn't seated."
+  expect player.ask_why() == "Prof Tsai: at 14:00 Oolong went to the loft."
+
+  _ = player.press("\t")
+  expect player.ask_why() == "Ah-Hao isn't seated."
+  expect player.ask_why()
+    == "Prof Tsai: at 14:00 Oolong would go to the loft, as the Tatami isn't to its liking."
+}
+
+test "a try says who had the spot of a cat that went to the loft" {
+  var player = on_day(3)
+  player.fill_in([("f2\r\r", :bookcase, 15)])
+  expect player.ask_why() == "Old Wang wasn't seated."
+  expect player.ask_why() == "Ah-Hao: at 15:00 Ah-Ma had the Bookcase, and Oolong went to the loft."
 }
 
 test "a forecast is explained while it's on, and costs no try" {
