@@ -37,24 +37,20 @@ pub proof fn seen_love_is_real(taste: Taste, scene: Scene, passed: Spot) {
   }
 }
 
-// Whatever the real taste is, a try gives no cause that's false. Anything else that it says was
-// there to be seen.
+// Whatever the real taste is, a try gives no cause, true or false. All that it says was there to be
+// seen.
 pub proof fn seen_motive_is_true(taste: Taste, scene: Scene, passed: Spot) {
-  require scene.is_free(passed), taste.choose(scene) != :spot(passed)
-
   spec stay = settle(taste, scene)
-  spec motive = seen_motive(scene.seats, passed, stay)
-  claim motive.is_in_the_way(taste, scene, passed, stay.place) or motive.was_seen(scene.seats, stay)
+  claim seen_motive(scene.seats, passed, stay).was_seen(scene.seats, stay)
 }
 
-// Whether this only says what happened where the cat went.
+// Whether this only says what happened where the cat went. What a cat likes can't be seen.
 spec fn Motive.was_seen(self, seats: Seats, stay: Stay) -> Bool {
   match self {
     :meal(snack) => stay.activity is :eating
       and snack is :fish | :cream
       and stay.place is :spot(chosen)
       and offers(seats[Int(chosen)], snack)
-    :nothing_suited => stay.place is :loft
     :unknown(seat) => stay.place is :spot(chosen) and seat == seats[Int(chosen)]
     else => false
   }

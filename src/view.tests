@@ -1,5 +1,5 @@
 import system
-import ./cafe { Cat, Hour, Spot }
+import ./cafe { Cat, Hour, Seats, Spot }
 import ./day { run_day }
 import ./guess { Blank }
 import ./notebook { Sighting }
@@ -7,7 +7,8 @@ import ./reading { Reading }
 import ./record
 import ./screen_checks { drawn_whole, shows }
 import ./season
-import ./taste { Taste }
+import ./seating { Seating }
+import ./taste { Lure, Taste }
 
 type Player { app: App, session: ui.Session }
 
@@ -1198,6 +1199,20 @@ test "the count of a try's wishes mentions w, and so does the help" {
 
 type Supplies = List<(Cell, Supply)> where it.size <= 6
 
+// Each of `seats` picks where one guest sits down, or leaves them out.
+fn Player.make_plan(edit self, supplies: Supplies, seats: [u8; 4]) {
+  for (cell, supply) in supplies {
+    @app.cursor = cell
+    @app.toggle_supply(supply)
+  }
+
+  for i, request in copy @app.game.day().requests {
+    starts = request.starts()
+    @app.cursor = starts.get(seats[i] % (starts.size + 1)) else continue
+    @app.toggle_guest(i)
+  }
+}
+
 test "w goes round just the guests with a cross, whatever the plan and the guesses" (
   supplies: Supplies,
   seats: [u8; 4],
@@ -1207,26 +1222,102 @@ test "w goes round just the guests with a cross, whatever the plan and the guess
   set_time_limit(120s)
   var player = on_day(12)
   for cat in Cat.all { player.app.game.set_guess(cat, guesses[Int(cat)]) }
-  for (cell, supply) in supplies {
-    player.app.cursor = cell
-    player.app.toggle_supply(supply)
-  }
-
-  requests = copy player.app.game.day().requests
-  for i, request in requests {
-    starts = request.starts()
-    player.app.cursor = starts.get(seats[i] % (starts.size + 1)) else continue
-    player.app.toggle_guest(i)
-  }
+  player.make_plan(supplies, seats)
 
   rows = player.press(if is_forecast { "\t" } else { "\r\rX" })
     .lines()[17..21]
     .filter(row => row.ends_with("✗"))
-  crossed = requests
+  crossed = player.app.game.day().requests
     .map(request => request.guest.full_title)
     .filter(name => rows.any(row => shows(row, name)))
   game = copy player.app.game
   for name in crossed + crossed { expect player.ask_why().starts_with(name) }
   expect player.ask_why().starts_with("Every guest") == crossed.is_empty()
   expect player.app.game == game
+}
+
+const things = [
+  (Lure.sun, "the sun"),
+  (:cushion, "a cushion"),
+  (:fish, "a fish"),
+  (:cream, "some cream"),
+  (:lap, "another guest"),
+]
+
+// Returns all that someone who watched a guest's spot for an hour, and knew no taste, could say of
+// one cat.
+fn sights_of(cat: Cat, spot: Spot, now: Seating, seats: Seats) -> List<Text> {
+  (name, stay) = (cat.title, now.stay_of(cat))
+  if stay.place == :spot(spot) {
+    doing = match stay.activity {
+      :sitting => "just sitting"
+      :eating => "eating"
+      :napping => "asleep"
+    }
+
+    return [
+      "{name} was there, but {doing}",
+      "{name} was on the {spot.title}, and this guest is allergic",
+    ]
+  }
+
+  place = if stay.place is :spot(chosen) { chosen.title } else { "loft" }
+  if stay.activity is :napping { return ["{name} was asleep on the {place}"] }
+
+  went = "{name} went to the {place}"
+  if now.scene_for(cat, seats).sitter(spot) is some(holder) {
+    held = if now.stay_of(holder).activity is :napping { "was asleep on" } else { "had" }
+    return ["{holder.title} {held} the {spot.title}, and {went}"]
+  }
+
+  :spot(chosen) = stay.place else return [went]
+  seat = seats[Int(chosen)]
+  had = things.filter(thing => thing.0.is_at(seat)).map(thing => thing.1).join(" and ")
+  var sights: List<Text> = [
+    "{went}, which had {if had.is_empty() { "nothing on offer" } else { had }}",
+  ]
+  if stay.activity is :eating and seat.supply is some(snack) {
+    sights.push("{went} and ate the {snack.name}")
+  }
+
+  sights
+}
+
+// Returns every answer about this guest that has only what could be seen.
+fn seen_answers(request: Request, shown: Outcome) -> List<Text> {
+  name = request.guest.full_title
+  arrival = shown.plan.arrivals.get(request.guest) else return ["{name} wasn't seated."]
+  var answers = List<Text>()
+  for hour in arrival.hour..arrival.hour + request.wish.hours() {
+    for cat in shown.hours[hour].cats() {
+      for sight in sights_of(cat, arrival.spot, shown.hours[hour], shown.layout[hour]) {
+        answers.push("{name}: at {11 + hour}:00 {sight}.")
+      }
+    }
+  }
+
+  answers
+}
+
+test "w says of a try only what could be seen, whatever the cats' tastes and the guesses" (
+  number: season.DayNumber,
+  supplies: Supplies,
+  seats: [u8; 4],
+  tastes: [Taste; 5],
+  guesses: [Taste; 5],
+) {
+  set_time_limit(120s)
+  var player = on_day(number)
+  for cat in Cat.all { player.app.game.set_guess(cat, guesses[Int(cat)]) }
+  player.make_plan(supplies, seats)
+
+  // The try is played by these tastes, in place of the café's own.
+  game = copy player.app.game
+  layout = game.day().lay_out(game.plan)
+  hours = run_day(copy tastes[..game.cats().size], layout)
+  shown = Outcome { plan: game.plan, layout, hours }
+  player.app.last_try = shown
+  for request in game.day().requests {
+    if not shown.pleases(request) { expect seen_answers(request, shown).has(player.ask_why()) }
+  }
 }
