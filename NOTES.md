@@ -1,9 +1,7 @@
 # Notes
 
 ## Open questions
-1. When a cat in a try goes to the loft, `w` says "as no free spot was to its liking", even if only
-   its shyness or its rival kept it from a spot that it loves. In a forecast, "liking" means just
-   the loves and the haunt. Should a try say only that it went to the loft?
+None.
 
 ## Rules that must always hold
 1. Every cat is in exactly one place each hour, and no two cats share a spot.
@@ -33,6 +31,8 @@
     from that spot, and nothing that doesn't.
 18. The game never says that every guest is pleased while a ✗ is showing.
 19. A game that's suspended with Ctrl-Z has every move in its file, unless saving failed.
+20. About a try, `w` says only what could be seen. It never says what a cat likes or dislikes, or
+    why it chose as it did.
 
 ## Other rules that a player would notice
 - A cell holds one supply and one guest. A supply lasts for its own hour, and every try starts with
@@ -77,7 +77,8 @@
   means no.
 - When a cat passes a spot over in a try, `w` goes by what that hour showed, and never by the real
   tastes (rule 9). It says that the cat "ate the fish" only if it did, the place had nothing else,
-  and the guest's spot had no fish, and likewise for cream. Otherwise it says what the place had.
+  and the guest's spot had no fish, and likewise for cream. Otherwise it says what the place had,
+  unless that's the loft.
 - In a forecast, `w` gives its reasons in this order: how the cat ranks the two places, its rival,
   and its shyness. The love that it names is the dearest that tells the two spots apart.
 - The table's heading leaves out the game's name if the number of tries needs the room.

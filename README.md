@@ -61,7 +61,8 @@ The answer is about the first hour that went wrong, and gives the first of these
 5. A senior or a sleeping cat already had the spot.
 6. The cat passed the spot over. Its tastes stay a secret, so for a try you're told only what could
    be seen where it went. Even if it ate a snack there, a rival or its shyness may be what kept it
-   from the guest.
+   from the guest. If it went to the loft, you're told just that, in the same words whether a
+   rival, its shyness or a lack of anything that it likes kept it away.
 
 When a cat in a forecast passes a spot over, you're told where it would go, and each of these that's
 true of your guesses:
@@ -181,9 +182,10 @@ The rules below are proved. Unless a rule says otherwise, three things around th
   numbers.
 - The reason is the first of the six above that applies, and is true of the first hour that went
   wrong: the cats that it names were where it says, and doing what it says.
-- If a cat in a try passes over a free spot, no love, haunt, rival or shyness is wrongly given as the
-  cause. If it's said to have eaten a snack, it did, the place had nothing else, and the guest's
-  spot didn't have that snack. It may still have liked the guest's spot better, and been kept away.
+- If a cat in a try passes over a free spot, no cause is given, true or false. Besides where it
+  went, you're told only what that place had or what it ate there, and for the loft, nothing. If
+  it's said to have eaten a snack, it did, the place had nothing else, and the guest's spot didn't
+  have that snack. It may still have liked the guest's spot better, and been kept away.
 - If a cat in a forecast passes over a free spot, the reasons are exactly those above that are true
   of your guesses about it, and there's always one. If only its shyness or its rival is named, then
   without them it would take the guest's spot, unless that opens up another that it likes better.
@@ -231,6 +233,8 @@ The rules below are proved. Unless a rule says otherwise, three things around th
   promises no more shy cats or rivals than 1,000 cafés have.
 - That `w` goes round the guests, that another key takes its answer away, what it says a place had,
   and that the longest answers fit, even while saving fails.
+- That the words of an answer about a try say only what could be seen, which is tried with random
+  plans, tastes and guesses.
 - Saving: that a season reads back as it was, that a failing disk or a second run doesn't spoil it,
   that every screen reports a failing save, and that five seasons from earlier releases open with
   the same tries, stars and notebooks.

@@ -179,7 +179,9 @@ pub fn App.answer(self) -> Text? {
 fn App.motives(self, shown: Outcome, letdown: Letdown) -> List<Motive> {
   :at(cell, :passed_over(cat, stay)) = letdown else return []
   seats = shown.layout[cell.hour]
-  if not @shows_forecast { return [seen_motive(seats, cell.spot, stay)] }
+  if not @shows_forecast {
+    return if seen_motive(seats, cell.spot, stay) is some(motive) { [motive] } else { [] }
+  }
 
   scene = shown.hours[cell.hour].scene_for(cat, seats)
   guessed_motives(@game.notebook.guesses[Int(cat)], scene, cell.spot, stay.place)

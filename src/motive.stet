@@ -8,17 +8,18 @@ pub type Motive =
   | rival(Cat)
   | love(Lure)
   | haunt
-  | tie             // which the higher spot wins
-  | unliked(Spot)   // the guest's, so it went to the loft
-  | meal(Lure)      // which it ate, whatever it went for
-  | nothing_suited  // so it went to the loft
-  | unknown(Seat)   // what there was where it went
+  | tie            // which the higher spot wins
+  | unliked(Spot)  // the guest's, so it went to the loft
+  | meal(Lure)     // which it ate, whatever it went for
+  | unknown(Seat)  // what there was where it went
 
 // Goes by what anyone could see. That never shows a cause, since a rival or shyness may have kept
 // the cat from a spot that it liked better. A meal is told only if it's all that the place had, and
-// the guest's spot didn't have it.
-pub fn seen_motive(seats: Seats, passed: Spot, stay: Stay) -> Motive {
-  :spot(chosen) = stay.place else return :nothing_suited
+// the guest's spot didn't have it. Returns none for the loft, which has nothing to see.
+pub fn seen_motive(seats: Seats, passed: Spot, stay: Stay) -> Motive? {
+  claim (result is none) == (stay.place is :loft)
+
+  :spot(chosen) = stay.place else return none
   seat = seats[Int(chosen)]
   if stay.activity is :eating and lures_at(seat) is [only] and not only.is_at(seats[Int(passed)]) {
     return :meal(only)
@@ -29,7 +30,7 @@ pub fn seen_motive(seats: Seats, passed: Spot, stay: Stay) -> Motive {
 
 // A snack that's named for a try is a real love, and nothing else that the cat loves was there.
 pub proof fn seen_love_is_real(taste: Taste, scene: Scene, passed: Spot) {
-  claim if seen_motive(scene.seats, passed, settle(taste, scene)) is :meal(lure) {
+  claim if seen_motive(scene.seats, passed, settle(taste, scene)) is some(:meal(lure)) {
     taste.loves.has(lure)
       and not offers(scene.seats[Int(passed)], lure)
       and taste.choose(scene) is :spot(chosen)
@@ -41,7 +42,9 @@ pub proof fn seen_love_is_real(taste: Taste, scene: Scene, passed: Spot) {
 // seen.
 pub proof fn seen_motive_is_true(taste: Taste, scene: Scene, passed: Spot) {
   spec stay = settle(taste, scene)
-  claim seen_motive(scene.seats, passed, stay).was_seen(scene.seats, stay)
+  claim if seen_motive(scene.seats, passed, stay) is some(motive) {
+    motive.was_seen(scene.seats, stay)
+  }
 }
 
 // Whether this only says what happened where the cat went. What a cat likes can't be seen.
@@ -79,7 +82,7 @@ spec fn Motive.is_in_the_way(self, taste: Taste, scene: Scene, passed: Spot, pla
       and taste.haunt != chosen
       and taste.haunt != passed
       and Int(chosen) < Int(passed)
-    :meal(_) | :nothing_suited | :unknown(_) => false
+    :meal(_) | :unknown(_) => false
   }
 }
 

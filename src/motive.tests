@@ -6,7 +6,7 @@ const cushion = Seat { supply: :cushion }
 const guest = Seat { has_guest: true }
 
 // A cat passes over the sofa, and goes to the balcony.
-fn seen(sofa: Seat, balcony: Seat, activity: Activity) -> Motive {
+fn seen(sofa: Seat, balcony: Seat, activity: Activity) -> Motive? {
   seats = [Seat {}, Seat {}, sofa, Seat {}, Seat {}, balcony]
   seen_motive(seats, :sofa, Stay { place: :spot(:balcony), activity })
 }

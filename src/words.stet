@@ -107,7 +107,6 @@ fn motive_text(motive: Motive, tense: Tense) -> Text {
     :tie => "which is just as good, and higher in the table"
     :unliked(spot) => "as the {spot.title} isn't to its liking"
     :meal(snack) => "ate the {snack.name}"
-    :nothing_suited => "as no free spot {tense.was} to its liking"
     :unknown(seat) => {
       lures = lures_at(seat).map(lure => lure_text(lure))
       "which {tense.had} {if lures.is_empty() { "nothing on offer" } else { lures.join(" and ") }}"

@@ -36,7 +36,8 @@ test "every answer to w fits on the two lines under the guests" {
       passed_over,
       [each(Motive.love(:cushion), :haunt, :tie, :unliked(spot)), :rival(cat), :shyness],
     ),
-    (passed_over, [each(Motive.meal(:cream), :nothing_suited)]),
+    (passed_over, [:meal(:cream)]),
+    (:passed_over(cat, Stay { place: :loft }), []),
     (passed_over, [:unknown(Seat { is_sunny: true, supply: each(Supply.all), has_guest: true })]),
   )
 
