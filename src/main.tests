@@ -13,6 +13,7 @@ import server/scenarios {
 }
 import ./cafe { Cell, Supply, cat_count }
 import ./game { Move }
+import ./golden
 import ./taste { Taste }
 
 fn screen(program: HostProcess) -> Text {
@@ -101,11 +102,9 @@ test "a reading and the star that's owed for it carry on from the file" with sce
 // Keys in a plan that wins day 2, from the table's first cell.
 const second_day_keys = "jjlf1jjlllc2"
 
-const season_on_day_two: [u8] = embed "golden/day-two.cats"
-
 test "a season that was saved before readings carries on without one" with scenarios {
   scenarios.run(main, autostart: false, () => {
-    write_file("season", season_on_day_two)
+    write_file("season", golden.day_two)
     program = launch("season", "Day 2 of 12")
     expect screen(program).contains("★ 3") and not screen(program).contains("reading")
     press(program, "b", "sun 4/5  cushion 0/0  fish 1/1  cream 0/0  lap 1/1")
@@ -262,8 +261,6 @@ test "every screen says why saving fails, for just as long as it does" (
   })
 }
 
-const finished_season: [u8] = embed "golden/season.cats"
-
 // Between them these make every kind of move, and reach every screen but the ending.
 const move_keys = [" ", "?", "b", "\r", "\t", "o", "y", "f", "lc", "j", "X", "w", "boy", "oy\r\rn"]
 
@@ -306,21 +303,19 @@ test "a game that's suspended at its ending has that in its file too" with scena
 
 test "the ending says why saving fails too" with scenarios {
   scenarios.run(main, autostart: false, () => {
-    write_file("season", finished_season)
+    write_file("season", golden.finished)
     expect_failure_shown_while_it_lasts(launch("season", "The season is over"), "season", " ")
   })
 }
 
-const season_with_repeats: [u8] = embed "golden/repeats.cats"
-
 test "a season that was saved when repeats counted carries on as it was" with scenarios {
   scenarios.run(main, autostart: false, () => {
-    write_file("season", season_with_repeats)
+    write_file("season", golden.repeats)
     program = launch("season", "· 4 tries")
     expect screen(program).contains("★★☆")
     program.type_text("q")
     expect program.wait_for_exit(1s) == 0
-    expect read_file_bytes("season") is some(saved) and saved == season_with_repeats
+    expect read_file_bytes("season") is some(saved) and saved == golden.repeats
   })
 }
 
@@ -404,7 +399,7 @@ TerseSeason is Bytes
 
 test "a start with no terminal leaves a season's file as it was" with scenarios {
   scenarios.run(main, autostart: false, () => {
-    season = each(copy season_with_repeats, bytes.encode(TerseSeason {}))
+    season = each(copy golden.repeats, bytes.encode(TerseSeason {}))
     write_file("season", season)
     expect run_command("season").stderr.contains("can't use the terminal")
     expect read_file_bytes("season") == season
@@ -415,7 +410,7 @@ fn all_files() -> Map<Text, List<u8>> { main_host().edit_disk(disk => copy disk.
 
 test "whatever stops a start, it makes no file and changes none" with scenarios {
   scenarios.run(main, autostart: false, () => {
-    held: List<u8>? = each(none, copy season_with_repeats, bytes.encode(TerseSeason {}), [0])
+    held: List<u8>? = each(none, copy golden.repeats, bytes.encode(TerseSeason {}), [0])
     if held is some(contents) { write_file("season", contents) }
     before = all_files()
 

@@ -1,8 +1,9 @@
 import ./cafe { Cell, Supply }
 import ./day { Plan }
 import ./game { Game }
+import ./games { finish_day, loaded }
+import ./golden
 import ./notebook { Sighting }
-import ./record
 import ./season { Seed, deal_tastes }
 
 // Returns what's possible in each blank, in the order of the page.
@@ -35,7 +36,8 @@ test "a missing love or haunt isn't ruled out, but a missing rival can be" {
   expect reading.rules_out(:haunt, :haunt(:sofa)) and not reading.rules_out(:haunt, :haunt(:window))
 }
 
-// A slow model of `possible`, from the ticket's words. It has a set of texts for each blank.
+// A slow model of `possible`, from the rules for readings in README.md. It has a set of texts for
+// each blank.
 fn modeled(sightings: [Sighting], cat: Cat) -> List<Set<Text>> {
   var found = List.filled(7, Set<Text>())
   rivals: [Cat?; 5] = [none, :ah_ma, :oolong, :taro, :mochi]
@@ -84,20 +86,14 @@ test "a reading agrees with the model, and keeps the real taste" (seed: Seed, st
         game.set_plan(Plan { supplies: Map.of_pairs([(cell, supply)]) }) catch _ {}
         _ = game.open()
       }
-      :finish_day => {
-        game.ask_owner()
-        _ = game.open()
-        game.next_day()
-      }
+      :finish_day => finish_day(edit game)
     }
   }
 
   expect_true_readings(game)
 }
 
-const forty_a_day: [u8] = embed "golden/forty-a-day.cats"
-
 test "a reading of a long season agrees with the model" {
   set_time_limit(120s)
-  expect_true_readings(record.decode(forty_a_day) else panic("it was refused"))
+  expect_true_readings(loaded(golden.forty_a_day))
 }

@@ -1,12 +1,12 @@
 import ./cafe { Cell, Supply }
+import ./games { finish_day, loaded }
+import ./golden
 
 fn played(days: Int) -> Game {
   var game = Game(1)
   for _ in 0..days {
     _ = game.open()
-    game.ask_owner()
-    _ = game.open()
-    game.next_day()
+    finish_day(edit game)
   }
 
   game.set_guess(:taro, Taste { loves: [:lap, none, :sun], rival: :ah_ma, nap_hours: 2 })
@@ -77,14 +77,9 @@ test "a file that's cut short is refused" {
 // A change to the rules or the dealer that alters a seed's days would make saved seasons
 // unplayable.
 test "a season that was saved by the first release still loads" {
-  game = decode(first_release) else panic("it was refused")
+  game = loaded(golden.finished)
   expect game.is_over and game == played(12)
 }
-
-const first_release: [u8] = embed "golden/season.cats"
-
-const four_a_day: [u8] = embed "golden/four-a-day.cats"
-const forty_a_day: [u8] = embed "golden/forty-a-day.cats"
 
 fn checksum(text: Str) -> Int {
   var sum = 0
@@ -94,7 +89,7 @@ fn checksum(text: Str) -> Int {
 
 // Returns the number of sightings, and a checksum of all that they and the guesses say.
 fn notebook_of(saved: [u8]) -> (Int, Int) {
-  game = decode(saved) else panic("it was refused")
+  game = loaded(saved)
   (game.notebook.sightings.size, checksum("{game.notebook.sightings} {game.notebook.guesses}"))
 }
 
@@ -102,35 +97,29 @@ fn notebook_of(saved: [u8]) -> (Int, Int) {
 // players' saved seasons, unless it's only that a field or a case was renamed.
 test "seasons that the first release saved open with the same notebooks" {
   set_time_limit(120s)
-  expect [first_release, four_a_day, forty_a_day].map(saved => notebook_of(saved))
+  expect [golden.finished, golden.four_a_day, golden.forty_a_day].map(saved => notebook_of(saved))
     == [(253, 131862032), (855, 132104015), (6259, 596573058)]
 }
 
-// Day 1 was opened three times with an empty table, and then won, when every opening was a try.
-const repeats: [u8] = embed "golden/repeats.cats"
-
 fn score_of(saved: [u8]) -> (Int, List<Int>) {
-  game = decode(saved) else panic("it was refused")
+  game = loaded(saved)
   (game.tries, game.stars)
 }
 
 // These numbers came from the last code that counted a repeated plan as a try.
 test "seasons that were saved when repeats counted keep their tries and stars" {
   set_time_limit(120s)
-  expect score_of(repeats) == (4, [2]) and notebook_of(repeats) == (23, 165314760)
-  expect score_of(first_release) == (2, List.filled(12, 0))
-  expect score_of(four_a_day) == (4, List.filled(12, 0))
-  expect score_of(forty_a_day) == (40, [3] + List.filled(11, 0))
+  expect score_of(golden.repeats) == (4, [2]) and notebook_of(golden.repeats) == (23, 165314760)
+  expect score_of(golden.finished) == (2, List.filled(12, 0))
+  expect score_of(golden.four_a_day) == (4, List.filled(12, 0))
+  expect score_of(golden.forty_a_day) == (40, [3] + List.filled(11, 0))
 }
-
-// Day 1 was won at the first try, and day 2 begun, with the last code that had no readings.
-const day_two: [u8] = embed "golden/day-two.cats"
 
 test "seasons that were saved before readings have none, and owe nothing" {
   set_time_limit(120s)
-  expect score_of(day_two) == (0, [3])
-  for saved in [first_release, four_a_day, repeats, day_two] {
-    game = decode(saved) else panic("it was refused")
+  expect score_of(golden.day_two) == (0, [3])
+  for saved in [golden.finished, golden.four_a_day, golden.repeats, golden.day_two] {
+    game = loaded(saved)
     expect game.reading is none and not game.owes_star()
   }
 }
@@ -141,8 +130,7 @@ fn season_of(seed: Seed) -> Int {
   while not game.is_over {
     game.ask_owner()
     text.add("{game.day()} {game.plan}")
-    _ = game.open()
-    game.next_day()
+    finish_day(edit game)
   }
 
   checksum("{text} {game.revealed_tastes() else []}")

@@ -1,6 +1,8 @@
 import system
 import ./cafe { Cat, Hour, Seats, Spot }
 import ./day { run_day }
+import ./games { game_on_day, loaded }
+import ./golden
 import ./guess { Blank }
 import ./notebook { Sighting }
 import ./reading { Reading }
@@ -29,15 +31,8 @@ fn Player.press(edit self, keys: Str) -> Text {
 // last two hours.
 fn first_day() -> Player { Player(Game(1)) }
 
-fn on_day(number: Int, cafe_number: season.Seed = 1) -> Player {
-  var game = Game(cafe_number)
-  while game.number < number {
-    game.ask_owner()
-    _ = game.open()
-    game.next_day()
-  }
-
-  Player(game)
+fn on_day(number: season.DayNumber, cafe_number: season.Seed = 1) -> Player {
+  Player(game_on_day(number, cafe_number))
 }
 
 test "the screen shows the table, the stock and the requests" {
@@ -347,22 +342,18 @@ test "a long page is turned a sheet at a time" {
   expect player.press(each(" ", "j", "\x1b[5~")).contains("Sheet 1 of 2")
 }
 
-// Two seasons that a player saved on day 12, with the first release.
-const four_a_day: [u8] = embed "golden/four-a-day.cats"
-const forty_a_day: [u8] = embed "golden/forty-a-day.cats"
-
-fn resumed(saved: [u8]) -> Player { Player(record.decode(saved) else panic("it was refused")) }
+fn resumed(saved: [u8]) -> Player { Player(loaded(saved)) }
 
 test "the notebook's counts are whole after four tries a day" {
   set_time_limit(120s)
-  var player = resumed(four_a_day)
+  var player = resumed(golden.four_a_day)
   expect_counts(player.press("b"), "sun 104/137, cushion 55/55, fish 2/41, cream 17/46, lap 27/105")
   expect_counts(player.press("\t"), "sun 6/56, cushion 4/5, fish 31/40, cream 22/28, lap 19/89")
 }
 
 test "the notebook's counts are whole after forty tries a day" {
   set_time_limit(120s)
-  var player = resumed(forty_a_day)
+  var player = resumed(golden.forty_a_day)
   expect_counts(
     player.press("b"),
     "sun 151/713, cushion 352/352, fish 197/324, cream 203/290, lap 170/668",
@@ -400,7 +391,7 @@ fn expect_row_of(seen: Sighting, guess: Taste, row: Str, headings: Str) {
 
 test "every row of a season's notebook says what was seen" {
   set_time_limit(120s)
-  var player = resumed(four_a_day)
+  var player = resumed(golden.four_a_day)
   _ = player.press("b")
   notebook = copy player.app.game.notebook
   for cat in Cat.all {
@@ -420,7 +411,7 @@ test "every row of a season's notebook says what was seen" {
 
 test "the last of many sheets has its whole number, and a full one has twelve sightings" {
   set_time_limit(120s)
-  var player = resumed(forty_a_day)
+  var player = resumed(golden.forty_a_day)
   first = player.press("b\t\t")
   expect first.lines().count(line => line.contains(":00")) == 12
   last = player.press("\x1b[5~")
@@ -814,7 +805,7 @@ test "the owner's twelve plans leave some blanks open" {
 
 test "a reading leaves a long page its counts and its twelve sightings" {
   set_time_limit(120s)
-  var player = resumed(forty_a_day)
+  var player = resumed(golden.forty_a_day)
   before = player.press("b\t\t")
   during = player.press("oy")
   expect shows(during, "of 7 settled") and during.lines()[6..23] == before.lines()[6..23]

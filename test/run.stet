@@ -6,6 +6,7 @@ import net
 import settings
 import tasks
 import extra/tui
+import /src/golden
 import /src/save_file
 import ./emulator { wait_for }
 
@@ -38,8 +39,6 @@ fn play_day(terminal: net.Conn, edit screen: tui.Pane, number: Int) {
   terminal.add("n".bytes)
 }
 
-const forty_a_day: [u8] = embed "../src/golden/forty-a-day.cats"
-
 fn main() {
   session((terminal, edit screen) => {
     wait_for(terminal, edit screen, "You run a cat café")
@@ -53,7 +52,7 @@ fn main() {
   })
 
   var file = save_file.open("season").0
-  file.save(copy forty_a_day)
+  file.save(copy golden.forty_a_day)
   session((terminal, edit screen) => {
     wait_for(terminal, edit screen, "Day 12 of 12")
     terminal.add("b".bytes)
