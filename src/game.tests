@@ -1,7 +1,5 @@
-import extra/term_ui as ui
-import ./app { App }
 import ./cafe { Cell }
-import ./view
+import ./play/player { Player, winning_keys }
 
 fn Game.solve_unaided(edit self) {
   @set_plan(@puzzle.solution)
@@ -150,21 +148,35 @@ fn with_other_secrets(game: Game) -> Game {
 }
 
 fn screens_after(take game: Game, presses: [Str]) -> List<Text> {
-  var app = App { game }, session = ui.Session.new((80, 24)), screens = List<Text>()
-  for keys in presses {
-    session.send_keys(keys, uses_alt: false)
-    frame = session.render((edit provider) => with ui.View = edit provider { view.show(edit app) })
-    screens.push(frame.text())
-  }
-
-  screens
+  var player = Player(game)
+  presses.map(keys => player.press(keys))
 }
 
 // These never open the café or take the owner's plan. The first two key in each game's solution.
 // The one that takes a reading gets back to the table first, as its "oy" has to be in the notebook.
 const idle_keys = [
-  "jjhh1f", "jh1c", "h", "j", "k", "l", "c", "f", "m", "1", "2", "x", "X", "\t", " ", "b", "?", "n",
-  "on", "qn", "   qnboy", "s",
+  winning_keys,
+  "jh1c",
+  "h",
+  "j",
+  "k",
+  "l",
+  "c",
+  "f",
+  "m",
+  "1",
+  "2",
+  "x",
+  "X",
+  "\t",
+  " ",
+  "b",
+  "?",
+  "n",
+  "on",
+  "qn",
+  "   qnboy",
+  "s",
 ]
 
 type Presses = List<u8> where it.size <= 40

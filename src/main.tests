@@ -14,6 +14,7 @@ import server/scenarios {
 import ./cafe { Cell, Supply, cat_count }
 import ./game { Move }
 import ./golden
+import ./play/player { finishing_keys, second_day_keys, winning_keys }
 import ./taste { Taste }
 
 fn screen(program: HostProcess) -> Text {
@@ -47,7 +48,7 @@ test "with no file, quitting needs a y, and Ctrl-C isn't a success" with scenari
 test "a season carries on from its file, however the last run ended" with scenarios {
   scenarios.run(main, autostart: false, () => {
     first = launch("season --seed 1", "Café no. 1")
-    press(first, "   jjhh1f\r\rnm", "Day 2 of 12")
+    press(first, "   {winning_keys}\r\rnm", "Day 2 of 12")
     match each(0..4) {
       0 => first.type_text("q")
       1 => first.type_text("\x03")
@@ -83,7 +84,7 @@ test "a plan that was tried before a break costs nothing after it" with scenario
 test "a reading and the star that's owed for it carry on from the file" with scenarios {
   scenarios.run(main, autostart: false, () => {
     first = launch("season --seed 1", "Café no. 1")
-    press(first, "   jjhh1f\r\rbo", "Day 2 will pay one star")
+    press(first, "   {winning_keys}\r\rbo", "Day 2 will pay one star")
     press(first, "yb", "A star is owed")
     expect screen(first).contains("★ 3") and screen(first).contains("★★★")
     first.type_text("q")
@@ -98,9 +99,6 @@ test "a reading and the star that's owed for it carry on from the file" with sce
     press(second, "bo", "Day 3 will pay one star")
   })
 }
-
-// Keys in a plan that wins day 2, from the table's first cell.
-const second_day_keys = "jjlf1jjlllc2"
 
 test "a season that was saved before readings carries on without one" with scenarios {
   scenarios.run(main, autostart: false, () => {
@@ -182,7 +180,7 @@ test "two runs on one file don't overwrite each other" with scenarios {
 test "a season isn't lost if its file is deleted after the last move" with scenarios {
   scenarios.run(main, autostart: false, () => {
     first = launch("season --seed 1", "Café no. 1")
-    press(first, "   jjhh1f\r\rn", "Day 2 of 12")
+    press(first, "   {winning_keys}\r\rn", "Day 2 of 12")
     _ = tasks.sleep(1s)
     remove_file("season")
     first.type_text("q")
@@ -195,7 +193,7 @@ test "quitting needs a y if the last move can't be saved, however soon it comes"
   scenarios.run(main, autostart: false, () => {
     program = launch("season --seed 1", "Café no. 1")
     set_disk_fault(:full)
-    press(program, "   jjhh1f\r\rq", "This season isn't saved")
+    press(program, "   {winning_keys}\r\rq", "This season isn't saved")
 
     // The player makes room, and tries again.
     set_disk_fault(:ok)
@@ -262,7 +260,22 @@ test "every screen says why saving fails, for just as long as it does" (
 }
 
 // Between them these make every kind of move, and reach every screen but the ending.
-const move_keys = [" ", "?", "b", "\r", "\t", "o", "y", "f", "lc", "j", "X", "w", "boy", "oy\r\rn"]
+const move_keys = [
+  " ",
+  "?",
+  "b",
+  "\r",
+  "\t",
+  "o",
+  "y",
+  "f",
+  "lc",
+  "j",
+  "X",
+  "w",
+  "boy",
+  finishing_keys,
+]
 
 // The season that quitting leaves is the one to compare with.
 fn expect_saved_while_suspended(program: HostProcess, keys: Str) {
@@ -296,7 +309,7 @@ test "a game that's suspended at its ending has that in its file too" with scena
   set_time_limit(120s)
   scenarios.run(main, autostart: false, () => {
     program = launch("season --seed 1", "Café no. 1")
-    expect_saved_while_suspended(program, "   " + "oy\r\rn".repeat(12))
+    expect_saved_while_suspended(program, "   " + finishing_keys.repeat(12))
     _ = launch("season", "The season is over")
   })
 }

@@ -1,10 +1,13 @@
 import system
 import ./cafe { Cat, Hour, Seats, Spot }
 import ./day { run_day }
-import ./games { game_on_day, loaded }
 import ./golden
 import ./guess { Blank }
 import ./notebook { Sighting }
+import ./play/player {
+  Player, all_keys, finishing_keys, first_day, on_day, resumed, second_day_keys, status_on,
+  winning_keys,
+}
 import ./reading { Reading }
 import ./record
 import ./screen_checks { drawn_whole, shows }
@@ -12,28 +15,7 @@ import ./season
 import ./seating { Seating }
 import ./taste { Lure, Taste }
 
-type Player { app: App, session: ui.Session }
-
-fn Player.new(take game: Game) -> Player {
-  Player { app: App { game }, session: ui.Session.new((80, 24)) }
-}
-
-// Returns the screen after these keys are typed. Every screen that a test reaches has to fit the
-// page.
-fn Player.press(edit self, keys: Str) -> Text {
-  @session.send_keys(keys, uses_alt: false)
-  frame = @session.render((edit provider) => with ui.View = edit provider { show(edit @app) })
-  _ = drawn_whole((edit page) => draw_screen(edit page, @app))
-  frame.text()
-}
-
-// In café 1, the first day's guest is Old Wang. He wants Ah-Ma, on the bookcase or the sofa, in the
-// last two hours.
-fn first_day() -> Player { Player(Game(1)) }
-
-fn on_day(number: season.DayNumber, cafe_number: season.Seed = 1) -> Player {
-  Player(game_on_day(number, cafe_number))
-}
+pub fn expect_to_fit(app: App) { _ = drawn_whole((edit page) => draw_screen(edit page, app)) }
 
 test "the screen shows the table, the stock and the requests" {
   screen = first_day().press("")
@@ -81,8 +63,9 @@ test "a long visit that's put in the guest's last hour ends there" {
 }
 
 // Returns the plan after one key is pressed in this cell.
-fn plan_after(app: App, cursor: Cell, key: Str) -> Plan {
-  var player = Player { app: App { ..app, cursor }, session: ui.Session.new((80, 24)) }
+fn plan_after(game: Game, cursor: Cell, key: Str) -> Plan {
+  var player = Player(game)
+  player.app.cursor = cursor
   _ = player.press(key)
   player.app.game.plan
 }
@@ -91,18 +74,18 @@ test "anything in a full table can be picked up or cleared, and a guest moved to
   set_time_limit(120s)
   var player = on_day(each(6, 12))
   _ = player.press("oy")
-  (app, plan, requests) = (player.app, player.app.game.plan, player.app.game.day().requests)
+  (game, plan, requests) = (player.app.game, player.app.game.plan, player.app.game.day().requests)
   for cell, supply in plan.supplies {
     for key in ["x", "{board.key_for(supply)}"] {
-      expect not plan_after(app, cell, key).supplies.has(cell)
+      expect not plan_after(game, cell, key).supplies.has(cell)
     }
   }
 
   for i, request in requests {
     (guest, key, arrival) = (request.guest, "{i + 1}", plan.arrivals[request.guest])
-    expect not plan_after(app, arrival, key).arrivals.has(guest)
+    expect not plan_after(game, arrival, key).arrivals.has(guest)
     for hour in arrival.hour..arrival.hour + request.wish.hours() {
-      expect not plan_after(app, Cell { ..arrival, hour }, "x").arrivals.has(guest)
+      expect not plan_after(game, Cell { ..arrival, hour }, "x").arrivals.has(guest)
     }
 
     for start in request.starts().filter(cell => cell != arrival) {
@@ -111,7 +94,7 @@ test "anything in a full table can be picked up or cleared, and a guest moved to
         other.guest != guest and visit.any(cell => plan.has_guest_at(other, cell))
       })
 
-      expect plan_after(app, start, key).arrivals[guest] == if is_taken { arrival } else { start }
+      expect plan_after(game, start, key).arrivals[guest] == if is_taken { arrival } else { start }
     }
   }
 }
@@ -148,9 +131,6 @@ test "pressing Enter at the notice on a small terminal costs no stars" {
   player.session.resize((80, 24))
   expect player.press("{winning_keys}\r\r").contains("★★★")
 }
-
-// Seats Old Wang on the sofa at 15:00, with a fish.
-const winning_keys = "jjhh1f"
 
 test "the cats take their turns one at a time, and then the table can be changed again" {
   var player = first_day()
@@ -206,15 +186,15 @@ const repeat_notice = "This plan was tried before, and cost nothing."
 test "an earlier plan of the day is told again for nothing, but moving its guest makes it new" {
   var player = first_day()
   _ = player.press("cjh1\r\r")
-  first_time = copy watched(player.app).hours
+  first_time = copy player.last_try().hours
   expect shows(player.press("X\r\r"), "2 tries")
 
   notebook = copy player.app.game.notebook
   expect player.press("1klc\r").contains("11:00  Ah-Ma pads over to the window.")
   again = player.press("\r")
   expect shows(again, "2 tries") and again.contains("Wang✗") and shows(again, repeat_notice)
-  expect watched(player.app).hours == first_time and player.app.game.notebook == notebook
-  expect_table_of_last_try(again, player.app)
+  expect player.last_try().hours == first_time and player.app.game.notebook == notebook
+  expect_table_of_last_try(again, player)
 
   expect shows(player.press("jjh1\r\r"), "3 tries")
 }
@@ -238,11 +218,6 @@ test "yesterday's plan is a new one today" {
   expect shows(screen, "Day 2 of 12") and shows(screen, "1 try")
 }
 
-fn Player.go_to(edit self, cell: Cell) {
-  rows = (Int(cell.spot) - Int(@app.cursor.spot)).floor_mod(6)
-  _ = @press("j".repeat(rows) + "l".repeat((cell.hour - @app.cursor.hour).floor_mod(6)))
-}
-
 // Returns the two lines of a cell, which it finds by the table's headings.
 fn read_cell(screen: Str, cell: Cell) -> (Text, Text) {
   lines = screen.lines()
@@ -257,8 +232,8 @@ fn read_cell(screen: Str, cell: Cell) -> (Text, Text) {
 
 const icons = [(Supply.cushion, "≈≈≈"), (:fish, "><>"), (:cream, `\_/`)]
 
-fn expect_table_of_last_try(screen: Str, app: App) {
-  (day, tried) = (app.game.day(), watched(app))
+fn expect_table_of_last_try(screen: Str, player: Player) {
+  (day, tried) = (player.app.game.day(), player.last_try())
   for hour, seats in day.lay_out(tried.plan) {
     for spot in Spot.all {
       cell = Cell { spot, hour }
@@ -302,7 +277,7 @@ test "each day's plan can be typed in, and the table shows what the cats found a
 
     screen = player.press("\r\r")
     expect screen.contains("★★★")
-    expect_table_of_last_try(screen, player.app)
+    expect_table_of_last_try(screen, player)
     _ = player.press("n")
   }
 
@@ -341,8 +316,6 @@ test "a long page is turned a sheet at a time" {
   expect player.press("b").contains("Sheet 1 of 2") and player.press(" ").contains("Sheet 2 of 2")
   expect player.press(each(" ", "j", "\x1b[5~")).contains("Sheet 1 of 2")
 }
-
-fn resumed(saved: [u8]) -> Player { Player(loaded(saved)) }
 
 test "the notebook's counts are whole after four tries a day" {
   set_time_limit(120s)
@@ -503,9 +476,10 @@ test "the rules say that a junior may have a rival, even in a café where none d
   expect rules.contains("will move a sleeping cat. Their tastes never change")
   expect rules == rules_of(Game(1))
 
-  var app = App { game: Game(18) }
-  for _ in 1..=12 { type_keys(edit app, "oy\r\rn") }
-  expect app.game.revealed_tastes() is some(tastes) and tastes.all(taste => taste.rival is none)
+  var player = Player(Game(18))
+  _ = player.press(finishing_keys.repeat(12))
+  tastes = player.app.game.revealed_tastes() else panic("the season isn't over")
+  expect tastes.all(taste => taste.rival is none)
 }
 
 test "quitting and asking the owner both need a y" {
@@ -553,11 +527,6 @@ test "the longest café number is whole, from the rules to the ending" {
 
   expect shows(player.press(""), "You earned 0 of 36 stars at café no. {seed}.")
 }
-
-const all_keys = [
-  "h", "j", "k", "l", "c", "f", "m", "1", "2", "3", "4", "x", "X", "\r", "\t", "\x1b[Z", " ", "b",
-  "?", "n", "o", "y", "\x1b[5~", "oy\r\rn", "boy", "s", "w",
-]
 
 type Presses = List<u8> where it.size <= 60
 
@@ -622,49 +591,42 @@ fn cells_of(game: Game) -> List<(Supply?, Guest?)> {
   cells
 }
 
-// Nothing is drawn, which leaves time for many more runs.
-fn type_keys(edit app: App, keys: Str) {
-  for char in keys.chars {
-    handle_key(edit app, if char == '\r' { :enter } else { :char(char) })
-  }
-}
-
 test "until a day is solved, each different table is one try" (steps: Steps) {
   set_time_limit(120s)
-  var app = App { game: Game(1) }, tables = List<List<(Supply?, Guest?)>>(), tries = 0
+  var player = first_day(), tables = List<List<(Supply?, Guest?)>>(), tries = 0
   for step in steps {
-    before = copy app.game
+    before = copy player.app.game
     match step {
       :open_with(picks) => {
-        type_keys(edit app, "X")
+        _ = player.press("X")
         for pick in picks {
           (cell, key) = entries[pick % entries.size]
-          app.cursor = cell
-          type_keys(edit app, key)
+          player.app.cursor = cell
+          _ = player.press(key)
         }
       }
       :open_again => {}
-      :open_with_owners => type_keys(edit app, "oy")
+      :open_with_owners => _ = player.press("oy")
       :next_day => {
-        type_keys(edit app, "n")
+        _ = player.press("n")
         if before.is_solved() { (tables, tries) = ([], 0) }
       }
-      :resume => app = resumed(record.encode(before)).app
+      :resume => player = resumed(record.encode(before))
     }
 
     if step is not (:next_day | :resume) {
-      is_repeat = tables.has(cells_of(app.game))
-      tables.push(cells_of(app.game))
-      type_keys(edit app, "\r\r")
-      expect watched(app).was_repeat == is_repeat
+      is_repeat = tables.has(cells_of(player.app.game))
+      tables.push(cells_of(player.app.game))
+      _ = player.press("\r\r")
+      expect player.last_try().was_repeat == is_repeat
       if is_repeat {
-        expect app.game.stars == before.stars and app.game.notebook == before.notebook
+        expect player.app.game.stars == before.stars and player.app.game.notebook == before.notebook
       } else if not before.is_solved() {
         tries += 1
       }
     }
 
-    expect app.game.tries == tries
+    expect player.app.game.tries == tries
   }
 }
 
@@ -673,11 +635,9 @@ const paid_notice = "A star went to the reading."
 
 fn Player.has_reading(self) -> Bool { @app.game.reading is not none }
 
-// Solves day 2, with a fish and Ah-Hao on the sofa at 12:00, and a cushion and Prof Tsai on the
-// counter at 15:00.
 fn Player.win_second_day(edit self) -> Text {
-  @go_to(Cell { spot: :sofa, hour: 1 })
-  @press("f1jjlllc2\r\r")
+  @go_to(Cell { spot: :window, hour: 0 })
+  @press("{second_day_keys}\r\r")
 }
 
 test "any key but y declines a reading, and changes nothing" {
@@ -875,19 +835,6 @@ test "the ending tells a guess that was still possible from one that's plainly w
   ]
 }
 
-// Presses each key in its cell. The hours are as the clock has them.
-fn Player.fill_in(edit self, cells: [(Str, Spot, Int)]) {
-  for (key, spot, time) in cells {
-    @go_to(Cell { spot, hour: time - 11 })
-    _ = @press(key)
-  }
-}
-
-// Presses w, and returns what's under the guests, as one line.
-fn Player.ask_why(edit self) -> Text {
-  @press("w").lines()[21..23].join(" ").words().list().join(" ")
-}
-
 test "there's nothing to explain before a try, and then a guest who was left out" {
   var player = first_day()
   expect player.ask_why().starts_with("There's nothing to explain yet.")
@@ -947,8 +894,6 @@ test "w explains a try that disappoints after the day is solved" {
   _ = player.press("{winning_keys}\r\rX\r\r")
   expect player.ask_why() == "Old Wang wasn't seated."
 }
-
-fn status_on(screen: Str) -> Text { screen.lines()[21].trim() }
 
 test "a solved day counts the wishes of a try that disappoints" {
   var player = first_day()
@@ -1013,7 +958,7 @@ test "what's said under the guests agrees with their marks" (whims: Whims, is_la
 test "a cat that left for a fish is blamed, and not the junior that took its place" {
   var player = first_day()
   player.fill_in([("f", :balcony, 15), ("1\r\r", :sofa, 15)])
-  expect watched(player.app).hours[4].sitter(:sofa) == :taro
+  expect player.last_try().hours[4].sitter(:sofa) == :taro
   answer = "Old Wang: at 15:00 Ah-Ma went to the Balcony and ate the fish."
   expect player.ask_why() == answer
 

@@ -1,0 +1,96 @@
+// Presses keys in the game's view, and reads its screens. The tests in this folder play through it.
+import extra/term_ui as ui
+import /src/app { App, Outcome }
+import /src/cafe { Cell, Spot }
+import /src/game { Game }
+import /src/games { game_on_day, loaded }
+import /src/season { DayNumber, Seed }
+import /src/view
+
+pub data Player { app: App, session: ui.Session }
+
+pub fn Player.new(take game: Game) -> Player {
+  Player { app: App { game }, session: ui.Session.new((80, 24)) }
+}
+
+// In café 1, the first day's guest is Old Wang. He wants Ah-Ma, on the bookcase or the sofa, in the
+// last two hours.
+pub fn first_day() -> Player { Player(Game(1)) }
+
+pub fn on_day(number: DayNumber, cafe_number: Seed = 1) -> Player {
+  Player(game_on_day(number, cafe_number))
+}
+
+pub fn resumed(saved: [u8]) -> Player { Player(loaded(saved)) }
+
+// From the table's first cell, seats Old Wang on the sofa at 15:00, with a fish.
+pub const winning_keys = "jjhh1f"
+
+// The same for day 2: a fish and Ah-Hao on the sofa at 12:00, and a cushion and Prof Tsai on the
+// counter at 15:00.
+pub const second_day_keys = "jjlf1jjlllc2"
+
+// These solve any day with the owner's plan, and go on to the next.
+pub const finishing_keys = "oy\r\rn"
+
+pub const all_keys = [
+  "h",
+  "j",
+  "k",
+  "l",
+  "c",
+  "f",
+  "m",
+  "1",
+  "2",
+  "3",
+  "4",
+  "x",
+  "X",
+  "\r",
+  "\t",
+  "\x1b[Z",
+  " ",
+  "b",
+  "?",
+  "n",
+  "o",
+  "y",
+  "\x1b[5~",
+  finishing_keys,
+  "boy",
+  "s",
+  "w",
+]
+
+// Returns the screen after these keys are typed. Every screen that a test reaches has to fit the
+// page.
+pub fn Player.press(edit self, keys: Str) -> Text {
+  @session.send_keys(keys, uses_alt: false)
+  frame = @session.render((edit provider) => with ui.View = edit provider { view.show(edit @app) })
+  view.expect_to_fit(@app)
+  frame.text()
+}
+
+pub fn Player.go_to(edit self, cell: Cell) {
+  rows = (Int(cell.spot) - Int(@app.cursor.spot)).floor_mod(6)
+  _ = @press("j".repeat(rows) + "l".repeat((cell.hour - @app.cursor.hour).floor_mod(6)))
+}
+
+// Presses each key in its cell. The hours are as the clock has them.
+pub fn Player.fill_in(edit self, cells: [(Str, Spot, Int)]) {
+  for (key, spot, time) in cells {
+    @go_to(Cell { spot, hour: time - 11 })
+    _ = @press(key)
+  }
+}
+
+// Presses w, and returns what's under the guests, as one line.
+pub fn Player.ask_why(edit self) -> Text {
+  @press("w").lines()[21..23].join(" ").words().list().join(" ")
+}
+
+pub fn Player.last_try(self) -> Outcome { @app.last_try else panic("there's no try to show") }
+
+// Returns the line under the guests.
+pub fn status_on(screen: Str) -> Text { screen.lines()[21].trim() }
