@@ -5,99 +5,16 @@ import ./golden
 import ./guess { Blank }
 import ./notebook { Sighting }
 import ./play/player {
-  Player, all_keys, finishing_keys, first_day, on_day, resumed, second_day_keys, status_on,
-  winning_keys,
+  Player, all_keys, icons, repeat_notice, finishing_keys, first_day, on_day, resumed,
+  second_day_keys, status_on, winning_keys,
 }
 import ./reading { Reading }
-import ./record
 import ./screen_checks { drawn_whole, shows }
 import ./season
 import ./seating { Seating }
 import ./taste { Lure, Taste }
 
 pub fn expect_to_fit(app: App) { _ = drawn_whole((edit page) => draw_screen(edit page, app)) }
-
-test "the screen shows the table, the stock and the requests" {
-  screen = first_day().press("")
-  expect screen.contains("Bookcase │          │☼         │          │          │     1    │")
-  expect screen.contains(`c ≈≈≈ cushion ×1   f ><> fish ×1   m \_/ cream ×1`)
-  expect screen.contains(
-    "Old Wang   wants Ah-Ma's company             Bookcase/Sofa    15:00-17:00"
-  )
-}
-
-test "a supply is put down, replaced and picked up again" {
-  var player = first_day()
-  expect player.press("c").contains("┏☼≈≈≈ ")
-  expect player.press("f").contains("cushion ×1   f ><> fish ×0")
-  expect player.press(each("f", "x", "lX")).contains("fish ×1")
-}
-
-test "a supply that has run out is refused, until the next key" {
-  var player = first_day()
-  expect player.press("clc").contains("There's no cushion left")
-  expect not player.press("l").contains("There's no") and player.app.game.plan.supplies.size == 1
-}
-
-test "a guest is seated only where they'll sit, and moves when seated again" {
-  var player = first_day()
-  expect player.press("1").contains("Old Wang will only sit at Bookcase/Sofa, 15:00-17:00.")
-  expect player.press("jh1").contains("│     1    ┏     Wang ┓")
-  expect player.press("\x1b[D1").contains("┏     Wang ┓     1    │")
-  _ = player.press(each("1", "x"))
-  expect player.app.game.plan.arrivals.is_empty()
-}
-
-test "a number that no guest has does nothing" {
-  expect first_day().press("9") == first_day().press("")
-}
-
-test "a long visit that's put in the guest's last hour ends there" {
-  var player = on_day(4)
-  requests = player.app.game.day().requests
-  index = requests.find_where(request => request.wish.hours() == 2) else panic("no long visit")
-  last = requests[index].area.last
-  player.app.cursor = last
-  _ = player.press("{index + 1}")
-  expect player.app.game.plan.arrivals.values().map(cell => cell.hour) == [last.hour - 1]
-}
-
-// Returns the plan after one key is pressed in this cell.
-fn plan_after(game: Game, cursor: Cell, key: Str) -> Plan {
-  var player = Player(game)
-  player.app.cursor = cursor
-  _ = player.press(key)
-  player.app.game.plan
-}
-
-test "anything in a full table can be picked up or cleared, and a guest moved to any free seat" {
-  set_time_limit(120s)
-  var player = on_day(each(6, 12))
-  _ = player.press("oy")
-  (game, plan, requests) = (player.app.game, player.app.game.plan, player.app.game.day().requests)
-  for cell, supply in plan.supplies {
-    for key in ["x", "{board.key_for(supply)}"] {
-      expect not plan_after(game, cell, key).supplies.has(cell)
-    }
-  }
-
-  for i, request in requests {
-    (guest, key, arrival) = (request.guest, "{i + 1}", plan.arrivals[request.guest])
-    expect not plan_after(game, arrival, key).arrivals.has(guest)
-    for hour in arrival.hour..arrival.hour + request.wish.hours() {
-      expect not plan_after(game, Cell { ..arrival, hour }, "x").arrivals.has(guest)
-    }
-
-    for start in request.starts().filter(cell => cell != arrival) {
-      visit = List.filled_by(request.wish.hours(), n => Cell { ..start, hour: start.hour + n })
-      is_taken = requests.any(other => {
-        other.guest != guest and visit.any(cell => plan.has_guest_at(other, cell))
-      })
-
-      expect plan_after(game, start, key).arrivals[guest] == if is_taken { arrival } else { start }
-    }
-  }
-}
 
 test "a small terminal is told what the game needs, and a large one has it in the middle" {
   var player = first_day()
@@ -131,160 +48,6 @@ test "pressing Enter at the notice on a small terminal costs no stars" {
   player.session.resize((80, 24))
   expect player.press("{winning_keys}\r\r").contains("★★★")
 }
-
-test "the cats take their turns one at a time, and then the table can be changed again" {
-  var player = first_day()
-  opening = player.press("jjc\r")
-  expect opening.contains("11:00  Ah-Ma pads over to the window.")
-    and not opening.contains("^.^ Oolong")
-  player.session.advance(900ms)
-  expect player.press("").contains("11:00  Oolong pads over to the sofa.")
-  expect player.press(" ").contains("11:00  Taro stays put.")
-
-  for _ in 0..16 {
-    expect player.app.screen is :watching(_)
-    player.session.advance(900ms)
-    _ = player.press("")
-  }
-
-  expect player.press("").contains("Wishes granted last time: 0 of 1.")
-}
-
-test "a guest's verdict isn't shown until their visit is over" {
-  var player = first_day()
-  expect not player.press("{winning_keys}\r{" ".repeat(14)}").contains("♥")
-  expect player.press(" ").contains("Wang♥")
-}
-
-test "the next day comes only after every wish is granted" {
-  var player = first_day()
-  expect player.press("\r\r").contains("✗")
-  expect player.press("n").contains("won't leave") and player.app.game.number == 1
-
-  solved = player.press("{winning_keys}\r\r")
-  expect solved.contains("★★★")
-    and solved.contains("15:00  Ah-Ma pads over to the sofa, and tucks in.")
-  tomorrow = player.press("n")
-  expect tomorrow.contains("Day 2 of 12") and not tomorrow.contains("^.^")
-}
-
-test "holding Enter costs one try" {
-  var player = first_day()
-  expect shows(player.press("c{"\r".repeat(16)}"), "1 try")
-  solved = player.press("X{winning_keys}\r\r")
-  expect shows(solved, "2 tries") and solved.contains("★★★")
-}
-
-test "a plan that's keyed in again in another order costs nothing" {
-  var player = first_day()
-  expect shows(player.press("cllf\r\r"), "1 try")
-  expect shows(player.press("Xfhhc\r\r"), "1 try")
-}
-
-const repeat_notice = "This plan was tried before, and cost nothing."
-
-test "an earlier plan of the day is told again for nothing, but moving its guest makes it new" {
-  var player = first_day()
-  _ = player.press("cjh1\r\r")
-  first_time = copy player.last_try().hours
-  expect shows(player.press("X\r\r"), "2 tries")
-
-  notebook = copy player.app.game.notebook
-  expect player.press("1klc\r").contains("11:00  Ah-Ma pads over to the window.")
-  again = player.press("\r")
-  expect shows(again, "2 tries") and again.contains("Wang✗") and shows(again, repeat_notice)
-  expect player.last_try().hours == first_time and player.app.game.notebook == notebook
-  expect_table_of_last_try(again, player)
-
-  expect shows(player.press("jjh1\r\r"), "3 tries")
-}
-
-test "a repeat is pointed out while it's told, and for as long as the table shows it" {
-  var player = first_day()
-  expect not shows(player.press("{each("c", winning_keys)}\r"), repeat_notice)
-  first_time = player.press("\r")
-  expect not shows(first_time, repeat_notice)
-
-  expect shows(player.press("\r"), repeat_notice)
-  again = player.press("\r")
-  expect shows(again, repeat_notice) and again.replace(" {repeat_notice}", "") == first_time
-
-  // These are a forecast, a changed plan, and a new plan that's being told.
-  expect not shows(player.press(each("\t", "m", "m\r")), repeat_notice)
-}
-
-test "yesterday's plan is a new one today" {
-  screen = first_day().press("\r\r{winning_keys}\r\rn\r\r")
-  expect shows(screen, "Day 2 of 12") and shows(screen, "1 try")
-}
-
-// Returns the two lines of a cell, which it finds by the table's headings.
-fn read_cell(screen: Str, cell: Cell) -> (Text, Text) {
-  lines = screen.lines()
-  heading = lines[1].cut_text("{11 + cell.hour}:00").0.char_count()
-  row = lines.find_where(line => line.starts_with("  {cell.spot.title} ")) else panic("no such row")
-  texts = [lines[row], lines[row + 1]].map(line => {
-    line.char_list()[heading - 2..heading + 8].map(char => "{char}").join("")
-  })
-
-  (texts[0], texts[1])
-}
-
-const icons = [(Supply.cushion, "≈≈≈"), (:fish, "><>"), (:cream, `\_/`)]
-
-fn expect_table_of_last_try(screen: Str, player: Player) {
-  (day, tried) = (player.app.game.day(), player.last_try())
-  for hour, seats in day.lay_out(tried.plan) {
-    for spot in Spot.all {
-      cell = Cell { spot, hour }
-      (offers, cat) = read_cell(screen, cell)
-      expect offers.contains("☼") == seats[Int(spot)].is_sunny
-      for (supply, icon) in icons {
-        expect offers.contains(icon) == (seats[Int(spot)].supply == supply)
-      }
-
-      for request in day.requests {
-        expect offers.contains(request.guest.title) == tried.plan.has_guest_at(request, cell)
-      }
-
-      expected = if tried.hours[hour].sitter(spot) is some(sitter) {
-        face = ["^.^", "^o^", "-.-"][Int(tried.hours[hour].stay_of(sitter).activity)]
-        "{face} {sitter.title}"
-      } else {
-        ""
-      }
-
-      expect cat.trim() == expected
-    }
-  }
-}
-
-test "each day's plan can be typed in, and the table shows what the cats found and did" {
-  set_time_limit(120s)
-  var player = first_day()
-  for _ in 1..=12 {
-    var helped = copy player.app.game
-    helped.ask_owner()
-    for cell, supply in helped.plan.supplies {
-      player.go_to(cell)
-      _ = player.press(["c", "f", "m"][Int(supply)])
-    }
-
-    for i, request in helped.day().requests {
-      player.go_to(helped.plan.arrivals[request.guest])
-      _ = player.press("{i + 1}")
-    }
-
-    screen = player.press("\r\r")
-    expect screen.contains("★★★")
-    expect_table_of_last_try(screen, player)
-    _ = player.press("n")
-  }
-
-  expect player.press("").contains("You earned 36 of 36 stars")
-}
-
-test "a new cat is announced" { expect on_day(4).press("").contains("Mochi has moved in") }
 
 fn expect_counts(page: Str, counts: Str) {
   for count in counts.split_text(", ") { expect shows(page, count) }
@@ -403,48 +166,6 @@ test "any guess can be shown, forecast from and changed" (guess: Taste, cat: Cat
   expect player.press("").contains("FORECAST")
 }
 
-test "the forecast follows the guesses and the plan, and gives way to what really happens" {
-  var player = first_day()
-  expect player.press("\t").contains("Loft     │A O T     │")
-
-  // Guess that Ah-Ma loves cushions, which she doesn't.
-  forecast = player.press("bjjbjjhh1c")
-  expect forecast.contains("FORECAST") and forecast.contains("guesses are right: 1 of 1.")
-  expect player.app.game.tries == 0 and player.app.game.notebook.sightings.is_empty()
-
-  real = player.press("\r\r")
-  expect not real.contains("FORECAST") and real.contains("last time: 0 of 1.")
-}
-
-// Returns every screen of a day on which Ah-Ma eats a fish at this hour: each turn, the table with
-// the cursor at each hour, and why Old Wang missed her at 15:00.
-fn screens_of_nap(game: Game, meal: Hour, nap_hours: Int) -> List<Text> {
-  var player = Player(game), screens = List<Text>()
-  player.fill_in([("1", :sofa, 15)])
-  player.app.cursor = Cell { spot: :window, hour: meal }
-  _ = player.press("f\r")
-
-  cats = [Taste { loves: [:fish, none, none], nap_hours }, Taste {}, Taste {}]
-  plan = player.app.game.plan
-  layout = game.day().lay_out(plan)
-  player.app.last_try = Outcome { plan, layout, hours: run_day(copy cats[..], layout) }
-  while player.app.screen is :watching(_) {
-    screens.push(player.press(""))
-    _ = player.press(" ")
-  }
-
-  for _ in 0..6 { screens.push(player.press("l")) }
-  screens.push(player.press("w"))
-  screens
-}
-
-// A try holds how long each cat would have slept on after closing time, and the proof that the
-// screens keep the secret takes the last try as known.
-test "a nap that outlasts the day doesn't show how long it is" {
-  (game, meal) = (Game(1), each(3, 4, 5))
-  expect (screens_of_nap(game, meal, 1) == screens_of_nap(game, meal, 2)) == (meal > 3)
-}
-
 test "the help has three pages, and leads back to the table" {
   var player = first_day()
   expect player.press("?").contains("even Ah-Ma will move a sleeping cat.")
@@ -560,73 +281,6 @@ test "no key and no timer changes anything while the terminal is too small" (
     player.session.advance(1s)
     _ = player.press(all_keys[press % all_keys.size])
     expect player.app == app
-  }
-}
-
-// There are few of these, so that a plan often comes up again, in any order. The last two win
-// day 1.
-const entries = [
-  (Cell { spot: :window, hour: 0 }, "c"),
-  (Cell { spot: :window, hour: 0 }, "f"),
-  (Cell { spot: :bookcase, hour: 5 }, "1"),
-  (Cell { spot: :sofa, hour: 4 }, "1"),
-  (Cell { spot: :sofa, hour: 4 }, "f"),
-]
-
-type Entries = List<u8> where it.size <= 3
-type Step = open_with(Entries) | open_again | open_with_owners | next_day | resume
-type Steps = List<Step> where it.size <= 16
-
-// Returns the supply and the guest in each cell of the table.
-fn cells_of(game: Game) -> List<(Supply?, Guest?)> {
-  var cells = List<(Supply?, Guest?)>()
-  for spot in Spot.all {
-    for hour in 0..hour_count {
-      cell = Cell { spot, hour }
-      seated = game.day().requests.first_where(request => game.plan.has_guest_at(request, cell))
-      cells.push((game.plan.supplies.get(cell), seated?.guest))
-    }
-  }
-
-  cells
-}
-
-test "until a day is solved, each different table is one try" (steps: Steps) {
-  set_time_limit(120s)
-  var player = first_day(), tables = List<List<(Supply?, Guest?)>>(), tries = 0
-  for step in steps {
-    before = copy player.app.game
-    match step {
-      :open_with(picks) => {
-        _ = player.press("X")
-        for pick in picks {
-          (cell, key) = entries[pick % entries.size]
-          player.app.cursor = cell
-          _ = player.press(key)
-        }
-      }
-      :open_again => {}
-      :open_with_owners => _ = player.press("oy")
-      :next_day => {
-        _ = player.press("n")
-        if before.is_solved() { (tables, tries) = ([], 0) }
-      }
-      :resume => player = resumed(record.encode(before))
-    }
-
-    if step is not (:next_day | :resume) {
-      is_repeat = tables.has(cells_of(player.app.game))
-      tables.push(cells_of(player.app.game))
-      _ = player.press("\r\r")
-      expect player.last_try().was_repeat == is_repeat
-      if is_repeat {
-        expect player.app.game.stars == before.stars and player.app.game.notebook == before.notebook
-      } else if not before.is_solved() {
-        tries += 1
-      }
-    }
-
-    expect player.app.game.tries == tries
   }
 }
 
@@ -893,66 +547,6 @@ test "w explains a try that disappoints after the day is solved" {
   var player = first_day()
   _ = player.press("{winning_keys}\r\rX\r\r")
   expect player.ask_why() == "Old Wang wasn't seated."
-}
-
-test "a solved day counts the wishes of a try that disappoints" {
-  var player = first_day()
-  pleased = "★★★ You've pleased every guest. Press n to close for the night."
-  expect status_on(player.press("{winning_keys}\r\r")) == pleased
-
-  screen = player.press("X\r\r")
-  expect screen.lines()[17].ends_with("✗") and shows(screen, "1 try")
-  expect status_on(screen) == "★★★ Wishes granted: 0 of 1. Press w to ask why, or n to go on."
-
-  // The cross stays until the café is opened again, and so does the count.
-  expect status_on(player.press("1f")) == status_on(screen)
-  again = player.press("\r\r")
-  expect status_on(again) == pleased and shows(again, "1 try")
-}
-
-test "the last day counts them too, and says that n ends the season" {
-  var player = on_day(12)
-  expect status_on(player.press("oy\r\r"))
-    == "☆☆☆ That's the last day! Finish your notebook, then press n to check it."
-  expect status_on(player.press("X\r\r"))
-    == "☆☆☆ Wishes granted: 0 of 4. Press w to ask why, or n to end the season."
-}
-
-// These win a day, spoil its plan in part or in whole, and change what the table shows.
-type Whim = owners_plan | unseat(u8) | clear | open | forecast | ask_why | next_day
-type Whims = List<Whim> where it.size <= 10
-
-test "what's said under the guests agrees with their marks" (whims: Whims, is_last_day: Bool) {
-  set_time_limit(120s)
-  var player = on_day(if is_last_day { 12 } else { 2 })
-  for whim in [Whim.owners_plan, :open] + whims {
-    if whim is :unseat(pick) {
-      arrivals = player.app.game.plan.arrivals.values()
-      player.app.cursor = arrivals.get(pick % season.most_guests) else continue
-    }
-
-    screen = player.press(match whim {
-      :owners_plan => "oy"
-      :unseat(_) => "x"
-      :clear => "X"
-      :open => "\r\r"
-      :forecast => "\t"
-      :ask_why => "w"
-      :next_day => "n"
-    })
-
-    if player.app.game.is_over { return }
-    (guests, said) = (screen.lines()[17..21], status_on(screen).lower_ascii())
-    hearts = guests.count(row => row.ends_with("♥"))
-    crosses = guests.count(row => row.ends_with("✗"))
-    if crosses == 0 { continue }
-
-    expect not said.contains("every guest")
-    if whim is not (:ask_why | :next_day) {
-      expect said.contains(" {hearts} of {hearts + crosses}.")
-      expect player.app.shows_forecast or said.contains("press w")
-    }
-  }
 }
 
 test "a cat that left for a fish is blamed, and not the junior that took its place" {

@@ -1,7 +1,7 @@
 // Presses keys in the game's view, and reads its screens. The tests in this folder play through it.
 import extra/term_ui as ui
 import /src/app { App, Outcome }
-import /src/cafe { Cell, Spot }
+import /src/cafe { Cell, Spot, Supply }
 import /src/game { Game }
 import /src/games { game_on_day, loaded }
 import /src/season { DayNumber, Seed }
@@ -94,3 +94,46 @@ pub fn Player.last_try(self) -> Outcome { @app.last_try else panic("there's no t
 
 // Returns the line under the guests.
 pub fn status_on(screen: Str) -> Text { screen.lines()[21].trim() }
+
+pub const repeat_notice = "This plan was tried before, and cost nothing."
+
+pub const icons = [(Supply.cushion, "≈≈≈"), (:fish, "><>"), (:cream, `\_/`)]
+
+// Returns the two lines of a cell, which it finds by the table's headings.
+fn read_cell(screen: Str, cell: Cell) -> (Text, Text) {
+  lines = screen.lines()
+  heading = lines[1].cut_text("{11 + cell.hour}:00").0.char_count()
+  row = lines.find_where(line => line.starts_with("  {cell.spot.title} ")) else panic("no such row")
+  texts = [lines[row], lines[row + 1]].map(line => {
+    line.char_list()[heading - 2..heading + 8].map(char => "{char}").join("")
+  })
+
+  (texts[0], texts[1])
+}
+
+pub fn expect_table_of_last_try(screen: Str, player: Player) {
+  (day, tried) = (player.app.game.day(), player.last_try())
+  for hour, seats in day.lay_out(tried.plan) {
+    for spot in Spot.all {
+      cell = Cell { spot, hour }
+      (offers, cat) = read_cell(screen, cell)
+      expect offers.contains("☼") == seats[Int(spot)].is_sunny
+      for (supply, icon) in icons {
+        expect offers.contains(icon) == (seats[Int(spot)].supply == supply)
+      }
+
+      for request in day.requests {
+        expect offers.contains(request.guest.title) == tried.plan.has_guest_at(request, cell)
+      }
+
+      expected = if tried.hours[hour].sitter(spot) is some(sitter) {
+        face = ["^.^", "^o^", "-.-"][Int(tried.hours[hour].stay_of(sitter).activity)]
+        "{face} {sitter.title}"
+      } else {
+        ""
+      }
+
+      expect cat.trim() == expected
+    }
+  }
+}
