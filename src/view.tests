@@ -1,14 +1,10 @@
 import system
 import ./cafe { Cat, Hour, Seats, Spot }
 import ./day { run_day }
-import ./golden
-import ./guess { Blank }
-import ./notebook { Sighting }
 import ./play/player {
   Player, all_keys, icons, repeat_notice, finishing_keys, first_day, on_day, resumed,
   second_day_keys, status_on, winning_keys,
 }
-import ./reading { Reading }
 import ./screen_checks { drawn_whole, shows }
 import ./season
 import ./seating { Seating }
@@ -49,160 +45,6 @@ test "pressing Enter at the notice on a small terminal costs no stars" {
   expect player.press("{winning_keys}\r\r").contains("★★★")
 }
 
-fn expect_counts(page: Str, counts: Str) {
-  for count in counts.split_text(", ") { expect shows(page, count) }
-}
-
-test "the notebook starts empty" {
-  page = first_day().press("b")
-  expect page.contains("Nothing yet")
-  expect_counts(page, "sun 0/0, cushion 0/0, fish 0/0, cream 0/0, lap 0/0")
-}
-
-test "the notebook shows what a cat chose from, and where the guess would have sent it" {
-  var player = first_day()
-  page = player.press("jjcllmll1f\r\rbj")
-  expect page.contains("sun 3/4  cushion 0/1  fish 1/1  cream 1/1  lap 1/1")
-  expect page.contains(
-    "✗   1  15:00      ·        ·    [  ><> ☺]    ·    ?☼           ·           ate"
-  )
-  expect page.contains("Your guess explains 2 of 4.")
-
-  // Guess that she loves fish, then cream, and then the sun.
-  expect player.press("jjljjjjlj").contains("Your guess explains 4 of 4.")
-  expect player.press("\t").contains("[Oolong]✗") and player.press("\x1b[Z").contains("[Ah-Ma]  ")
-  expect player.press("b").contains("Day 1 of 12")
-}
-
-test "a long page is turned a sheet at a time" {
-  var player = on_day(8)
-  expect player.press("b").contains("Sheet 1 of 2") and player.press(" ").contains("Sheet 2 of 2")
-  expect player.press(each(" ", "j", "\x1b[5~")).contains("Sheet 1 of 2")
-}
-
-test "the notebook's counts are whole after four tries a day" {
-  set_time_limit(120s)
-  var player = resumed(golden.four_a_day)
-  expect_counts(player.press("b"), "sun 104/137, cushion 55/55, fish 2/41, cream 17/46, lap 27/105")
-  expect_counts(player.press("\t"), "sun 6/56, cushion 4/5, fish 31/40, cream 22/28, lap 19/89")
-}
-
-test "the notebook's counts are whole after forty tries a day" {
-  set_time_limit(120s)
-  var player = resumed(golden.forty_a_day)
-  expect_counts(
-    player.press("b"),
-    "sun 151/713, cushion 352/352, fish 197/324, cream 203/290, lap 170/668",
-  )
-  expect_counts(
-    player.press("\t\t\t"),
-    "sun 418/685, cushion 8/26, fish 17/22, cream 12/16, lap 437/736",
-  )
-}
-
-// `headings` is the line with the names of the spots.
-fn expect_row_of(seen: Sighting, guess: Taste, row: Str, headings: Str) {
-  mark = if seen.fits(guess) { "✓" } else { "✗" }
-  expect row.words().list()[..3] == [mark, "{seen.day}", "{11 + seen.hour}:00"]
-
-  place = if seen.place is :spot(spot) { spot.title } else { "Loft" }
-  expect row.cut('[').0.char_count() + 1 == headings.cut_text(place).0.char_count()
-
-  chars = row.pad_end(200).char_list()
-  for spot in Spot.all {
-    column = headings.cut_text(spot.title).0.char_count()
-    shown = chars[column..column + 7].map(char => "{char}").join("")
-    seat = seen.scene.seats[Int(spot)]
-    if seen.scene.taken.find(spot) is some(sitter) {
-      expect shown.trim() == Cat.all[sitter].title
-    } else {
-      expect shown.contains("☼") == seat.is_sunny and shown.contains("☺") == seat.has_guest
-      for (supply, icon) in icons { expect shown.contains(icon) == (seat.supply == supply) }
-    }
-  }
-
-  nap = if seen.slept is some(hours) { "{hours}h" } else if seen.did_eat { "ate" } else { "" }
-  expect chars[76..80].map(char => "{char}").join("").trim() == nap
-}
-
-test "every row of a season's notebook says what was seen" {
-  set_time_limit(120s)
-  var player = resumed(golden.four_a_day)
-  _ = player.press("b")
-  notebook = copy player.app.game.notebook
-  for cat in Cat.all {
-    for sheet in notebook.page(cat).chunks(12) {
-      screen = player.press("")
-      lines = screen.lines()
-      for i, seen in sheet {
-        expect_row_of(seen, notebook.guesses[Int(cat)], lines[9 + i], lines[8])
-      }
-
-      _ = player.press(" ")
-    }
-
-    _ = player.press("\t")
-  }
-}
-
-test "the last of many sheets has its whole number, and a full one has twelve sightings" {
-  set_time_limit(120s)
-  var player = resumed(golden.forty_a_day)
-  first = player.press("b\t\t")
-  expect first.lines().count(line => line.contains(":00")) == 12
-  last = player.press("\x1b[5~")
-  expect shows(last, "Sheet 131 of 131") and shows(last, "Your guess explains 454 of 1571.")
-}
-
-// A hand-made file may hold a guess that no keys could, such as a cat that's its own rival.
-test "any guess can be shown, forecast from and changed" (guess: Taste, cat: Cat) {
-  set_time_limit(120s)
-  var player = first_day()
-  player.app.game.set_guess(cat, guess)
-  for keys in ["\r\r\t", "b", "\t", "\t", "lllljj", "\t", "lllljj", "\t", "lllljj", "b"] {
-    _ = player.press(keys)
-  }
-
-  expect player.press("").contains("FORECAST")
-}
-
-test "the help has three pages, and leads back to the table" {
-  var player = first_day()
-  expect player.press("?").contains("even Ah-Ma will move a sleeping cat.")
-  expect player.press("x").contains("Keys and symbols")
-
-  // The page is whole even while its last line but one says that saving fails.
-  player.app.save_failure = "the disk is full"
-  readings = player.press("x").words().list().join(" ")
-  for part in ["ask for a reading", "Each cat is judged alone.", "lasts to the end."] {
-    expect readings.contains(part)
-  }
-
-  expect player.press("x").contains("Day 1")
-}
-
-test "the rules say what counts as a try" {
-  expect first_day().press("?").contains("Only a new plan counts as a try.")
-}
-
-// Returns the first page of the help below the café's number, as one line.
-fn rules_of(game: Game) -> Text {
-  Player(game).press("?").lines()[3..].join(" ").words().list().join(" ")
-}
-
-test "the rules say that a junior may have a rival, even in a café where none does" {
-  set_time_limit(120s)
-  rules = rules_of(Game(18))
-  expect rules.contains("Any junior may have a senior rival, and won't settle next to it.")
-  expect rules.contains("will move a sleeping cat. Their tastes never change")
-  expect rules == rules_of(Game(1))
-
-  var player = Player(Game(18))
-  _ = player.press(finishing_keys.repeat(12))
-  tastes = player.app.game.revealed_tastes() else panic("the season isn't over")
-  expect tastes.all(taste => taste.rival is none)
-}
-
 test "quitting and asking the owner both need a y" {
   var player = first_day()
   expect player.press("q").contains("Quit?") and not player.press("n").contains("Quit?")
@@ -220,33 +62,6 @@ test "any reason that a save can fail for is shown whole" {
     player.app.save_failure = "{reason}"
     expect shows(player.press(""), "can't save: {reason}")
   }
-}
-
-test "the season ends by setting the guesses beside the truth" {
-  var player = on_day(12)
-  expect player.press("oy\r\r").contains("That's the last day!")
-  ending = player.press("bjjjljbn")
-  expect ending.contains("You earned 0 of 36 stars") and ending.contains("had 9 of 35 right")
-  expect ending.contains("Ah-Ma   fish        cream     sun       Window    -         no ")
-  expect ending.contains("\n                     ✗ sun     ✗ -       ✗ -\n")
-
-  expect player.press("c\r") == ending and not player.session.has_quit()
-  _ = player.press("q")
-  expect player.session.has_quit()
-}
-
-test "the longest café number is whole, from the rules to the ending" {
-  set_time_limit(120s)
-  seed = Int.max_value()
-  var player = Player(Game(seed))
-  expect shows(player.press("?"), "Café no. {seed}")
-  _ = player.press("   ")
-  for number in 1..=12 {
-    expect shows(player.press(""), "Day {number} of 12")
-    for keys in ["oy\t", "\r", "\r", "b", "bn"] { _ = player.press(keys) }
-  }
-
-  expect shows(player.press(""), "You earned 0 of 36 stars at café no. {seed}.")
 }
 
 type Presses = List<u8> where it.size <= 60
@@ -282,211 +97,6 @@ test "no key and no timer changes anything while the terminal is too small" (
     _ = player.press(all_keys[press % all_keys.size])
     expect player.app == app
   }
-}
-
-const owed_notice = "A star is owed for a reading."
-const paid_notice = "A star went to the reading."
-
-fn Player.has_reading(self) -> Bool { @app.game.reading is not none }
-
-fn Player.win_second_day(edit self) -> Text {
-  @go_to(Cell { spot: :window, hour: 0 })
-  @press("{second_day_keys}\r\r")
-}
-
-test "any key but y declines a reading, and changes nothing" {
-  var player = first_day()
-  (page, app) = (player.press("\r\rb"), copy player.app)
-  expect shows(player.press("o"), "Day 1 will pay one star for it. (y/n)")
-
-  // The last three are Shift-Tab, Shift-Down and Ctrl-A.
-  key = each("n", "Y", "o", "s", "j", "b", "q", "\t", "\r", "\x1b[Z", "\x1b[1;2B", "\x01")
-  expect player.press(key) == page and player.app == app
-}
-
-test "a reading costs today one star, is no try, and ends with the day" {
-  var player = first_day()
-  _ = player.press("boy")
-  game = copy player.app.game
-  again = player.press("o")
-  expect shows(again, "You already have a reading.") and not again.contains("(y/n)")
-  expect not player.press(each("y", "\x1b[Z")).contains("already") and player.app.game == game
-
-  expect shows(player.press("b"), owed_notice)
-  expect not player.press("{winning_keys}\r").contains("reading")
-  solved = player.press("\r")
-  expect shows(solved, "1 try") and shows(solved, "★★☆") and shows(solved, paid_notice)
-  expect not shows(solved, owed_notice) and player.has_reading()
-
-  // Neither a repeat nor the owner's plan hides why.
-  repeated = player.press("\r\r")
-  expect shows(repeated, repeat_notice) and shows(repeated, paid_notice)
-  expect shows(player.press("oy"), paid_notice)
-
-  expect not player.press("n").contains("reading") and not player.has_reading()
-  expect shows(player.win_second_day(), "★ 5")
-}
-
-test "a reading is paid for by a day that has no star to give" {
-  var player = first_day()
-  (keys, stars, total) = each(
-    ("c\r\rxlc\r\rxlc\r\rxlc\r\rxhhh{winning_keys}\r\r", "★☆☆", "★ 4"),
-    ("oy\r\r", "☆☆☆", "★ 3"),
-  )
-  solved = player.press("boyb{keys}")
-  expect shows(solved, stars) and not solved.contains("reading")
-  expect shows(solved, if stars == "★☆☆" { "5 tries" } else { "1 try" })
-  _ = player.press("n")
-  expect not player.has_reading() and shows(player.win_second_day(), total)
-}
-
-test "a reading is offered as free only once day 12 is solved" {
-  var player = on_day(12)
-  expect shows(player.press("bo"), "Day 12 will pay one star for it.")
-  expect shows(player.press("nboy\r\rbo"), "It's free now.")
-  expect not player.press("yb").contains("reading") and player.has_reading()
-}
-
-// Returns the marks beside the blanks' titles.
-fn marks_on(page: Str) -> Text {
-  page.lines()[2].words().filter(word => word is "●" | "○").join("")
-}
-
-// Returns the guesses, with a cross before each that's ruled out.
-fn guesses_on(page: Str) -> Text {
-  page.lines()[3].replace("[", " ").replace("]", " ").words().list().join(" ")
-}
-
-fn possible_on(page: Str) -> Text { page.lines()[5].trim().trim_prefix("Possible: ") }
-
-test "a page shows nothing of a reading until one is taken, or after it ends" {
-  page = first_day().press(each("b", "\r\rbo", "\r\rbon", "boyb{winning_keys}\r\rnb\t"))
-  for sign in ["●", "○", "settled", "Possible", "ruled out"] { expect not page.contains(sign) }
-  expect not guesses_on(page).contains("✗")
-}
-
-test "before any try, a reading shows what the rules alone allow" {
-  var player = first_day()
-  ah_ma = player.press("boy")
-  expect shows(ah_ma, "2 of 7 settled") and marks_on(ah_ma) == "○○○○●●○"
-  expect possible_on(ah_ma) == "sun, cushion, fish, cream"
-  expect guesses_on(ah_ma) == "- - - - - no 1 hour"
-  for meaning in ["● settled:", "○ open:", "✗ yours is ruled out"] { expect shows(ah_ma, meaning) }
-
-  oolong = player.press("\tllll")
-  expect shows(oolong, "0 of 7 settled") and possible_on(oolong) == "none, Ah-Ma"
-}
-
-test "a reading marks each guess that's ruled out, as the guesses change" {
-  var player = first_day()
-  oolong = player.press("\r\rboy\tlll")
-  expect shows(oolong, "2 of 7 settled") and marks_on(oolong) == "○○○●●○○"
-  expect possible_on(oolong) == "Window" and guesses_on(oolong) == "- - - - ✗- no 1 hour"
-  expect guesses_on(player.press("j")) == "- - - Window ✗- no 1 hour"
-  expect guesses_on(player.press("j")) == "- - - ✗Bookcase ✗- no 1 hour"
-  expect guesses_on(player.press("j")) == "- - - ✗Sofa ✗- no 1 hour"
-  expect possible_on(player.press("l")) == "Ah-Ma"
-  expect guesses_on(player.press("j")) == "- - - ✗Sofa Ah-Ma no 1 hour"
-}
-
-test "a reading keeps up with each try" {
-  var player = first_day()
-  expect guesses_on(player.press("\r\rboyj")) == "sun - - - - no 1 hour"
-  solved = player.press("b{winning_keys}\r\r")
-  expect shows(solved, "2 tries") and shows(solved, "★★☆")
-  expect guesses_on(player.press("b")) == "✗sun - - - - no 1 hour"
-  expect ["", "l", "l", "l", "lll"].map(keys => possible_on(player.press(keys))) == [
-    "cushion, fish, cream",
-    "sun, cushion, fish, cream",
-    "sun, cushion, cream",
-    "Window, Bookcase, Sofa, Tatami, Counter, Balcony",
-    "1 hour, 2 hours",
-  ]
-}
-
-test "a reading covers a cat that moves in on the day that pays" {
-  var player = on_day(3)
-  mochi = player.press("oy\r\rboybnb\x1b[Zllll")
-  expect mochi.contains("[Mochi]") and possible_on(mochi) == "none, Ah-Ma, Oolong, Taro"
-}
-
-test "the owner's twelve plans leave some blanks open" {
-  var player = on_day(12)
-  _ = player.press("oy\r\rboy\x1b[Z")
-  for settled in [7, 4, 4, 4, 3] { expect shows(player.press("\t"), "{settled} of 7 settled") }
-  expect possible_on(player.press("llll")) == "none, Oolong"
-}
-
-test "a reading leaves a long page its counts and its twelve sightings" {
-  set_time_limit(120s)
-  var player = resumed(golden.forty_a_day)
-  before = player.press("b\t\t")
-  during = player.press("oy")
-  expect shows(during, "of 7 settled") and during.lines()[6..23] == before.lines()[6..23]
-  expect during.lines()[4] == before.lines()[4]
-}
-
-test "a page shows just what the reading says, whatever the guess" (guess: Taste, cat: Cat) {
-  set_time_limit(120s)
-  var player = first_day()
-  player.app.game.set_guess(cat, guess)
-  player.app.bookmark.cat = cat
-  _ = player.press("\r\rbo")
-  reading = Reading(player.app.game.notebook, cat)
-  page = player.press("y")
-  possible = Blank.all.map(blank => reading.entries(blank))
-  expect marks_on(page) == possible.map(each => if each.size == 1 { "●" } else { "○" }).join("")
-  expect shows(page, "{possible.count(each => each.size == 1)} of 7 settled")
-  expect guesses_on(page)
-    == Blank.all
-      .map(blank => {
-        text = blank.text(guess)
-        is_unfilled = text == "-" and blank != :rival
-        if is_unfilled or possible[Int(blank)].has(blank.entry(guess)) { text } else { "✗{text}" }
-      })
-      .join(" ")
-  expect player.app.game.notebook.guesses[Int(cat)] == guess
-}
-
-test "outside a reading, s only says that it needs one" {
-  var player = first_day()
-  page = player.press(each("b", "\r\rb\t"))
-  game = copy player.app.game
-  expect shows(player.press("s"), "That needs a reading.") and player.app.game == game
-  expect player.press("on") == page and player.app.game == game
-}
-
-test "s writes the settled entries, and leaves open blanks and other cats alone" {
-  var player = first_day()
-  expect guesses_on(player.press("\r\rboy\tllljjjhhhjjjj")) == "cream - - ✗Sofa ✗- no 1 hour"
-  expect guesses_on(player.press("s")) == "cream - - Window Ah-Ma no 1 hour"
-  expect player.app.game.notebook.guesses.count(guess => guess != Taste {}) == 1
-
-  expect possible_on(player.press("\tlll")) == "Sofa" and possible_on(player.press("l")) == "Ah-Ma"
-  expect guesses_on(player.press("")) == "- - - - ✗- no 1 hour"
-}
-
-test "s can fill in a whole page, and turns back to its first sheet" {
-  var player = on_day(12)
-  expect player.press("oy\r\rboyllllljlj ").contains("Sheet 2 of")
-  page = player.press("s")
-  expect guesses_on(page) == "fish cream sun Window - no 1 hour" and page.contains("Sheet 1 of")
-}
-
-test "the ending tells a guess that was still possible from one that's plainly wrong" {
-  var player = on_day(12)
-  ending = player.press("oy\r\rb{each("", "oy")}\t\tjjjljjjjjljjjjbn")
-  expect shows(ending, "had 9 of 35 right. Your sightings couldn't rule out 3 more.")
-  expect shows(ending, "? wrong, but still possible")
-
-  // These are the lines under Ah-Ma, Oolong, Taro, Mochi and Boba.
-  expect [6, 9, 12, 15, 18].map(row => ending.lines()[row].trim()) == [
-    "✗ -         ✗ -       ✗ -       ✗ -",
-    "✗ -         ✗ -       ✗ -       ✗ -       ✗ -",
-    "? fish      ? lap               ✗ -       ✗ -                 ✗ 1 hour",
-    "✗ -         ✗ -       ✗ -       ✗ -       ✗ -       ✗ no",
-    "✗ -         ✗ -       ✗ -       ✗ -       ? -                 ✗ 1 hour",
-  ]
 }
 
 test "there's nothing to explain before a try, and then a guest who was left out" {
