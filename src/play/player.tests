@@ -21,6 +21,13 @@ pub fn on_day(number: DayNumber, cafe_number: Seed = 1) -> Player {
   Player(game_on_day(number, cafe_number))
 }
 
+// Both of day 2's guests go without.
+pub fn after_two_letdowns() -> Player {
+  var player = on_day(2)
+  player.fill_in([("f", :sofa, 11), ("1", :sofa, 12), ("m2\r\r", :counter, 15)])
+  player
+}
+
 pub fn resumed(saved: [u8]) -> Player { Player(loaded(saved)) }
 
 // From the table's first cell, seats Old Wang on the sofa at 15:00, with a fish.
