@@ -14,7 +14,7 @@ import server/scenarios {
 import ./cafe { Cell, Supply, cat_count }
 import ./game { Move }
 import ./golden
-import ./play/player { finishing_keys, second_day_keys, winning_keys }
+import ./play/player { finishing_keys, second_day_keys, shift_down, status_on, winning_keys }
 import ./taste { Taste }
 
 fn screen(program: HostProcess) -> Text {
@@ -78,6 +78,21 @@ test "a plan that was tried before a break costs nothing after it" with scenario
     press(second, "jh\r", "11:00  Ah-Ma pads over to the window.")
     press(second, "\r", "Wishes granted last time")
     expect screen(second).contains(table) and screen(second).contains("· 1 try")
+  })
+}
+
+test "a solved day carries on without its last try, even if that disappointed" with scenarios {
+  scenarios.run(main, autostart: false, () => {
+    first = launch("season --seed 1", "Café no. 1")
+    press(first, "   {winning_keys}\r\rX\r\r", "✗")
+    first.type_text("q")
+    expect first.wait_for_exit(1s) == 0
+
+    second = launch("season", "Day 1 of 12")
+    expect not screen(second).contains("✗")
+    expect status_on(screen(second))
+      == "★★★ You've pleased every guest. Press n to close for the night."
+    press(second, "w", "There's nothing to explain yet.")
   })
 }
 
@@ -226,6 +241,31 @@ test "a failed save is no longer reported once one has succeeded" with scenarios
     press(program, "   c", "can't save")
     set_disk_fault(:ok)
     expect becomes_true(1s, () => not screen(program).contains("can't save"))
+  })
+}
+
+fn last_two_lines(program: HostProcess) -> List<Text> {
+  screen(program).lines()[22..24].map(line => "{line.trim()}")
+}
+
+test "a failed save moves down for any answer to w, but not for a question" with scenarios {
+  scenarios.run(main, autostart: false, () => {
+    program = launch("season --seed 1", "Café no. 1")
+    press(program, "   ", "Day 1 of 12")
+    keys = last_two_lines(program)[1]
+    write_file("season", "Dear diary")
+    failure = "can't save: another program has changed the file"
+    press(program, "", failure)
+    expect last_two_lines(program) == [failure, keys]
+
+    press(program, "w", "There's nothing to explain yet.")
+    expect last_two_lines(program) == ["", failure]
+    press(program, shift_down, keys)
+    expect last_two_lines(program) == [failure, keys]
+
+    offer = "Ask the owner for a reading? Day 1 will pay one star for it. (y/n)"
+    press(program, "bo", offer)
+    expect last_two_lines(program) == [failure, offer]
   })
 }
 

@@ -3,7 +3,9 @@ import system
 import /src/paint { page_columns }
 import /src/screen_checks { shows }
 import /src/taste { Taste }
-import ./player { after_two_letdowns, all_keys, first_day }
+import ./player {
+  after_two_letdowns, all_keys, ctrl_a, first_day, shift_down, shift_tab, status_on,
+}
 
 test "quitting and asking the owner both need a y" {
   var player = first_day()
@@ -16,9 +18,34 @@ test "quitting and asking the owner both need a y" {
   expect player.session.has_quit()
 }
 
+test "at the table, a key with Shift or Ctrl leaves a question standing" {
+  var player = first_day()
+  asked = player.press("o")
+  expect status_on(asked).starts_with("Swap your plan for the owner's?")
+  expect player.press(each(shift_down, ctrl_a)) == asked
+  expect shows(player.press("y\r\r"), "☆☆☆")
+}
+
+test "it leaves a warning standing too, until an answer takes its place" {
+  var player = first_day()
+  expect status_on(player.press("clc{shift_down}"))
+    == "There's no cushion left. To move one, clear its cell first with x."
+  expect player.ask_why()
+    == "There's nothing to explain yet. Open the café, or turn the forecast on."
+}
+
+test "in the notebook, one Shift-Tab both takes a warning away and turns the page" {
+  var player = first_day()
+  keys = player.press("b").lines()[23]
+  expect player.press("s").lines()[23].trim()
+    == "That needs a reading. Press o to ask the owner for one."
+  page = player.press(shift_tab)
+  expect page.lines()[23] == keys and page.contains("[Taro]")
+}
+
 test "asking changes nothing, and the next key does just what it would have done" {
-  // The last three are a key with no job, Shift-Down and Ctrl-A.
-  key = each(each(all_keys.filter(other => other != "w")), "z", "\x1b[1;2B", "\x01")
+  // The z is a key with no job.
+  key = each(each(all_keys.filter(other => other != "w")), "z", shift_down, ctrl_a)
   var curious = after_two_letdowns(), other = after_two_letdowns()
   _ = curious.press("www")
   expect curious.press(key) == other.press(key) and curious.app == other.app

@@ -4,7 +4,7 @@ import /src/golden
 import /src/notebook { Sighting }
 import /src/screen_checks { shows }
 import /src/taste { Taste }
-import ./player { first_day, icons, on_day, resumed }
+import ./player { first_day, icons, on_day, resumed, shift_tab }
 
 fn expect_counts(page: Str, counts: Str) {
   for count in counts.split_text(", ") { expect shows(page, count) }
@@ -27,7 +27,7 @@ test "the notebook shows what a cat chose from, and where the guess would have s
 
   // Guess that she loves fish, then cream, and then the sun.
   expect player.press("jjljjjjlj").contains("Your guess explains 4 of 4.")
-  expect player.press("\t").contains("[Oolong]✗") and player.press("\x1b[Z").contains("[Ah-Ma]  ")
+  expect player.press("\t").contains("[Oolong]✗") and player.press(shift_tab).contains("[Ah-Ma]  ")
   expect player.press("b").contains("Day 1 of 12")
 }
 

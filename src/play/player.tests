@@ -40,6 +40,10 @@ pub const second_day_keys = "jjlf1jjlllc2"
 // These solve any day with the owner's plan, and go on to the next.
 pub const finishing_keys = "oy\r\rn"
 
+pub const shift_tab = "\x1b[Z"
+pub const shift_down = "\x1b[1;2B"
+pub const ctrl_a = "\x01"
+
 pub const all_keys = [
   "h",
   "j",
@@ -56,7 +60,7 @@ pub const all_keys = [
   "X",
   "\r",
   "\t",
-  "\x1b[Z",
+  shift_tab,
   " ",
   "b",
   "?",

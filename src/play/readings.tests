@@ -5,7 +5,10 @@ import /src/guess { Blank }
 import /src/reading { Reading }
 import /src/screen_checks { shows }
 import /src/taste { Taste }
-import ./player { Player, first_day, on_day, repeat_notice, resumed, second_day_keys, winning_keys }
+import ./player {
+  Player, ctrl_a, first_day, on_day, repeat_notice, resumed, second_day_keys, shift_down, shift_tab,
+  winning_keys,
+}
 
 const owed_notice = "A star is owed for a reading."
 const paid_notice = "A star went to the reading."
@@ -22,8 +25,7 @@ test "any key but y declines a reading, and changes nothing" {
   (page, app) = (player.press("\r\rb"), copy player.app)
   expect shows(player.press("o"), "Day 1 will pay one star for it. (y/n)")
 
-  // The last three are Shift-Tab, Shift-Down and Ctrl-A.
-  key = each("n", "Y", "o", "s", "j", "b", "q", "\t", "\r", "\x1b[Z", "\x1b[1;2B", "\x01")
+  key = each("n", "Y", "o", "s", "j", "b", "q", "\t", "\r", shift_tab, shift_down, ctrl_a)
   expect player.press(key) == page and player.app == app
 }
 
@@ -33,7 +35,7 @@ test "a reading costs today one star, is no try, and ends with the day" {
   game = copy player.app.game
   again = player.press("o")
   expect shows(again, "You already have a reading.") and not again.contains("(y/n)")
-  expect not player.press(each("y", "\x1b[Z")).contains("already") and player.app.game == game
+  expect not player.press(each("y", shift_tab)).contains("already") and player.app.game == game
 
   expect shows(player.press("b"), owed_notice)
   expect not player.press("{winning_keys}\r").contains("reading")
@@ -48,6 +50,22 @@ test "a reading costs today one star, is no try, and ends with the day" {
 
   expect not player.press("n").contains("reading") and not player.has_reading()
   expect shows(player.win_second_day(), "★ 5")
+}
+
+// These open with an empty table, then with a cushion on the window at 11:00, and then win.
+const three_tries = "\r\rc\r\rx{winning_keys}\r\r"
+
+test "a reading takes one of the two stars for three tries" {
+  solved = first_day().press("boyb{three_tries}")
+  expect shows(solved, "3 tries") and shows(solved, "★☆☆") and shows(solved, paid_notice)
+}
+
+test "a reading that's taken after the day is solved leaves it its stars" {
+  var player = first_day()
+  solved = player.press(three_tries)
+  expect shows(solved, "3 tries") and shows(solved, "★★☆") and not solved.contains("reading")
+  owing = player.press("boyb")
+  expect shows(owing, "★★☆") and shows(owing, owed_notice)
 }
 
 test "a reading is paid for by a day that has no star to give" {
@@ -129,13 +147,13 @@ test "a reading keeps up with each try" {
 
 test "a reading covers a cat that moves in on the day that pays" {
   var player = on_day(3)
-  mochi = player.press("oy\r\rboybnb\x1b[Zllll")
+  mochi = player.press("oy\r\rboybnb{shift_tab}llll")
   expect mochi.contains("[Mochi]") and possible_on(mochi) == "none, Ah-Ma, Oolong, Taro"
 }
 
 test "the owner's twelve plans leave some blanks open" {
   var player = on_day(12)
-  _ = player.press("oy\r\rboy\x1b[Z")
+  _ = player.press("oy\r\rboy{shift_tab}")
   for settled in [7, 4, 4, 4, 3] { expect shows(player.press("\t"), "{settled} of 7 settled") }
   expect possible_on(player.press("llll")) == "none, Oolong"
 }

@@ -219,6 +219,14 @@ test "the last day counts them too, and says that n ends the season" {
     == "☆☆☆ Wishes granted: 0 of 4. Press w to ask why, or n to end the season."
 }
 
+test "on a solved day, the forecast has the line under the guests while it's on" {
+  var player = first_day()
+  expect status_on(player.press("{winning_keys}\r\r\t"))
+    == "Wishes granted if your notebook's guesses are right: 0 of 1."
+  expect status_on(player.press("\t"))
+    == "★★★ You've pleased every guest. Press n to close for the night."
+}
+
 // These win a day, spoil its plan in part or in whole, and change what the table shows.
 type Whim = owners_plan | unseat(u8) | clear | open | forecast | ask_why | next_day
 type Whims = List<Whim> where it.size <= 10
