@@ -248,7 +248,7 @@ fn draw_repeat_notice(edit page: Frame, outcome: Outcome) {
 fn draw_reading_notice(edit page: Frame, game: Game) {
   if game.owes_star() {
     page.put(50, notice_row, "A star is owed for a reading.", gold)
-  } else if game.paid_star_today() {
+  } else if game.paid_star_today {
     page.put(50, notice_row, "A star went to the reading.", gold)
   }
 }

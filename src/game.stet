@@ -1,5 +1,6 @@
 // A season in play. The cats' tastes and each day's solution are private to this module, so the
 // screen can't give them away.
+import ./award { award_for, promised_stars }
 import ./cafe { Cat, Hour, Seats, cat_count, hour_count }
 import ./day { Day, Plan, Refusal, run_day, same_seats }
 import ./dealer { deal_day }
@@ -15,8 +16,6 @@ import ./seating { Seating, Tastes }
 import ./taste { Taste }
 
 part proofs/game
-
-pub const most_stars = 3
 
 // What the player has done that can't be taken back.
 pub type Move = open(Plan) | ask_owner | next_day | take_reading
@@ -36,6 +35,8 @@ pub type Game {
   pub readonly had_help: Bool = false,
   // The stars for each day that has been solved.
   pub readonly stars: List<Int> = [],
+  // Whether today was solved for a star less than it would have been without a reading.
+  pub readonly paid_star_today: Bool = false,
   // The price of the reading that's on, if one is.
   pub readonly reading: Price? = none,
   pub readonly notebook: Notebook,
@@ -100,6 +101,16 @@ pub type Game {
   // The next day to be solved settles the debt, so no other day pays for the same reading.
   claim every method except [take_reading] {
     @owes_star() == ((old self).owes_star() and @stars.size == old @stars.size)
+  }
+  // Whether a day paid a star is decided as it's solved, and stands until the next day.
+  claim @is_solved() or not @paid_star_today
+  claim every method {
+    @paid_star_today
+      == if @stars.size > old @stars.size {
+        @stars[@number - 1] < promised_stars(@tries, @had_help, owes_star: false)
+      } else {
+        old @paid_star_today and @number == old @number
+      }
   }
   // Until the next day, the puzzle stays the same, and no try and no help is forgotten.
   claim every method {
@@ -185,6 +196,7 @@ pub fn Game.open(edit self) -> List<Seating> {
     tried: @tried,
     tries: @tries,
     stars: @stars,
+    paid_star_today: @paid_star_today,
     notebook: @notebook,
     moves: @moves,
   })
@@ -237,6 +249,7 @@ pub fn Game.open_as_new(edit self) -> List<Seating> {
     tried: @tried,
     tries: @tries,
     stars: @stars,
+    paid_star_today: @paid_star_today,
     notebook: @notebook,
     moves: @moves,
   })
@@ -316,33 +329,14 @@ pub fn Game.open_as_new(edit self) -> List<Seating> {
   if not @is_solved() {
     @tries += 1
     if @puzzle.day.is_solved_by(@plan, @puzzle.tastes) {
-      earned = stars_for(@tries, @had_help)
-
-      // A reading never takes a day's last star.
-      @stars.push(if @owes_star() and earned > 1 { earned - 1 } else { earned })
+      award = award_for(@tries, @had_help, @owes_star())
+      @stars.push(award.stars)
+      @paid_star_today = award.paid_for_reading
     }
   }
 
   @tried.push(@plan)
   hours
-}
-
-// As the help screen puts it.
-pub spec fn promised_stars(tries: Int, had_help: Bool, owes_star: Bool) -> Int {
-  if had_help { return 0 }
-  if owes_star {
-    return if tries <= 2 { 2 } else { 1 }
-  }
-
-  if tries <= 2 { 3 } else if tries <= 4 { 2 } else { 1 }
-}
-
-// Two tries cost nothing, since the first is partly an experiment.
-pub table stars_for(tries: Size, had_help: Bool) -> Int {
-  _     | true => 0
-  0..=2 | _    => most_stars
-  3..=4 | _    => 2
-  _     | _    => 1
 }
 
 // Replaces the plan with one that works.
@@ -376,12 +370,6 @@ pub fn Game.reading_of(self, cat: Cat) -> Reading? {
   }
 
   if @reading is none { none } else { Reading(@notebook, cat) }
-}
-
-// Whether today was solved for a star less than its tries would have earned. Asking the owner after
-// that doesn't change the answer.
-pub fn Game.paid_star_today(self) -> Bool {
-  @is_solved() and 0 < @stars[@number - 1] < stars_for(@tries, had_help: false)
 }
 
 // Starts a reading, unless one is on already.
@@ -422,7 +410,7 @@ pub fn Game.next_day(edit self) {
   if @reading == :star_off(@number) { @reading = none }
   @number += 1
   @puzzle = puzzle_for(@seed, @number, @tastes)
-  (@plan, @tried, @tries, @had_help) = (Plan {}, [], 0, false)
+  (@plan, @tried, @tries, @had_help, @paid_star_today) = (Plan {}, [], 0, false, false)
 }
 
 // The cats keep their secrets until the season is over.

@@ -1,7 +1,8 @@
 // The screens that are only read: how to play, and the end of the season.
 import extra/tui { Frame }
+import ./award { most_stars }
 import ./cafe { Cat, Supply }
-import ./game { Game, most_stars }
+import ./game { Game }
 import ./guess { Blank }
 import ./paint { bad, faint, gold, good, plain, strong }
 import ./reading { Reading }

@@ -1,8 +1,8 @@
 // What the game says to the player.
 import ./app { Question }
+import ./award { most_stars }
 import ./cafe { Place, Spot, Supply, clock_time }
 import ./day { Refusal }
-import ./game { most_stars }
 import ./guests { Area, Guest, Wish }
 import ./letdown { Letdown, Mishap }
 import ./motive { Motive, lures_at }

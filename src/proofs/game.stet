@@ -11,6 +11,7 @@ pub spec fn Game.looks_like(self, other: Game) -> Bool {
     and @tries == other.tries
     and @had_help == other.had_help
     and @stars == other.stars
+    and @paid_star_today == other.paid_star_today
     and @reading == other.reading
     and @notebook.sightings == other.notebook.sightings
     and @notebook.guesses == other.notebook.guesses
