@@ -1,14 +1,11 @@
 // A season in play. The cats' tastes and each day's solution are private to this module, so the
 // screen can't give them away.
 import ./award { award_for, promised_stars }
-import ./cafe { Cat, Hour, Seats, cat_count, hour_count }
+import ./cafe { Cat, Seats, cat_count, hour_count }
 import ./day { Day, Plan, Refusal, run_day, same_seats }
 import ./dealer { deal_day }
 import ./guess { Blank }
-import ./notebook {
-  Notebook, after_hours, hours_are_noted_alike, repeat_is_told, sighting_is_true, sighting_of,
-  went_alike,
-}
+import ./notebook { Notebook, after_hours, day_is_told, hours_are_noted_alike, went_alike }
 import ./puzzle { Puzzle }
 import ./reading { Reading, is_possible }
 import ./season { DayNumber, Seed, day_count, deal_tastes, level_of }
@@ -281,50 +278,8 @@ pub fn Game.open_as_new(edit self) -> List<Seating> {
   @moves.push(:open(@plan))
   layout = @puzzle.day.lay_out(@plan)
   hours = run_day(@puzzle.tastes, layout)
-  for hour in 0..hour_count {
-    invariant every seen in @notebook.sightings { seen.fits(@tastes[Int(seen.cat)]) }
-    invariant (old @notebook.sightings).is_prefix_of(@notebook.sightings)
-    invariant @notebook.sightings
-      == after_hours(old @notebook.sightings, @number, layout, hours, hour)
-    invariant every seen in @notebook.sightings[old @notebook.sightings.size..] {
-      seen.day == @number and seen.is_true_of(layout, hours)
-    }
-
-    invariant every past in 0..hour {
-      every cat: Cat {
-        if hours[past].is_awake(Int(cat)) {
-          @notebook.knows(sighting_of(cat, @number, past, layout[past], hours[past]))
-        }
-      }
-    }
-
-    prove every cat: Cat {
-      if hours[hour].is_awake(Int(cat)) {
-        sighting_of(cat, @number, hour, layout[hour], hours[hour]).is_true_of(layout, hours)
-      }
-    } by {
-      sighting_is_true(@puzzle.tastes, layout, @number, hour, cat)
-    }
-
-    @notebook.record(@number, hour, layout[hour], hours[hour])
-  }
-
-  prove every hour: Hour {
-    every cat: Cat {
-      if hours[hour].is_awake(Int(cat)) {
-        any seen in @notebook.sightings { seen.tells_of(cat, hour, layout, hours) }
-      }
-    }
-  } by {
-    sighting_is_true(@puzzle.tastes, layout, @number, hour, cat)
-    repeat_is_told(
-      @notebook,
-      @tastes,
-      sighting_of(cat, @number, hour, layout[hour], hours[hour]),
-      layout,
-      hours,
-    )
-  }
+  @notebook.record_day(@number, layout, hours)
+  proof day_is_told(old @notebook, @notebook, @tastes, @puzzle.tastes, @number, layout)
 
   if not @is_solved() {
     @tries += 1

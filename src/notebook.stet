@@ -127,6 +127,60 @@ pub spec fn Notebook.tells_all_of(self, layout: [Seats; hour_count], hours: [Sea
 
 pub fn Notebook.new() -> Notebook { Notebook {} }
 
+// Whether the notebook is `before` with a sighting of each choice in these hours, and of no other.
+pub spec fn Notebook.has_recorded(
+  self,
+  before: Notebook,
+  day: DayNumber,
+  layout: [Seats; hour_count],
+  hours: [Seating],
+) -> Bool {
+  hours.size == hour_count
+    and before.sightings.is_prefix_of(@sightings)
+    and every seen in @sightings[before.sightings.size..] {
+      hours[seen.hour].is_awake(Int(seen.cat))
+        and seen == sighting_of(seen.cat, day, seen.hour, layout[seen.hour], hours[seen.hour])
+    }
+    and every hour: Hour {
+      every cat: Cat {
+        if hours[hour].is_awake(Int(cat)) {
+          @knows(sighting_of(cat, day, hour, layout[hour], hours[hour]))
+        }
+      }
+    }
+}
+
+// Writes down a whole try.
+pub fn Notebook.record_day(
+  edit self,
+  day: DayNumber,
+  layout: [Seats; hour_count],
+  hours: [Seating],
+) {
+  proved require hours.size == hour_count
+  claim @has_recorded(old self, day, layout, hours) and @guesses == old @guesses
+  claim @sightings == after_hours(old @sightings, day, layout, hours, hour_count)
+
+  for hour in 0..hour_count {
+    invariant (old @sightings).is_prefix_of(@sightings)
+    invariant @sightings == after_hours(old @sightings, day, layout, hours, hour)
+    invariant every seen in @sightings[old @sightings.size..] {
+      hours[seen.hour].is_awake(Int(seen.cat))
+        and seen == sighting_of(seen.cat, day, seen.hour, layout[seen.hour], hours[seen.hour])
+    }
+
+    invariant every past in 0..hour {
+      every cat: Cat {
+        if hours[past].is_awake(Int(cat)) {
+          @knows(sighting_of(cat, day, past, layout[past], hours[past]))
+        }
+      }
+    }
+
+    @record(day, hour, layout[hour], hours[hour])
+  }
+}
+
 // Writes down the choice of each cat that was awake, unless it's one that the notebook has already.
 pub fn Notebook.record(edit self, day: DayNumber, hour: Hour, seats: Seats, seating: Seating) {
   claim every seen in @sightings[old @sightings.size..] {

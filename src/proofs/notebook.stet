@@ -32,6 +32,53 @@ pub proof fn repeat_is_told(
   claim any seen in notebook.sightings { seen.tells_of(sighting.cat, sighting.hour, layout, hours) }
 }
 
+// Recording a day that the cats really had adds only what's true, and leaves no choice out.
+// `tastes` are those of all five cats, and `present` of those that have moved in.
+pub proof fn day_is_told(
+  before: Notebook,
+  after: Notebook,
+  tastes: Tastes,
+  present: Tastes,
+  day: DayNumber,
+  layout: [Seats; hour_count],
+) {
+  require tastes.size == cat_count, every i, taste in present { taste == tastes[i] }
+  require every seen in before.sightings { seen.fits(tastes[Int(seen.cat)]) }
+  require after.has_recorded(before, day, layout, run_day(present, layout))
+
+  spec hours = run_day(present, layout)
+  claim every seen in after.sightings { seen.fits(tastes[Int(seen.cat)]) }
+  claim every seen in after.sightings[before.sightings.size..] {
+    seen.day == day and seen.is_true_of(layout, hours)
+  }
+
+  claim after.tells_all_of(layout, hours)
+
+  prove every seen in after.sightings[before.sightings.size..] {
+    seen.is_true_of(layout, hours) and seen.fits(tastes[Int(seen.cat)])
+  } by {
+    sighting_is_true(present, layout, day, seen.hour, seen.cat)
+  }
+
+  prove every seen in after.sightings { seen.fits(tastes[Int(seen.cat)]) }
+  prove every hour: Hour {
+    every cat: Cat {
+      if hours[hour].is_awake(Int(cat)) {
+        any seen in after.sightings { seen.tells_of(cat, hour, layout, hours) }
+      }
+    }
+  } by {
+    sighting_is_true(present, layout, day, hour, cat)
+    repeat_is_told(
+      after,
+      tastes,
+      sighting_of(cat, day, hour, layout[hour], hours[hour]),
+      layout,
+      hours,
+    )
+  }
+}
+
 // Returns the sightings once the first `turns` cats of an hour have been written down.
 pub spec fn after_turns(
   sightings: [Sighting],
