@@ -1,13 +1,13 @@
 // The state of the interface, and what the player can do to it.
-import ./cafe { Cat, Cell, Seats, Spot, Supply, hour_count, spot_count }
+import ./cafe { Cat, Cell, Spot, Supply, hour_count, spot_count }
 import ./day { Plan }
 import ./game { Game, Price }
 import ./guess { Blank }
-import ./guests { Guest, Request }
-import ./letdown { Letdown, letdown_of }
+import ./guests { Guest }
+import ./letdown { Letdown }
 import ./motive { Motive, guessed_motives, seen_motive }
 import ./notebook_page { Bookmark }
-import ./seating { Seating }
+import ./outcome { Outcome }
 import ./story { Turn }
 import ./words { Tense }
 
@@ -16,24 +16,6 @@ pub type Screen = rules | keys | readings | planning | watching(Turn) | notebook
 // What the player is asked to confirm. If the season has a file, main answers `quit` by saving it,
 // and asks `quit_unsaved` if it can't.
 pub type Question = ask_owner | take_reading(Price) | quit | quit_unsaved
-
-// A plan, what it offered at each hour, and where the cats were.
-pub data Outcome {
-  plan: Plan,
-  layout: [Seats; hour_count],
-  hours: List<Seating>,
-  was_repeat: Bool = false,
-}
-
-pub fn Outcome.pleases(self, request: Request) -> Bool { @plan.pleases(request, @hours) }
-
-// Returns each guest who went without, in the order of their numbers.
-pub fn Outcome.letdowns(self, requests: [Request]) -> List<(Guest, Letdown)> {
-  claim result.map(each => each.0)
-    == requests.filter(request => not @plan.grants(request, @hours)).map(request => request.guest)
-
-  requests.filter_map(request => (request.guest, try letdown_of(request, @plan, @hours)))
-}
 
 pub data App {
   game: Game,
@@ -157,10 +139,9 @@ fn App.propose(edit self, take plan: Plan) {
 
 // Returns the cats to draw in the table while the player plans.
 pub fn App.shown_outcome(self) -> Outcome? {
-  claim if @shows_forecast { result is some(shown) and shown.hours == @game.forecast() }
+  claim if @shows_forecast { result is some(shown) and shown == @game.forecast() }
 
-  if not @shows_forecast { return @last_try }
-  Outcome { plan: @game.plan, layout: @game.day().lay_out(@game.plan), hours: @game.forecast() }
+  if @shows_forecast { @game.forecast() } else { @last_try }
 }
 
 // Returns the answer to the player's last question why, for as long as it shows.
@@ -188,9 +169,7 @@ fn App.motives(self, shown: Outcome, letdown: Letdown) -> List<Motive> {
 }
 
 pub fn App.open(edit self) {
-  was_repeat = @game.is_repeat()
-  layout = @game.day().lay_out(@game.plan)
-  @last_try = Outcome { hours: @game.open(), plan: @game.plan, layout, was_repeat }
+  @last_try = @game.open()
   @shows_forecast = false
   @screen = :watching(story.first_turn)
 }

@@ -1,8 +1,9 @@
 // Draws the café: the table of spots by hour, with the supplies and the guests below it.
 import extra/tui { Color, Frame, Run, Style, wrap }
-import ./app { App, Outcome }
+import ./app { App }
 import ./cafe { Cat, Cell, Hour, Spot, Supply, Weather, clock_time, hour_count }
 import ./game { Game }
+import ./outcome { Outcome }
 import ./paint { bad, faint, gold, good, over, plain, strong }
 import ./season { DayNumber, day_count }
 import ./seating { Activity, Seating, Stay }

@@ -1,15 +1,16 @@
 // A season in play. The cats' tastes and each day's solution are private to this module, so the
 // screen can't give them away.
 import ./award { award_for, promised_stars }
-import ./cafe { Cat, Seats, cat_count, hour_count }
+import ./cafe { Cat, cat_count, hour_count }
 import ./day { Day, Plan, Refusal, run_day, same_seats }
 import ./dealer { deal_day }
 import ./guess { Blank }
 import ./notebook { Notebook, after_hours, day_is_told, hours_are_noted_alike, went_alike }
+import ./outcome { Outcome }
 import ./puzzle { Puzzle }
 import ./reading { Reading, is_possible }
 import ./season { DayNumber, Seed, day_count, deal_tastes, level_of }
-import ./seating { Seating, Tastes }
+import ./seating { Tastes }
 import ./taste { Taste }
 
 part proofs/game
@@ -174,20 +175,17 @@ pub fn Game.set_guess(edit self, cat: Cat, guess: Taste) {
 }
 
 // Returns how the plan would go if the player's guesses were right.
-pub fn Game.forecast(self) -> List<Seating> {
-  claim result == run_day(copy @notebook.guesses[..level_of(@number).cats], @day().lay_out(@plan))
+pub fn Game.forecast(self) -> Outcome {
+  claim result.hours
+    == run_day(copy @notebook.guesses[..level_of(@number).cats], @day().lay_out(@plan))
 
-  run_day(copy @notebook.guesses[..@cats().size], @puzzle.day.lay_out(@plan))
+  Outcome(@day(), @plan, copy @notebook.guesses[..@cats().size])
 }
 
-// Whether the plan in the table has been tried today, in whatever order it was filled in.
-pub fn Game.is_repeat(self) -> Bool { @tried.has(@plan) }
-
-// Runs the plan, and returns where the cats were at each hour. A repeat shows nothing new, so it
-// isn't a move.
-pub fn Game.open(edit self) -> List<Seating> {
+// Runs the plan with the real cats. A repeat shows nothing new, so it isn't a move.
+pub fn Game.open(edit self) -> Outcome {
   // What the player watches is what the real cats do with the player's plan.
-  claim result == run_day(@puzzle.tastes, @puzzle.day.lay_out(@plan))
+  claim result.hours == run_day(@puzzle.tastes, @puzzle.day.lay_out(@plan))
   claim identical(self, Game {
     ..old self,
     tried: @tried,
@@ -210,8 +208,8 @@ pub fn Game.open(edit self) -> List<Seating> {
   // Skipping a repeat loses nothing: neither a win, nor a choice that a cat made.
   claim @is_solved()
     == ((old self).is_solved()
-      or every request in @day().requests { @plan.grants(request, result) })
-  claim @notebook.tells_all_of(@day().lay_out(@plan), result)
+      or every request in @day().requests { @plan.grants(request, result.hours) })
+  claim @notebook.tells_all_of(@day().lay_out(@plan), result.hours)
 
   // A win earns the promised stars, and the notebook gains only what happened.
   claim if @is_solved() and not (old self).is_solved() {
@@ -221,7 +219,7 @@ pub fn Game.open(edit self) -> List<Seating> {
   }
 
   claim every seen in @notebook.sightings[old @notebook.sightings.size..] {
-    seen.day == @number and seen.is_true_of(@day().lay_out(@plan), result)
+    seen.day == @number and seen.is_true_of(@day().lay_out(@plan), result.hours)
   }
 
   prove every earlier in @tried { (earlier == @plan) == @day().looks_the_same(earlier, @plan) } by {
@@ -234,13 +232,14 @@ pub fn Game.open(edit self) -> List<Seating> {
     same_seats(@day().lay_out(earlier), @day().lay_out(@plan))
   }
 
-  if @is_repeat() { run_day(@puzzle.tastes, @puzzle.day.lay_out(@plan)) } else { @open_as_new() }
+  if not @tried.has(@plan) { return @open_as_new() }
+  Outcome(@day(), @plan, @puzzle.tastes, was_repeat: true)
 }
 
 // Runs the plan as a move, whether or not it's a repeat. The player can go on experimenting once
 // the day is solved, and that doesn't change its stars.
-pub fn Game.open_as_new(edit self) -> List<Seating> {
-  claim result == run_day(@puzzle.tastes, @puzzle.day.lay_out(@plan))
+pub fn Game.open_as_new(edit self) -> Outcome {
+  claim result.hours == run_day(@puzzle.tastes, @puzzle.day.lay_out(@plan))
   claim identical(self, Game {
     ..old self,
     tried: @tried,
@@ -257,7 +256,7 @@ pub fn Game.open_as_new(edit self) -> List<Seating> {
   // Each try counts until the day is solved, which is when every guest gets their wish.
   claim @tries == old @tries + if (old self).is_solved() { 0 } else { 1 }
   claim if not (old self).is_solved()
-      and every request in @day().requests { @plan.grants(request, result) } {
+      and every request in @day().requests { @plan.grants(request, result.hours) } {
     @stars == old @stars + [promised_stars(@tries, @had_help, (old self).owes_star())]
   } else {
     @stars == old @stars
@@ -265,21 +264,25 @@ pub fn Game.open_as_new(edit self) -> List<Seating> {
 
   // Each new line of the notebook has today's number, and is true of the hour that it names.
   claim every seen in @notebook.sightings[old @notebook.sightings.size..] {
-    seen.day == @number and seen.is_true_of(@day().lay_out(@plan), result)
+    seen.day == @number and seen.is_true_of(@day().lay_out(@plan), result.hours)
   }
 
   // Every choice that a cat made is there, from today or from an earlier time that it made it.
-  claim @notebook.tells_all_of(@day().lay_out(@plan), result)
+  claim @notebook.tells_all_of(@day().lay_out(@plan), result.hours)
 
   claim @notebook.guesses == old @notebook.guesses
-  claim @notebook.sightings
-    == after_hours(old @notebook.sightings, @number, @day().lay_out(@plan), result, hour_count)
+  claim @notebook.sightings == after_hours(
+    old @notebook.sightings,
+    @number,
+    @day().lay_out(@plan),
+    result.hours,
+    hour_count,
+  )
 
   @moves.push(:open(@plan))
-  layout = @puzzle.day.lay_out(@plan)
-  hours = run_day(@puzzle.tastes, layout)
-  @notebook.record_day(@number, layout, hours)
-  proof day_is_told(old @notebook, @notebook, @tastes, @puzzle.tastes, @number, layout)
+  outcome = Outcome(@day(), @plan, @puzzle.tastes)
+  @notebook.record_day(@number, outcome.layout, outcome.hours)
+  proof day_is_told(old @notebook, @notebook, @tastes, @puzzle.tastes, @number, outcome.layout)
 
   if not @is_solved() {
     @tries += 1
@@ -291,7 +294,7 @@ pub fn Game.open_as_new(edit self) -> List<Seating> {
   }
 
   @tried.push(@plan)
-  hours
+  outcome
 }
 
 // Replaces the plan with one that works.

@@ -128,7 +128,7 @@ test "a plan that can't be carried out is refused" {
 test "the forecast follows the guesses, and is exact when they're right" {
   var game = Game.new(1)
   game.ask_owner()
-  expect game.forecast().all(seating => seating.stays.all(stay => stay.place is :loft))
+  expect game.forecast().hours.all(seating => seating.stays.all(stay => stay.place is :loft))
 
   for cat in Cat.all { game.set_guess(cat, game.tastes[Int(cat)]) }
   expect game.forecast() == game.open()

@@ -1,13 +1,14 @@
 // Which screen is shown, and what each key does.
 import extra/term_ui as ui
 import extra/tui { Frame, Key }
-import ./app { App, Outcome }
+import ./app { App }
 import ./board
 import ./cafe { Cell, Supply, hour_count, spot_count }
 import ./day { Plan }
 import ./game { Game }
 import ./guests { Guest, Request }
 import ./notebook_page
+import ./outcome { Outcome }
 import ./pages
 import ./paint { page_columns, page_rows }
 import ./words

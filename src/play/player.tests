@@ -1,9 +1,10 @@
 // Presses keys in the game's view, and reads its screens. The tests in this folder play through it.
 import extra/term_ui as ui
-import /src/app { App, Outcome }
+import /src/app { App }
 import /src/cafe { Cell, Spot, Supply }
 import /src/game { Game }
 import /src/games { game_on_day, loaded }
+import /src/outcome { Outcome }
 import /src/season { DayNumber, Seed }
 import /src/view
 

@@ -1,9 +1,9 @@
 // Filling in the table, watching a try, the forecast, and the line under the guests.
-import /src/app { Outcome }
 import /src/board
 import /src/cafe { Cell, Hour }
-import /src/day { Plan, run_day }
+import /src/day { Plan }
 import /src/game { Game }
+import /src/outcome { Outcome }
 import /src/screen_checks { shows }
 import /src/season
 import /src/taste { Taste }
@@ -176,9 +176,7 @@ fn screens_of_nap(game: Game, meal: Hour, nap_hours: Int) -> List<Text> {
   _ = player.press("f\r")
 
   cats = [Taste { loves: [:fish, none, none], nap_hours }, Taste {}, Taste {}]
-  plan = player.app.game.plan
-  layout = game.day().lay_out(plan)
-  player.app.last_try = Outcome { plan, layout, hours: run_day(copy cats[..], layout) }
+  player.app.last_try = Outcome(game.day(), player.app.game.plan, copy cats[..])
   while player.app.screen is :watching(_) {
     screens.push(player.press(""))
     _ = player.press(" ")

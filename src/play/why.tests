@@ -1,8 +1,7 @@
 // What w answers: whom it explains, then what it says of a try, and then of a forecast.
-import /src/app { Outcome }
 import /src/cafe { Cat, Cell, Seats, Spot, Supply }
-import /src/day { run_day }
 import /src/guests { Request }
+import /src/outcome { Outcome }
 import /src/screen_checks { shows }
 import /src/season
 import /src/seating { Seating }
@@ -258,9 +257,7 @@ test "w says of a try only what could be seen, whatever the cats' tastes and the
 
   // The try is played by these tastes, in place of the café's own.
   game = copy player.app.game
-  layout = game.day().lay_out(game.plan)
-  hours = run_day(copy tastes[..game.cats().size], layout)
-  shown = Outcome { plan: game.plan, layout, hours }
+  shown = Outcome(game.day(), game.plan, copy tastes[..game.cats().size])
   player.app.last_try = shown
   for request in game.day().requests {
     if not shown.pleases(request) { expect seen_answers(request, shown).has(player.ask_why()) }

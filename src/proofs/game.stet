@@ -43,7 +43,7 @@ pub fn opening_keeps_the_secret(edit a: Game, edit b: Game) -> ProofOnly<Bool> f
   claim result
 
   spec first = a
-  (seen_in_a, seen_in_b) = (a.open(), b.open())
+  (seen_in_a, seen_in_b) = (a.open().hours, b.open().hours)
   prove if went_alike(seen_in_a, seen_in_b) { a.notebook.sightings == b.notebook.sightings } by {
     hours_are_noted_alike(
       first.notebook.sightings,
