@@ -9,4 +9,4 @@ limits src/main.stet
   only src/game may use src/season.deal_tastes, src/dealer.deal_day
   only src/main, src/record may use src/game.Game.new
   // This charges for a repeat, which is only right for one in an older file.
-  only src/game, src/record may use src/game.Game.open_as_new
+  only src/record may use src/game.Game.replay_saved_try

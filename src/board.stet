@@ -296,7 +296,7 @@ fn status(app: App, shown: Outcome?) -> Text {
 // A later try may disappoint, though the day stays solved.
 fn solved_status(game: Game, last_try: Outcome?) -> Text {
   (stars, is_last_day) = (words.stars_text(game.stars[game.number - 1]), game.number == day_count)
-  if last_try is some(outcome) and not game.day().requests.all(each => outcome.pleases(each)) {
+  if last_try is some(outcome) and not outcome.pleases_all(game.day().requests) {
     next = if is_last_day { "end the season" } else { "go on" }
     return "{stars} Wishes granted: {score_text(game, outcome)}. Press w to ask why, or n to {next}."
   }

@@ -10,7 +10,7 @@ import ./outcome { Outcome }
 import ./puzzle { Puzzle }
 import ./reading { Reading, is_possible }
 import ./season { DayNumber, Seed, day_count, deal_tastes, level_of }
-import ./seating { Tastes }
+import ./seating { Seating, Tastes }
 import ./taste { Taste }
 
 part proofs/game
@@ -54,7 +54,9 @@ pub type Game {
   // The real tastes explain everything in the notebook.
   claim every sighting in @notebook.sightings { sighting.fits(@tastes[Int(sighting.cat)]) }
   // Only opening the café writes in it, and nothing is rubbed out.
-  claim every method except [open, open_as_new] { @notebook.sightings == old @notebook.sightings }
+  claim every pub method except [open, replay_saved_try] {
+    @notebook.sightings == old @notebook.sightings
+  }
   claim every method { (old @notebook.sightings).is_prefix_of(@notebook.sightings) }
   // Only the player writes guesses.
   claim every method except [set_guess] { @notebook.guesses == old @notebook.guesses }
@@ -74,14 +76,14 @@ pub type Game {
     }
   }
   // Only opening the café adds to those plans, and only a new day forgets them.
-  claim every method except [open, open_as_new] {
+  claim every pub method except [open, replay_saved_try] {
     if @number == old @number { identical(@tried, old @tried) } else { @tried == [] }
   }
   // No day is skipped or scored twice, and the season only ends once they're all solved.
   claim @number - 1 <= @stars.size <= @number and (@stars.size == day_count or not @is_over)
   claim every earned in @stars { 0 <= earned <= 3 }
   // Stars are only earned by opening the café, and are never taken back.
-  claim every method except [open, open_as_new] { @stars == old @stars }
+  claim every pub method except [open, replay_saved_try] { @stars == old @stars }
   claim every method { (old @stars).is_prefix_of(@stars) and @number >= old @number }
   // A reading's day is never past, and no other day can be solved before it. One is only free at
   // the end.
@@ -185,42 +187,15 @@ pub fn Game.forecast(self) -> Outcome {
 // Runs the plan with the real cats. A repeat shows nothing new, so it isn't a move.
 pub fn Game.open(edit self) -> Outcome {
   // What the player watches is what the real cats do with the player's plan.
-  claim result.hours == run_day(@puzzle.tastes, @puzzle.day.lay_out(@plan))
-  claim identical(self, Game {
-    ..old self,
-    tried: @tried,
-    tries: @tries,
-    stars: @stars,
-    paid_star_today: @paid_star_today,
-    notebook: @notebook,
-    moves: @moves,
-  })
+  claim result.hours == @real_hours()
 
-  // A plan that has been tried today costs nothing. Any other is one try, until the day is solved.
-  claim if any earlier in old @tried { @day().looks_the_same(earlier, @plan) } {
-    identical(self, old self)
-  } else {
-    identical(@tried, old @tried + [@plan])
-      and identical(@moves, old @moves + [:open(@plan)])
-      and @tries == old @tries + if (old self).is_solved() { 0 } else { 1 }
-  }
+  // A plan that has been tried today costs nothing, in whatever order it was filled in.
+  claim result.was_repeat == any earlier in old @tried { @day().looks_the_same(earlier, @plan) }
+  claim if result.was_repeat { identical(self, old self) } else { @has_counted_try(old self) }
 
   // Skipping a repeat loses nothing: neither a win, nor a choice that a cat made.
-  claim @is_solved()
-    == ((old self).is_solved()
-      or every request in @day().requests { @plan.grants(request, result.hours) })
+  claim @is_solved() == ((old self).is_solved() or @plan_wins())
   claim @notebook.tells_all_of(@day().lay_out(@plan), result.hours)
-
-  // A win earns the promised stars, and the notebook gains only what happened.
-  claim if @is_solved() and not (old self).is_solved() {
-    @stars == old @stars + [promised_stars(@tries, @had_help, (old self).owes_star())]
-  } else {
-    @stars == old @stars
-  }
-
-  claim every seen in @notebook.sightings[old @notebook.sightings.size..] {
-    seen.day == @number and seen.is_true_of(@day().lay_out(@plan), result.hours)
-  }
 
   prove every earlier in @tried { (earlier == @plan) == @day().looks_the_same(earlier, @plan) } by {
     @day().equal_plans_look_the_same(earlier, @plan)
@@ -232,69 +207,92 @@ pub fn Game.open(edit self) -> Outcome {
     same_seats(@day().lay_out(earlier), @day().lay_out(@plan))
   }
 
-  if not @tried.has(@plan) { return @open_as_new() }
-  Outcome(@day(), @plan, @puzzle.tastes, was_repeat: true)
+  outcome = Outcome(@day(), @plan, @puzzle.tastes, was_repeat: @tried.has(@plan))
+  if not outcome.was_repeat { @count_try(outcome) }
+  outcome
 }
 
-// Runs the plan as a move, whether or not it's a repeat. The player can go on experimenting once
-// the day is solved, and that doesn't change its stars.
-pub fn Game.open_as_new(edit self) -> Outcome {
-  claim result.hours == run_day(@puzzle.tastes, @puzzle.day.lay_out(@plan))
-  claim identical(self, Game {
-    ..old self,
-    tried: @tried,
-    tries: @tries,
-    stars: @stars,
-    paid_star_today: @paid_star_today,
-    notebook: @notebook,
-    moves: @moves,
-  })
+// This is public only so that a saved season can be replayed. It counts the plan even if it's a
+// repeat, since earlier releases did, and their files have to keep their tries and stars.
+pub fn Game.replay_saved_try(edit self) {
+  claim @has_counted_try(old self)
 
-  claim identical(@moves, old @moves + [:open(@plan)])
-  claim identical(@tried, old @tried + [@plan])
+  @count_try(Outcome(@day(), @plan, @puzzle.tastes))
+}
 
-  // Each try counts until the day is solved, which is when every guest gets their wish.
-  claim @tries == old @tries + if (old self).is_solved() { 0 } else { 1 }
-  claim if not (old self).is_solved()
-      and every request in @day().requests { @plan.grants(request, result.hours) } {
-    @stars == old @stars + [promised_stars(@tries, @had_help, (old self).owes_star())]
-  } else {
-    @stars == old @stars
-  }
+fn Game.count_try(edit self, outcome: Outcome) {
+  proved require identical(outcome.plan, @plan), outcome.layout == @day().lay_out(@plan)
+  proved require outcome.hours == @real_hours()
+  claim never panics
+  claim @has_counted_try(old self)
 
-  // Each new line of the notebook has today's number, and is true of the hour that it names.
-  claim every seen in @notebook.sightings[old @notebook.sightings.size..] {
-    seen.day == @number and seen.is_true_of(@day().lay_out(@plan), result.hours)
-  }
-
-  // Every choice that a cat made is there, from today or from an earlier time that it made it.
-  claim @notebook.tells_all_of(@day().lay_out(@plan), result.hours)
-
-  claim @notebook.guesses == old @notebook.guesses
-  claim @notebook.sightings == after_hours(
-    old @notebook.sightings,
-    @number,
-    @day().lay_out(@plan),
-    result.hours,
-    hour_count,
-  )
-
+  prove @day().has_time_for(@plan) and outcome.hours.size == hour_count
   @moves.push(:open(@plan))
-  outcome = Outcome(@day(), @plan, @puzzle.tastes)
   @notebook.record_day(@number, outcome.layout, outcome.hours)
   proof day_is_told(old @notebook, @notebook, @tastes, @puzzle.tastes, @number, outcome.layout)
-
-  if not @is_solved() {
-    @tries += 1
-    if @puzzle.day.is_solved_by(@plan, @puzzle.tastes) {
-      award = award_for(@tries, @had_help, @owes_star())
-      @stars.push(award.stars)
-      @paid_star_today = award.paid_for_reading
-    }
-  }
-
+  @score_try(is_win: outcome.pleases_all(@day().requests))
   @tried.push(@plan)
-  outcome
+}
+
+// The player can go on experimenting once the day is solved, and that doesn't change its stars.
+fn Game.score_try(edit self, is_win: Bool) {
+  proved require @tries < @moves.size
+
+  if @is_solved() { return }
+  @tries += 1
+  if not is_win { return }
+
+  award = award_for(@tries, @had_help, @owes_star())
+  @stars.push(award.stars)
+  @paid_star_today = award.paid_for_reading
+}
+
+// Where the real cats would be at each hour, with the plan that's in the table.
+spec fn Game.real_hours(self) -> [Seating] { run_day(@puzzle.tastes, @day().lay_out(@plan)) }
+
+spec fn Game.plan_wins(self) -> Bool {
+  every request in @day().requests { @plan.grants(request, @real_hours()) }
+}
+
+// Whether the game is `before` with one more try, of the plan that's in the table.
+spec fn Game.has_counted_try(self, before: Game) -> Bool {
+  identical(@moves, before.moves + [:open(@plan)])
+    and identical(@tried, before.tried + [@plan])
+    and @has_noted_try(before)
+    and @has_scored_try(before)
+    and identical(self, Game {
+      ..before,
+      tried: @tried,
+      tries: @tries,
+      stars: @stars,
+      paid_star_today: @paid_star_today,
+      notebook: @notebook,
+      moves: @moves,
+    })
+}
+
+// Each new line of the notebook has today's number, and is true of the hour that it names. Every
+// choice that a cat made is there, from today or from an earlier time that it made it.
+spec fn Game.has_noted_try(self, before: Game) -> Bool {
+  (known, layout, hours) = (before.notebook.sightings, @day().lay_out(@plan), @real_hours())
+  known.is_prefix_of(@notebook.sightings)
+    and every seen in @notebook.sightings[known.size..] {
+      seen.day == @number and seen.is_true_of(layout, hours)
+    }
+    and @notebook.tells_all_of(layout, hours)
+    and @notebook.sightings == after_hours(known, @number, layout, hours, hour_count)
+    and @notebook.guesses == before.notebook.guesses
+}
+
+// Each try counts until the day is solved, which is when every guest gets their wish.
+spec fn Game.has_scored_try(self, before: Game) -> Bool {
+  if before.is_solved() { return @tries == before.tries and @stars == before.stars }
+  @tries == before.tries + 1
+    and if @plan_wins() {
+      @stars == before.stars + [promised_stars(@tries, @had_help, before.owes_star())]
+    } else {
+      @stars == before.stars
+    }
 }
 
 // Replaces the plan with one that works.

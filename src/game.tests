@@ -58,7 +58,7 @@ test "each reading is paid for once, and lasts until its day is left" (steps: St
       }
       :fail_a_try => {
         game.set_plan(Plan {})
-        _ = game.open_as_new()
+        game.replay_saved_try()
       }
       :solve => game.solve_unaided()
       :solve_with_help => {

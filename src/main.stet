@@ -110,7 +110,7 @@ fn run_on_screen(edit state: State) -> ui.Ending {
 
   // No timer and no screen makes a move, so the claims about the keys cover every one.
   claim never uses Game.open except [view.handle_key]
-  claim never uses Game.open_as_new except [Game.open]
+  claim never uses Game.replay_saved_try
   claim never uses Game.ask_owner except [view.handle_key]
   claim never uses Game.next_day except [view.handle_key]
   claim never uses Game.take_reading except [view.handle_key]

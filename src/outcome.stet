@@ -27,6 +27,10 @@ pub fn Outcome.new(day: Day, plan: Plan, tastes: Tastes, was_repeat: Bool = fals
 
 pub fn Outcome.pleases(self, request: Request) -> Bool { @plan.pleases(request, @hours) }
 
+pub fn Outcome.pleases_all(self, requests: [Request]) -> Bool {
+  requests.all(request => @pleases(request))
+}
+
 // Returns each guest who went without, in the order of their numbers.
 pub fn Outcome.letdowns(self, requests: [Request]) -> List<(Guest, Letdown)> {
   claim result.map(each => each.0)

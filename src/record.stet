@@ -33,9 +33,7 @@ fn replay(record: Record) -> Game {
     match move {
       :open(plan) => {
         game.set_plan(plan)
-
-        // Play no longer saves a repeat. Those in older files were counted, and have to stay so.
-        _ = game.open_as_new()
+        game.replay_saved_try()
       }
       :ask_owner => game.ask_owner()
       :next_day => game.next_day()
