@@ -4,8 +4,6 @@ import ./day { Plan }
 import ./game { Game, Price }
 import ./guess { Blank }
 import ./guests { Guest }
-import ./letdown { Letdown }
-import ./motive { Motive, guessed_motives, seen_motive }
 import ./notebook_page { Bookmark }
 import ./outcome { Outcome }
 import ./story { Turn }
@@ -153,19 +151,12 @@ pub fn App.answer(self) -> Text? {
   if letdowns.is_empty() { return "Every guest {tense.was} pleased." }
 
   (guest, letdown) = letdowns[(@times_asked - 1) % letdowns.size]
-  words.letdown_text(guest, letdown, @motives(outcome, letdown), tense)
-}
-
-// There are none unless a cat passed the guest's spot over.
-fn App.motives(self, shown: Outcome, letdown: Letdown) -> List<Motive> {
-  :at(cell, :passed_over(cat, stay)) = letdown else return []
-  seats = shown.layout[cell.hour]
-  if not @shows_forecast {
-    return if seen_motive(seats, cell.spot, stay) is some(motive) { [motive] } else { [] }
+  match tense {
+    :past => words.try_answer(guest, letdown, outcome.observation_of(letdown))
+    :forecast => {
+      words.forecast_answer(guest, letdown, outcome.motives_for(letdown, @game.notebook.guesses))
+    }
   }
-
-  scene = shown.hours[cell.hour].scene_for(cat, seats)
-  guessed_motives(@game.notebook.guesses[Int(cat)], scene, cell.spot, stay.place)
 }
 
 pub fn App.open(edit self) {

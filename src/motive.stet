@@ -1,6 +1,6 @@
-// What can be said about why a cat passed over a guest's spot, without the real tastes.
+// Why a cat in a forecast would pass over a guest's spot. These causes come from the player's own
+// guesses. A try shows none, and src/observation has what it does show.
 import ./cafe { Cat, Place, Seat, Seats, Spot }
-import ./seating { Stay, settle }
 import ./taste { Lure, Scene, Taste, love_count, offers }
 
 pub type Motive =
@@ -10,54 +10,6 @@ pub type Motive =
   | haunt
   | tie            // which the higher spot wins
   | unliked(Spot)  // the guest's, so it went to the loft
-  | meal(Lure)     // which it ate, whatever it went for
-  | unknown(Seat)  // what there was where it went
-
-// Goes by what anyone could see. That never shows a cause, since a rival or shyness may have kept
-// the cat from a spot that it liked better. A meal is told only if it's all that the place had, and
-// the guest's spot didn't have it. Returns none for the loft, which has nothing to see.
-pub fn seen_motive(seats: Seats, passed: Spot, stay: Stay) -> Motive? {
-  claim (result is none) == (stay.place is :loft)
-
-  :spot(chosen) = stay.place else return none
-  seat = seats[Int(chosen)]
-  if stay.activity is :eating and lures_at(seat) is [only] and not only.is_at(seats[Int(passed)]) {
-    return :meal(only)
-  }
-
-  :unknown(seat)
-}
-
-// A snack that's named for a try is a real love, and nothing else that the cat loves was there.
-pub proof fn seen_love_is_real(taste: Taste, scene: Scene, passed: Spot) {
-  claim if seen_motive(scene.seats, passed, settle(taste, scene)) is some(:meal(lure)) {
-    taste.loves.has(lure)
-      and not offers(scene.seats[Int(passed)], lure)
-      and taste.choose(scene) is :spot(chosen)
-      and every other: Lure { offers(scene.seats[Int(chosen)], other) == (other == lure) }
-  }
-}
-
-// Whatever the real taste is, a try gives no cause, true or false. All that it says was there to be
-// seen.
-pub proof fn seen_motive_is_true(taste: Taste, scene: Scene, passed: Spot) {
-  spec stay = settle(taste, scene)
-  claim if seen_motive(scene.seats, passed, stay) is some(motive) {
-    motive.was_seen(scene.seats, stay)
-  }
-}
-
-// Whether this only says what happened where the cat went. What a cat likes can't be seen.
-spec fn Motive.was_seen(self, seats: Seats, stay: Stay) -> Bool {
-  match self {
-    :meal(snack) => stay.activity is :eating
-      and snack is :fish | :cream
-      and stay.place is :spot(chosen)
-      and offers(seats[Int(chosen)], snack)
-    :unknown(seat) => stay.place is :spot(chosen) and seat == seats[Int(chosen)]
-    else => false
-  }
-}
 
 // Whether this keeps a cat with the taste from a spot, when it goes to `place`.
 spec fn Motive.is_in_the_way(self, taste: Taste, scene: Scene, passed: Spot, place: Place) -> Bool {
@@ -82,7 +34,6 @@ spec fn Motive.is_in_the_way(self, taste: Taste, scene: Scene, passed: Spot, pla
       and taste.haunt != chosen
       and taste.haunt != passed
       and Int(chosen) < Int(passed)
-    :meal(_) | :unknown(_) => false
   }
 }
 
@@ -144,5 +95,3 @@ pub proof fn named_guesses_matter(guess: Taste, scene: Scene, passed: Spot) {
     bolder.choose(scene) != :spot(passed)
   }
 }
-
-pub fn lures_at(seat: Seat) -> List<Lure> { Lure.all.filter(lure => lure.is_at(seat)) }

@@ -3,7 +3,10 @@ import ./cafe { Seats, hour_count }
 import ./day { Day, Plan, run_day }
 import ./guests { Guest, Request }
 import ./letdown { Letdown, letdown_of }
+import ./motive { Motive, guessed_motives }
+import ./observation { Observation, observe }
 import ./seating { Seating, Tastes }
+import ./taste { Taste }
 
 // A plan, what it offered at each hour, and where the cats were.
 pub type Outcome {
@@ -37,4 +40,17 @@ pub fn Outcome.letdowns(self, requests: [Request]) -> List<(Guest, Letdown)> {
     == requests.filter(request => not @plan.grants(request, @hours)).map(request => request.guest)
 
   requests.filter_map(request => (request.guest, try letdown_of(request, @plan, @hours)))
+}
+
+// For a try. There's none unless a cat passed the guest's spot over.
+pub fn Outcome.observation_of(self, letdown: Letdown) -> Observation? {
+  :at(cell, :passed_over(_, stay)) = letdown else return none
+  observe(@layout[cell.hour], cell.spot, stay)
+}
+
+// For a forecast from these guesses. There are none unless a cat passed the guest's spot over.
+pub fn Outcome.motives_for(self, letdown: Letdown, guesses: [Taste]) -> List<Motive> {
+  :at(cell, :passed_over(cat, stay)) = letdown else return []
+  scene = @hours[cell.hour].scene_for(cat, @layout[cell.hour])
+  guessed_motives(guesses[Int(cat)], scene, cell.spot, stay.place)
 }

@@ -23,6 +23,8 @@ pub fn Lure.is_at(self, seat: Seat) -> Bool {
   }
 }
 
+pub fn lures_at(seat: Seat) -> List<Lure> { Lure.all.filter(lure => lure.is_at(seat)) }
+
 pub const love_count = 3
 pub const longest_nap = 2
 

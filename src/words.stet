@@ -5,9 +5,10 @@ import ./cafe { Place, Spot, Supply, clock_time }
 import ./day { Refusal }
 import ./guests { Area, Guest, Wish }
 import ./letdown { Letdown, Mishap }
-import ./motive { Motive, lures_at }
+import ./motive { Motive }
+import ./observation { Observation }
 import ./seating { Activity }
-import ./taste { Lure }
+import ./taste { Lure, lures_at }
 
 pub fn wish_text(wish: Wish) -> Text {
   match wish {
@@ -61,12 +62,20 @@ pub table Tense | was: Str   | went: Str  | had: Str {
   forecast      | "would be" | "would go" | "would have"
 }
 
-pub fn letdown_text(guest: Guest, letdown: Letdown, motives: [Motive], tense: Tense) -> Text {
+pub fn try_answer(guest: Guest, letdown: Letdown, observation: Observation?) -> Text {
+  letdown_text(guest, letdown, :past, observation.map(observation_text) else "")
+}
+
+pub fn forecast_answer(guest: Guest, letdown: Letdown, motives: [Motive]) -> Text {
+  letdown_text(guest, letdown, :forecast, motives_text(motives))
+}
+
+// `rest` is the rest of the sentence that says where a cat went.
+fn letdown_text(guest: Guest, letdown: Letdown, tense: Tense, rest: Str) -> Text {
   match letdown {
     :not_seated => "{guest.full_title} {if tense is :past { "wasn't" } else { "isn't" }} seated."
     :at(cell, mishap) => {
-      why = motives_text(motives, tense)
-      "{guest.full_title}: at {clock_time(cell.hour)} {mishap_text(mishap, cell.spot, tense)}{why}."
+      "{guest.full_title}: at {clock_time(cell.hour)} {mishap_text(mishap, cell.spot, tense)}{rest}."
     }
   }
 }
@@ -84,21 +93,28 @@ fn mishap_text(mishap: Mishap, spot: Spot, tense: Tense) -> Text {
   }
 }
 
-// Returns the rest of the sentence that says where a cat went.
-fn motives_text(motives: [Motive], tense: Tense) -> Text {
+fn observation_text(observation: Observation) -> Text {
+  match observation {
+    :meal(snack) => " and ate the {snack.name}"
+    :offered(seat) => {
+      lures = lures_at(seat).map(lure => lure_text(lure))
+      ", which had {if lures.is_empty() { "nothing on offer" } else { lures.join(" and ") }}"
+    }
+  }
+}
+
+fn motives_text(motives: [Motive]) -> Text {
   var text = ""
   for i, motive in motives {
     is_last_of_several = 0 < i and i == motives.size - 1
-    text.add(
-      if motive is :meal(_) { " and " } else if is_last_of_several { ", and " } else { ", " }
-    )
-    text.add(motive_text(motive, tense))
+    text.add(if is_last_of_several { ", and " } else { ", " })
+    text.add(motive_text(motive))
   }
 
   text
 }
 
-fn motive_text(motive: Motive, tense: Tense) -> Text {
+fn motive_text(motive: Motive) -> Text {
   match motive {
     :shyness => "as it's shy of guests"
     :rival(rival) => "to keep away from {rival.title}"
@@ -106,11 +122,6 @@ fn motive_text(motive: Motive, tense: Tense) -> Text {
     :haunt => "its haunt"
     :tie => "which is just as good, and higher in the table"
     :unliked(spot) => "as the {spot.title} isn't to its liking"
-    :meal(snack) => "ate the {snack.name}"
-    :unknown(seat) => {
-      lures = lures_at(seat).map(lure => lure_text(lure))
-      "which {tense.had} {if lures.is_empty() { "nothing on offer" } else { lures.join(" and ") }}"
-    }
   }
 }
 

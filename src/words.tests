@@ -26,22 +26,34 @@ test "every answer to w fits on the two lines under the guests" {
   guest = Guest.all.max_by(each => each.full_title.size) else panic("there are guests")
   cat = Cat.all.max_by(each => each.title.size) else panic("there are cats")
   spot = Spot.all.max_by(each => each.title.size) else panic("there are spots")
-  passed_over = Mishap.passed_over(cat, Stay { place: :spot(spot) })
-  (mishap, motives): (Mishap, List<Motive>) = each(
-    (Mishap.cat_came(cat), []),
-    (:wrong_activity(cat, each(Activity.all)), []),
-    (:asleep_elsewhere(cat, :spot(spot)), []),
-    (:spot_taken(Holder { cat, is_asleep: each(false, true) }, cat, :spot(spot)), []),
-    (
-      passed_over,
-      [each(Motive.love(:cushion), :haunt, :tie, :unliked(spot)), :rival(cat), :shyness],
+  cell = Cell { spot, hour: 5 }
+  plain_letdown = Letdown.at(
+    cell,
+    each(
+      Mishap.cat_came(cat),
+      :wrong_activity(cat, each(Activity.all)),
+      :asleep_elsewhere(cat, :spot(spot)),
+      :spot_taken(Holder { cat, is_asleep: each(false, true) }, cat, :spot(spot)),
+      :passed_over(cat, Stay { place: :loft }),
     ),
-    (passed_over, [:meal(:cream)]),
-    (:passed_over(cat, Stay { place: :loft }), []),
-    (passed_over, [:unknown(Seat { is_sunny: true, supply: each(Supply.all), has_guest: true })]),
+  )
+  passed_over = Letdown.at(cell, :passed_over(cat, Stay { place: :spot(spot) }))
+  text = each(
+    try_answer(guest, plain_letdown, none),
+    forecast_answer(guest, plain_letdown, []),
+    try_answer(guest, passed_over, :meal(:cream)),
+    try_answer(guest, passed_over, :offered(Seat {
+      is_sunny: true,
+      supply: each(Supply.all),
+      has_guest: true,
+    })),
+    forecast_answer(guest, passed_over, [
+      each(Motive.love(:cushion), :haunt, :tie, :unliked(spot)),
+      :rival(cat),
+      :shyness,
+    ]),
   )
 
-  text = letdown_text(guest, :at(Cell { spot, hour: 5 }, mishap), motives, each(Tense.all))
   lines = drawn_whole((edit page) => paint.put_prose(edit page, 0, text, paint.plain))
   expect lines.trim().lines().size <= 2 and lines.words().list().join(" ") == text
 }
@@ -53,10 +65,13 @@ test "a sleeper that has the spot is said to be asleep" {
 }
 
 test motive_text {
-  :shyness, :forecast       => "as it's shy of guests"
-  :rival(:ah_ma), :forecast => "to keep away from Ah-Ma"
-  :haunt, :forecast         => "its haunt"
-  :tie, :forecast           => "which is just as good, and higher in the table"
-  :unknown(Seat {}), :past  => "which had nothing on offer"
-  :unknown(Seat { supply: :cream, has_guest: true }), :past => "which had some cream and another guest"
+  :shyness       => "as it's shy of guests"
+  :rival(:ah_ma) => "to keep away from Ah-Ma"
+  :haunt         => "its haunt"
+  :tie           => "which is just as good, and higher in the table"
+}
+
+test observation_text {
+  :offered(Seat {})                                  => ", which had nothing on offer"
+  :offered(Seat { supply: :cream, has_guest: true }) => ", which had some cream and another guest"
 }
