@@ -1,13 +1,12 @@
 // The state of the interface, and what the player can do to it.
 import ./cafe { Cat, Cell, Spot, Supply, hour_count, spot_count }
-import ./day { Plan }
+import ./day { Plan, Refusal }
 import ./game { Game, Price }
 import ./guess { Blank }
 import ./guests { Guest }
 import ./notebook_page { Bookmark }
 import ./outcome { Outcome }
 import ./story { Turn }
-import ./words { Tense }
 
 pub type Screen = rules | keys | readings | planning | watching(Turn) | notebook
 
@@ -15,20 +14,40 @@ pub type Screen = rules | keys | readings | planning | watching(Turn) | notebook
 // and asks `quit_unsaved` if it can't.
 pub type Question = ask_owner | take_reading(Price) | quit | quit_unsaved
 
+// Why the last key did nothing.
+pub type Warning = refused(Refusal) | not_solved | has_reading | needs_reading
+
+// At most one shows at a time. src/messages has what it shows, and what takes it away.
+pub type Message =
+  | question(Question)
+  | warning(Warning)
+  | answer(Size)  // to w, after this many others in a row
+
 pub data App {
   game: Game,
   screen: Screen = :planning,
   last_try: Outcome? = none,
   cursor: Cell = Cell { spot: :window, hour: 0 },
   shows_forecast: Bool = false,
-  // How many times in a row the player has just asked why a guest went without.
-  times_asked: Size = 0,
   bookmark: Bookmark = Bookmark {},
-  question: Question? = none,
-  // Why the last key did nothing.
-  warning: Text = "",
+  message: Message? = none,
   // Why the last save failed, if it did.
   save_failure: Text? = none,
+}
+
+pub fn App.question(self) -> Question? {
+  if @message is some(:question(question)) { question } else { none }
+}
+
+pub fn App.ask(edit self, question: Question) { @message = :question(question) }
+
+fn App.warn(edit self, warning: Warning) { @message = :warning(warning) }
+
+// Whether nothing has changed but the plan, and perhaps a warning.
+spec fn App.only_replans(self, before: App) -> Bool {
+  identical(self, App { ..before, game: @game, message: @message })
+    and @game.only_replans(before.game)
+    and (@message == before.message or @message is some(:warning(_)))
 }
 
 // The cursor wraps around the table's edges.
@@ -40,8 +59,7 @@ pub fn App.move_cursor(edit self, rows: Int, columns: Int) {
 }
 
 pub fn App.toggle_supply(edit self, supply: Supply) {
-  claim identical(self, App { ..old self, game: @game, warning: @warning })
-  claim @game.only_replans(old @game) and identical(@game.plan.arrivals, old @game.plan.arrivals)
+  claim @only_replans(old self) and identical(@game.plan.arrivals, old @game.plan.arrivals)
 
   // No cell changes but the one under the cursor.
   claim every cell: Cell {
@@ -72,8 +90,7 @@ pub fn App.toggle_supply(edit self, supply: Supply) {
 
 // Seats a guest at the cursor, or takes them out of the plan if they're there already.
 pub fn App.toggle_guest(edit self, index: Size) {
-  claim identical(self, App { ..old self, game: @game, warning: @warning })
-  claim @game.only_replans(old @game) and identical(@game.plan.supplies, old @game.plan.supplies)
+  claim @only_replans(old self) and identical(@game.plan.supplies, old @game.plan.supplies)
 
   // No other guest moves.
   claim every guest: Guest {
@@ -132,7 +149,7 @@ pub fn App.clear_table(edit self) {
 }
 
 fn App.propose(edit self, take plan: Plan) {
-  @game.set_plan(plan) catch refusal { @warning = words.refusal_text(refusal) }
+  @game.set_plan(plan) catch refusal { @warn(:refused(refusal)) }
 }
 
 // Returns the cats to draw in the table while the player plans.
@@ -142,21 +159,10 @@ pub fn App.shown_outcome(self) -> Outcome? {
   if @shows_forecast { @game.forecast() } else { @last_try }
 }
 
-// Returns the answer to the player's last question why, for as long as it shows.
-pub fn App.answer(self) -> Text? {
-  if @times_asked == 0 { return none }
-  outcome = @shown_outcome() else return words.nothing_to_explain
-  letdowns = outcome.letdowns(@game.day().requests)
-  tense: Tense = if @shows_forecast { :forecast } else { :past }
-  if letdowns.is_empty() { return "Every guest {tense.was} pleased." }
-
-  (guest, letdown) = letdowns[(@times_asked - 1) % letdowns.size]
-  match tense {
-    :past => words.try_answer(guest, letdown, outcome.observation_of(letdown))
-    :forecast => {
-      words.forecast_answer(guest, letdown, outcome.motives_for(letdown, @game.notebook.guesses))
-    }
-  }
+// `previous` is the message that this key took away. If that was an answer, the next guest's
+// follows.
+pub fn App.ask_why(edit self, previous: Message?) {
+  @message = :answer(if previous is some(:answer(nth)) { nth + 1 } else { 0 })
 }
 
 pub fn App.open(edit self) {
@@ -172,7 +178,7 @@ pub fn App.show_next_turn(edit self) {
 
 pub fn App.next_day(edit self) {
   @game.next_day() catch _ {
-    @warning = "The guests won't leave until they all get their wishes."
+    @warn(:not_solved)
     return
   }
 
@@ -202,9 +208,9 @@ pub fn App.change_guess(edit self, step: Int) {
 
 pub fn App.offer_reading(edit self) {
   if @game.reading is none {
-    @question = :take_reading(@game.reading_price())
+    @ask(:take_reading(@game.reading_price()))
   } else {
-    @warning = "You already have a reading."
+    @warn(:has_reading)
   }
 }
 
@@ -222,7 +228,7 @@ pub fn App.write_settled(edit self) {
 
   cat = @bookmark.cat
   reading = @game.reading_of(cat) else {
-    @warning = "That needs a reading. Press o to ask the owner for one."
+    @warn(:needs_reading)
     return
   }
 

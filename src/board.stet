@@ -3,6 +3,7 @@ import extra/tui { Color, Frame, Run, Style, wrap }
 import ./app { App }
 import ./cafe { Cat, Cell, Hour, Spot, Supply, Weather, clock_time, hour_count }
 import ./game { Game }
+import ./messages
 import ./outcome { Outcome }
 import ./paint { bad, faint, gold, good, over, plain, strong }
 import ./season { DayNumber, day_count }
@@ -254,17 +255,12 @@ fn draw_reading_notice(edit page: Frame, game: Game) {
   }
 }
 
-// The first line says how the day stands, and the second what happened at the cursor.
+// Unless there's a message, the first line says how the day stands, and the second what happened at
+// the cursor.
 fn draw_message(edit page: Frame, app: App, shown: Outcome?) {
-  if app.question is some(question) {
-    return page.put(1, message_row, words.question_text(question), gold)
+  if messages.shown(app) is some(message) {
+    return paint.put_prose(edit page, message_row, message.text, message.style)
   }
-
-  if not app.warning.is_empty() {
-    return paint.put_prose(edit page, message_row, app.warning, bad)
-  }
-
-  if app.answer() is some(answer) { return paint.put_prose(edit page, message_row, answer, gold) }
 
   page.put(1, message_row, status(app, shown), if app.game.is_solved() { good } else { plain })
   if shown is some(outcome)

@@ -250,7 +250,7 @@ fn Game.score_try(edit self, is_win: Bool) {
 // Where the real cats would be at each hour, with the plan that's in the table.
 spec fn Game.real_hours(self) -> [Seating] { run_day(@puzzle.tastes, @day().lay_out(@plan)) }
 
-spec fn Game.plan_wins(self) -> Bool {
+pub spec fn Game.plan_wins(self) -> Bool {
   every request in @day().requests { @plan.grants(request, @real_hours()) }
 }
 

@@ -94,13 +94,13 @@ fn State.quit_if_saved(edit self) {
   claim before ui.quit() { last State.save returned _ }
   claim if old @file is none { ui.quit never called }
 
-  if @file is none or @app.question != :quit { return }
+  if @file is none or @app.question() != :quit { return }
   @save() catch _ {
-    @app.question = :quit_unsaved
+    @app.ask(:quit_unsaved)
     return
   }
 
-  @app.question = none
+  @app.message = none
   ui.quit()
 }
 

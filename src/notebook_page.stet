@@ -28,7 +28,7 @@ pub fn sheet_count(notebook: Notebook, cat: Cat) -> Size {
   max(notebook.page(cat).size.ceil_div(sightings_per_sheet), 1)
 }
 
-pub fn draw(edit page: Frame, game: Game, bookmark: Bookmark) {
+pub fn draw(edit page: Frame, game: Game, bookmark: Bookmark, message: Run?) {
   draw_tabs(edit page, game, bookmark.cat)
   reading = game.reading_of(bookmark.cat)
   draw_guess(edit page, game.notebook.guesses[Int(bookmark.cat)], bookmark.blank, reading)
@@ -36,6 +36,12 @@ pub fn draw(edit page: Frame, game: Game, bookmark: Bookmark) {
   draw_tallies(edit page, tallies)
   if reading is some(shown) { draw_reading(edit page, shown, bookmark.blank, tallies) }
   draw_sightings(edit page, game.notebook, bookmark)
+
+  // The notebook has no line to spare, so a message takes the place of its keys.
+  if message is some(run) {
+    return paint.put_line(edit page, paint.page_rows - 1, run.text, run.style)
+  }
+
   paint.put_keys(edit page, [
     ("Tab", "next cat"),
     ("←→", "blank"),

@@ -1,17 +1,17 @@
 // Which screen is shown, and what each key does.
 import extra/term_ui as ui
-import extra/tui { Frame, Key }
-import ./app { App }
+import extra/tui { Frame, Key, Mods }
+import ./app { App, Message }
 import ./board
 import ./cafe { Cell, Supply, hour_count, spot_count }
 import ./day { Plan }
 import ./game { Game }
 import ./guests { Guest, Request }
+import ./messages
 import ./notebook_page
 import ./outcome { Outcome }
 import ./pages
 import ./paint { page_columns, page_rows }
-import ./words
 
 part proofs/keys, proofs/view
 
@@ -35,19 +35,15 @@ fn ask_for_room() {
 
 fn play(edit app: App) {
   ui.intercept_keys(event => {
-    // Keys such as Ctrl-C and Ctrl-Z are left to the library.
     :key(key, mods) = event else return false
-    if mods != :plain and app.screen is :notebook {
-      modified_notebook_key(edit app, is_shift_tab: mods == :shift and key is :tab)
+    if mods == :plain {
+      handle_key(edit app, key)
+      return true
     }
 
-    if mods != :plain {
-      app.times_asked = 0
-      return false
-    }
-
-    handle_key(edit app, key)
-    true
+    // These go on to the library, which handles Ctrl-C and Ctrl-Z.
+    handle_modified_key(edit app, key, mods)
+    false
   })
 
   if app.screen is :watching(turn) {
@@ -72,7 +68,7 @@ fn draw(edit frame: Frame, app: App) {
 fn draw_screen(edit page: Frame, app: App) {
   if app.game.revealed_tastes() is some(tastes) {
     pages.draw_ending(edit page, app.game, tastes)
-    return draw_save_failure(edit page, app)
+    return messages.draw_save_failure(edit page, app)
   }
 
   draw_play(edit page, app)
@@ -85,41 +81,22 @@ fn draw_play(edit page: Frame, app: App) {
     :readings => pages.draw_readings(edit page)
     :planning => board.draw_planning(edit page, app)
     :watching(turn) => board.draw_watching(edit page, app.game, watched(app), turn)
-    :notebook => {
-      notebook_page.draw(edit page, app.game, app.bookmark)
-      draw_notebook_message(edit page, app)
-    }
+    :notebook => notebook_page.draw(edit page, app.game, app.bookmark, messages.shown(app))
   }
 
-  draw_save_failure(edit page, app)
-}
-
-// The notebook has no line to spare, so this covers its keys.
-fn draw_notebook_message(edit page: Frame, app: App) {
-  if app.question is some(question) {
-    paint.put_line(edit page, page_rows - 1, words.question_text(question), paint.gold)
-  } else if not app.warning.is_empty() {
-    paint.put_line(edit page, page_rows - 1, app.warning, paint.bad)
-  }
-}
-
-// This covers the line above the keys, where only an answer to w is vital. It then covers the keys.
-fn draw_save_failure(edit page: Frame, app: App) {
-  reason = app.save_failure else return
-  row = if app.times_asked > 0 { page_rows - 1 } else { page_rows - 2 }
-  paint.put_line(edit page, row, "can't save: {reason}", paint.bad)
+  messages.draw_save_failure(edit page, app)
 }
 
 fn handle_key(edit app: App, key: Key) {
   // Each of these tells the player something about the cats, so only its own key may call it.
   claim if not (old app.screen is :planning and key is :enter) { Game.open never called }
   claim if not (old app.screen is :planning and key == :char('n')) { Game.next_day never called }
-  claim if not (old app.question == :ask_owner and key == :char('y')) {
+  claim if not ((old app).question() == :ask_owner and key == :char('y')) {
     Game.ask_owner never called
   }
 
   // A reading is only taken at a yes to its price.
-  claim if not (old app.question is some(:take_reading(_)) and key == :char('y')) {
+  claim if not ((old app).question() is some(:take_reading(_)) and key == :char('y')) {
     Game.take_reading never called
   }
 
@@ -130,19 +107,18 @@ fn handle_key(edit app: App, key: Key) {
 
   // The view can't know that a season in play is in its file, so it only quits at a yes.
   claim if not old app.game.is_over
-      and not (old app.question is some(:quit | :quit_unsaved) and key == :char('y')) {
+      and not ((old app).question() is some(:quit | :quit_unsaved) and key == :char('y')) {
     ui.quit never called
   }
 
-  app.warning.clear()
-  if key != :char('w') { app.times_asked = 0 }
+  dismissed = messages.dismiss(edit app, :plain)
   if app.game.is_over {
     if key == :char('q') { ui.quit() }
     return
   }
 
   // Any key but y means no.
-  if app.question.take() is some(question) {
+  if dismissed is some(:question(question)) {
     if key != :char('y') { return }
     return match question {
       :ask_owner => app.game.ask_owner()
@@ -155,13 +131,20 @@ fn handle_key(edit app: App, key: Key) {
     :rules => app.screen = :keys
     :keys => app.screen = :readings
     :readings => app.screen = :planning
-    :planning => plan_key(edit app, key)
+    :planning => plan_key(edit app, key, dismissed)
     :watching(_) => watch_key(edit app, key)
     :notebook => notebook_key(edit app, key)
   }
 }
 
-fn plan_key(edit app: App, key: Key) {
+// Of the keys with Shift or Ctrl, only Shift-Tab has a job. One that declines a question does
+// nothing else.
+fn handle_modified_key(edit app: App, key: Key, mods: Mods) {
+  if messages.dismiss(edit app, mods) is some(:question(_)) { return }
+  if app.screen is :notebook and mods == :shift and key is :tab { app.turn_to_cat(-1) }
+}
+
+fn plan_key(edit app: App, key: Key, dismissed: Message?) {
   match key {
     :up | :char('k') => app.move_cursor(-1, 0)
     :down | :char('j') => app.move_cursor(1, 0)
@@ -172,12 +155,12 @@ fn plan_key(edit app: App, key: Key) {
     :char('X') => app.clear_table()
     :enter => app.open()
     :tab => app.shows_forecast = not app.shows_forecast
-    :char('w') => app.times_asked += 1
+    :char('w') => app.ask_why(previous: dismissed)
     :char('b') => app.screen = :notebook
     :char('n') => app.next_day()
-    :char('o') => app.question = :ask_owner
+    :char('o') => app.ask(:ask_owner)
     :char('?') => app.screen = :rules
-    :char('q') => app.question = :quit
+    :char('q') => app.ask(:quit)
     else => if Supply.all.first_where(each => key == :char(board.key_for(each))) is some(supply) {
       app.toggle_supply(supply)
     }
@@ -206,10 +189,4 @@ fn notebook_key(edit app: App, key: Key) {
     :char('b' | 'q') | :escape => app.screen = :planning
     else => {}
   }
-}
-
-// A key with Shift or Ctrl declines a reading too, and then does nothing else.
-fn modified_notebook_key(edit app: App, is_shift_tab: Bool) {
-  app.warning.clear()
-  if app.question.take() is none and is_shift_tab { app.turn_to_cat(-1) }
 }

@@ -1,5 +1,5 @@
 // What the game says to the player.
-import ./app { Question }
+import ./app { Question, Warning }
 import ./award { most_stars }
 import ./cafe { Place, Spot, Supply, clock_time }
 import ./day { Refusal }
@@ -27,7 +27,16 @@ pub fn hours_text(area: Area) -> Text {
   "{clock_time(area.first.hour)}-{clock_time(area.last.hour + 1)}"
 }
 
-pub fn refusal_text(refusal: Refusal) -> Text {
+pub fn warning_text(warning: Warning) -> Text {
+  match warning {
+    :refused(refusal) => refusal_text(refusal)
+    :not_solved => "The guests won't leave until they all get their wishes."
+    :has_reading => "You already have a reading."
+    :needs_reading => "That needs a reading. Press o to ask the owner for one."
+  }
+}
+
+fn refusal_text(refusal: Refusal) -> Text {
   match refusal {
     :none_left(supply) => "There's no {supply.name} left. To move one, clear its cell first with x."
     :not_booked(guest) => "{guest.full_title} isn't coming today."
@@ -61,6 +70,8 @@ pub table Tense | was: Str   | went: Str  | had: Str {
   past          | "was"      | "went"     | "had"
   forecast      | "would be" | "would go" | "would have"
 }
+
+pub fn all_pleased(tense: Tense) -> Text { "Every guest {tense.was} pleased." }
 
 pub fn try_answer(guest: Guest, letdown: Letdown, observation: Observation?) -> Text {
   letdown_text(guest, letdown, :past, observation.map(observation_text) else "")

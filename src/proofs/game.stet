@@ -67,9 +67,7 @@ pub fn opening_keeps_the_secret(edit a: Game, edit b: Game) -> ProofOnly<Bool> f
 // The order in which a plan was filled in makes no difference.
 pub proof fn Game.wins_with_owners_plan(self, helped: Game) {
   require @plan == helped.plan, helped.has_owners_plan_for(self)
-  claim every request in @day().requests {
-    @plan.grants(request, run_day(@puzzle.tastes, @day().lay_out(@plan)))
-  }
+  claim @plan_wins()
 
   same_seats(@day().lay_out(@plan), @day().lay_out(helped.plan))
 }

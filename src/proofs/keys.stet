@@ -4,7 +4,7 @@ part of view
 
 // Whether the table is showing, and waiting for a key.
 spec fn is_at_table(app: App) -> Bool {
-  app.screen is :planning and app.question is none and not app.game.is_over
+  app.screen is :planning and app.question() is none and not app.game.is_over
 }
 
 fn go_to(edit app: App, cell: Cell) {
@@ -112,6 +112,15 @@ fn key_in(edit app: App, plan: Plan) {
   key_in_guests(edit app, plan)
 }
 
+// This stands apart too, for the same reason as `key_in_guest`.
+fn press_enter(edit app: App) {
+  proved require is_at_table(app), app.game.plan_wins()
+  claim app.game.is_solved() and app.game.number == old app.game.number
+  claim app.game.had_help == old app.game.had_help
+
+  handle_key(edit app, :enter)
+}
+
 // A player who thought of the owner's plan could key it in and solve the day, with no help.
 pub fn every_day_can_be_won(edit app: App) {
   proved require is_at_table(app)
@@ -122,5 +131,5 @@ pub fn every_day_can_be_won(edit app: App) {
   helped.ask_owner()
   key_in(edit app, helped.plan)
   proof app.game.wins_with_owners_plan(helped)
-  handle_key(edit app, :enter)
+  press_enter(edit app)
 }
