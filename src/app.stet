@@ -1,10 +1,10 @@
 // The state of the interface, and what the player can do to it.
+import ./bookmark { Bookmark, sheet_count }
 import ./cafe { Cat, Cell, Spot, Supply, hour_count, spot_count }
 import ./day { Plan, Refusal }
 import ./game { Game, Price }
 import ./guess { Blank }
 import ./guests { Guest }
-import ./notebook_page { Bookmark }
 import ./outcome { Outcome }
 import ./story { Turn }
 
@@ -191,7 +191,7 @@ pub fn App.turn_to_cat(edit self, step: Int) {
 }
 
 pub fn App.turn_sheet(edit self, step: Int) {
-  sheets = notebook_page.sheet_count(@game.notebook, @bookmark.cat)
+  sheets = sheet_count(@game.notebook, @bookmark.cat)
   @bookmark.sheet = (@bookmark.sheet + step).floor_mod(sheets)
 }
 

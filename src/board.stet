@@ -241,17 +241,15 @@ fn draw_verdicts(edit page: Frame, game: Game, outcome: Outcome, is_faded: Bool,
 }
 
 fn draw_repeat_notice(edit page: Frame, outcome: Outcome) {
-  if outcome.was_repeat {
-    page.put(1, notice_row, "This plan was tried before, and cost nothing.", gold)
-  }
+  if outcome.was_repeat { page.put(1, notice_row, words.repeat_notice, gold) }
 }
 
 // Like the stars, this isn't shown while a try is told, where it would give away a win.
 fn draw_reading_notice(edit page: Frame, game: Game) {
   if game.owes_star() {
-    page.put(50, notice_row, "A star is owed for a reading.", gold)
+    page.put(50, notice_row, words.star_owed_notice, gold)
   } else if game.paid_star_today {
-    page.put(50, notice_row, "A star went to the reading.", gold)
+    page.put(50, notice_row, words.star_paid_notice, gold)
   }
 }
 
@@ -262,49 +260,10 @@ fn draw_message(edit page: Frame, app: App, shown: Outcome?) {
     return paint.put_prose(edit page, message_row, message.text, message.style)
   }
 
-  page.put(1, message_row, status(app, shown), if app.game.is_solved() { good } else { plain })
+  status = words.status_text(app, shown)
+  page.put(1, message_row, status, if app.game.is_solved() { good } else { plain })
   if shown is some(outcome)
       and outcome.hours[app.cursor.hour].sitter(app.cursor.spot) is some(cat) {
     page.put(1, message_row + 1, Turn { hour: app.cursor.hour, cat }.tell(outcome.hours), faint)
   }
-}
-
-fn status(app: App, shown: Outcome?) -> Text {
-  game = app.game
-  if game.is_solved() and not app.shows_forecast { return solved_status(game, shown) }
-
-  if shown is some(outcome) {
-    score = score_text(game, outcome)
-    if app.shows_forecast {
-      return "Wishes granted if your notebook's guesses are right: {score}."
-    }
-
-    return "Wishes granted last time: {score}. Press w to ask why, or check the notebook."
-  }
-
-  if season.newcomer(game.number) is some(cat) {
-    return "{cat.title} has moved in, and chooses after all the others."
-  }
-
-  "Seat the guests, set out the supplies, and press Enter to open."
-}
-
-// A later try may disappoint, though the day stays solved.
-fn solved_status(game: Game, last_try: Outcome?) -> Text {
-  (stars, is_last_day) = (words.stars_text(game.stars[game.number - 1]), game.number == day_count)
-  if last_try is some(outcome) and not outcome.pleases_all(game.day().requests) {
-    next = if is_last_day { "end the season" } else { "go on" }
-    return "{stars} Wishes granted: {score_text(game, outcome)}. Press w to ask why, or n to {next}."
-  }
-
-  if is_last_day {
-    return "{stars} That's the last day! Finish your notebook, then press n to check it."
-  }
-
-  "{stars} You've pleased every guest. Press n to close for the night."
-}
-
-fn score_text(game: Game, outcome: Outcome) -> Text {
-  requests = game.day().requests
-  "{requests.count(request => outcome.pleases(request))} of {requests.size}"
 }

@@ -42,5 +42,5 @@ pub fn dismiss(edit app: App, mods: Mods) -> Message? {
 pub fn draw_save_failure(edit page: Frame, app: App) {
   reason = app.save_failure else return
   row = if app.message is some(:answer(_)) { page_rows - 1 } else { page_rows - 2 }
-  paint.put_line(edit page, row, "can't save: {reason}", bad)
+  paint.put_line(edit page, row, words.save_failure_text(reason), bad)
 }

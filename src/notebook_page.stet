@@ -1,5 +1,6 @@
 // Draws one cat's page of the notebook: the player's guess, and below it the evidence.
 import extra/tui { Color, Frame, Run }
+import ./bookmark { Bookmark, sheet_count, sightings_per_sheet }
 import ./cafe { Cat, Seat, Spot, clock_time }
 import ./game { Game }
 import ./guess { Blank, Entry }
@@ -8,13 +9,10 @@ import ./paint { bad, faint, gold, good, over, plain, strong }
 import ./reading { Reading }
 import ./seating { settle }
 import ./taste { Lure, Scene, Taste }
-
-// Where the notebook is open. `sheet` counts screenfuls of sightings.
-pub data Bookmark { cat: Cat = :ah_ma, blank: Blank = :first_love, sheet: Size = 0 }
+import ./words
 
 const tally_row = 6
 const first_sighting_row = 9
-const sightings_per_sheet = 12
 const spot_width = 9
 const loft_column = 69
 const nap_column = 76
@@ -23,10 +21,6 @@ const tally_label = "Taken when free:"
 
 const reading_legend =
   "● settled: one entry is possible   ○ open: several are   ✗ yours is ruled out"
-
-pub fn sheet_count(notebook: Notebook, cat: Cat) -> Size {
-  max(notebook.page(cat).size.ceil_div(sightings_per_sheet), 1)
-}
 
 pub fn draw(edit page: Frame, game: Game, bookmark: Bookmark, message: Run?) {
   draw_tabs(edit page, game, bookmark.cat)
@@ -139,12 +133,7 @@ fn spot_column(spot: Spot) -> Int { 15 + spot_width * Int(spot) }
 fn draw_sightings(edit page: Frame, notebook: Notebook, bookmark: Bookmark) {
   sightings = notebook.page(bookmark.cat)
   if sightings.is_empty() {
-    return page.put(
-      1,
-      first_sighting_row,
-      "Nothing yet. Open the café, and see what happens.",
-      plain,
-    )
+    return page.put(1, first_sighting_row, words.no_sightings, plain)
   }
 
   page.put(3, first_sighting_row - 1, "Day", faint)
@@ -171,12 +160,8 @@ fn draw_sightings(edit page: Frame, notebook: Notebook, bookmark: Bookmark) {
 }
 
 fn draw_foot(edit page: Frame, explained: Size, seen: Size, sheet: Size, sheets: Size) {
-  page.put(
-    1,
-    21,
-    "Your guess explains {explained} of {seen}.",
-    if explained == seen { good } else { bad },
-  )
+  style = if explained == seen { good } else { bad }
+  page.put(1, 21, words.explained_text(explained, seen), style)
   position = "Sheet {sheet} of {sheets}"
   page.put(paint.page_columns - 1 - position.size, 21, position, faint)
   page.put(1, 22, "[ ] where it went   ? where your guess would send it   ☺ a guest", faint)

@@ -12,6 +12,7 @@ import ./notebook_page
 import ./outcome { Outcome }
 import ./pages
 import ./paint { page_columns, page_rows }
+import ./words
 
 part proofs/keys, proofs/view
 
@@ -27,7 +28,7 @@ pub fn show(edit app: App) {
 
 // The game waits behind this, with no keys and no timers.
 fn ask_for_room() {
-  text = "The cats need more room:\n{page_columns} columns by {page_rows} rows.\nCtrl-C quits."
+  text = words.need_room_text(page_columns, page_rows)
   ui.canvas((edit frame) => {
     for row, line in tui.wrap([tui.Run { text }], frame.columns) { frame.put_row(0, row, line) }
   })

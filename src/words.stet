@@ -1,12 +1,17 @@
-// What the game says to the player.
-import ./app { Question, Warning }
+// The game's sentences. The screens have only their own headings, labels and legends. The rest are
+// in src/pages for the help and the ending, src/story for the telling of a try, src/guess for what
+// a blank means, and src/main and save_file for what goes wrong with the file or the terminal.
+import ./app { App, Question, Warning }
 import ./award { most_stars }
 import ./cafe { Place, Spot, Supply, clock_time }
 import ./day { Refusal }
+import ./game { Game }
 import ./guests { Area, Guest, Wish }
 import ./letdown { Letdown, Mishap }
 import ./motive { Motive }
 import ./observation { Observation }
+import ./outcome { Outcome }
+import ./season { day_count }
 import ./seating { Activity }
 import ./taste { Lure, lures_at }
 
@@ -26,6 +31,60 @@ pub fn spots_text(area: Area) -> Text { "{area.first.spot.title}/{area.last.spot
 pub fn hours_text(area: Area) -> Text {
   "{clock_time(area.first.hour)}-{clock_time(area.last.hour + 1)}"
 }
+
+// Returns how the day stands. `shown` is the try or the forecast that's in the table.
+pub fn status_text(app: App, shown: Outcome?) -> Text {
+  game = app.game
+  is_last_day = game.number == day_count
+  if shown is some(outcome) {
+    requests = game.day().requests
+    granted = requests.count(request => outcome.pleases(request))
+    score = "{granted} of {requests.size}"
+    if app.shows_forecast {
+      return "Wishes granted if your notebook's guesses are right: {score}."
+    }
+
+    if not game.is_solved() {
+      return "Wishes granted last time: {score}. Press w to ask why, or check the notebook."
+    }
+
+    // A later try may disappoint, though the day stays solved.
+    if granted < requests.size {
+      next = if is_last_day { "end the season" } else { "go on" }
+      return "{todays_stars(game)} Wishes granted: {score}. Press w to ask why, or n to {next}."
+    }
+  }
+
+  if game.is_solved() and is_last_day {
+    "{todays_stars(game)} That's the last day! Finish your notebook, then press n to check it."
+  } else if game.is_solved() {
+    "{todays_stars(game)} You've pleased every guest. Press n to close for the night."
+  } else if season.newcomer(game.number) is some(cat) {
+    "{cat.title} has moved in, and chooses after all the others."
+  } else {
+    "Seat the guests, set out the supplies, and press Enter to open."
+  }
+}
+
+fn todays_stars(game: Game) -> Text { stars_text(game.stars[game.number - 1]) }
+
+fn stars_text(stars: Int) -> Text { "★".repeat(stars) + "☆".repeat(most_stars - stars) }
+
+pub const repeat_notice = "This plan was tried before, and cost nothing."
+pub const star_owed_notice = "A star is owed for a reading."
+pub const star_paid_notice = "A star went to the reading."
+
+pub const no_sightings = "Nothing yet. Open the café, and see what happens."
+
+pub fn explained_text(explained: Size, seen: Size) -> Text {
+  "Your guess explains {explained} of {seen}."
+}
+
+pub fn need_room_text(columns: Int, rows: Int) -> Text {
+  "The cats need more room:\n{columns} columns by {rows} rows.\nCtrl-C quits."
+}
+
+pub fn save_failure_text(reason: Str) -> Text { "can't save: {reason}" }
 
 pub fn warning_text(warning: Warning) -> Text {
   match warning {
@@ -47,8 +106,6 @@ fn refusal_text(refusal: Refusal) -> Text {
     :spot_in_use => "Another guest has that spot then."
   }
 }
-
-pub fn stars_text(stars: Int) -> Text { "★".repeat(stars) + "☆".repeat(most_stars - stars) }
 
 pub fn question_text(question: Question) -> Text {
   match question {
