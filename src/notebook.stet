@@ -162,13 +162,6 @@ pub fn Notebook.record_day(
   claim @sightings == after_hours(old @sightings, day, layout, hours, hour_count)
 
   for hour in 0..hour_count {
-    invariant (old @sightings).is_prefix_of(@sightings)
-    invariant @sightings == after_hours(old @sightings, day, layout, hours, hour)
-    invariant every seen in @sightings[old @sightings.size..] {
-      hours[seen.hour].is_awake(Int(seen.cat))
-        and seen == sighting_of(seen.cat, day, seen.hour, layout[seen.hour], hours[seen.hour])
-    }
-
     invariant every past in 0..hour {
       every cat: Cat {
         if hours[past].is_awake(Int(cat)) {

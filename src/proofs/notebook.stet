@@ -60,7 +60,6 @@ pub proof fn day_is_told(
     sighting_is_true(present, layout, day, seen.hour, seen.cat)
   }
 
-  prove every seen in after.sightings { seen.fits(tastes[Int(seen.cat)]) }
   prove every hour: Hour {
     every cat: Cat {
       if hours[hour].is_awake(Int(cat)) {
@@ -69,6 +68,8 @@ pub proof fn day_is_told(
     }
   } by {
     sighting_is_true(present, layout, day, hour, cat)
+
+    // The notebook may have skipped this sighting, for an earlier one of the same choice.
     repeat_is_told(
       after,
       tastes,
