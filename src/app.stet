@@ -35,10 +35,6 @@ pub data App {
   save_failure: Text? = none,
 }
 
-pub fn App.question(self) -> Question? {
-  if @message is some(:question(question)) { question } else { none }
-}
-
 pub fn App.ask(edit self, question: Question) { @message = :question(question) }
 
 fn App.warn(edit self, warning: Warning) { @message = :warning(warning) }

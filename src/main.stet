@@ -94,7 +94,7 @@ fn State.quit_if_saved(edit self) {
   claim before ui.quit() { last State.save returned _ }
   claim if old @file is none { ui.quit never called }
 
-  if @file is none or @app.question() != :quit { return }
+  if @file is none or @app.message != :question(:quit) { return }
   @save() catch _ {
     @app.ask(:quit_unsaved)
     return

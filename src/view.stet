@@ -92,12 +92,12 @@ fn handle_key(edit app: App, key: Key) {
   // Each of these tells the player something about the cats, so only its own key may call it.
   claim if not (old app.screen is :planning and key is :enter) { Game.open never called }
   claim if not (old app.screen is :planning and key == :char('n')) { Game.next_day never called }
-  claim if not ((old app).question() == :ask_owner and key == :char('y')) {
+  claim if not (old app.message == :question(:ask_owner) and key == :char('y')) {
     Game.ask_owner never called
   }
 
   // A reading is only taken at a yes to its price.
-  claim if not ((old app).question() is some(:take_reading(_)) and key == :char('y')) {
+  claim if not (old app.message is some(:question(:take_reading(_))) and key == :char('y')) {
     Game.take_reading never called
   }
 
@@ -108,7 +108,7 @@ fn handle_key(edit app: App, key: Key) {
 
   // The view can't know that a season in play is in its file, so it only quits at a yes.
   claim if not old app.game.is_over
-      and not ((old app).question() is some(:quit | :quit_unsaved) and key == :char('y')) {
+      and not (old app.message is some(:question(:quit | :quit_unsaved)) and key == :char('y')) {
     ui.quit never called
   }
 

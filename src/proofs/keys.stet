@@ -4,7 +4,7 @@ part of view
 
 // Whether the table is showing, and waiting for a key.
 spec fn is_at_table(app: App) -> Bool {
-  app.screen is :planning and app.question() is none and not app.game.is_over
+  app.screen is :planning and app.message is not some(:question(_)) and not app.game.is_over
 }
 
 fn go_to(edit app: App, cell: Cell) {
