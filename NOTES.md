@@ -73,9 +73,10 @@ None.
 - The game won't start with a FILE that it can't make, even if there's no terminal either, or with a
   `--seed` that isn't the file's. A folder, a pipe or a device is refused at once, with one line on
   standard error and exit 1, though a link to an ordinary file will do.
-- While saving fails, play goes on, and every screen says why on the line above its keys, even if no
-  move was made or it has been undone. While an answer to `w` shows, the failure takes the place of
-  the keys. Ctrl-Z suspends anyway, and a slow disk may slow the keys.
+- While saving fails, play goes on, and every screen says why on the line above its keys. While an
+  answer to `w` shows, the failure takes the place of the keys. Ctrl-Z suspends anyway.
+- Saving fails, even if no move was made, as soon as another program changes FILE or puts something
+  that isn't an ordinary file in its place.
 - `q` asks first only if there's no file or the save fails, and never at the ending.
 - A resumed game remembers the day's plans, but doesn't show its last try in the table. A hand-made
   file with moves after the season's end loads, and shows the same ending.

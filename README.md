@@ -1,32 +1,73 @@
 # Where the Cats Settle
 
-A puzzle for the terminal, set in a cat café in Taipei. You fill in a table of spots by hour with
-heated cushions, snacks and guests, and then watch the cats choose their seats in order of
-seniority. Their tastes are hidden, but every choice goes into your notebook. Write your guesses
-there, and it shows what they can't explain, and forecasts your next plan from them. A season has
-twelve days, and ends by showing how well you knew your cats.
+This is a puzzle game for the terminal, set in a cat café in Taipei. Each guest has a wish, such as
+an hour with a certain cat, but the cats go wherever they please. You seat the guests and set out
+heated cushions and snacks, and then open the café and watch where the cats settle. Their tastes are
+hidden, so you have to work them out from what you see. A season has twelve days, and ends by
+showing how well you knew your cats.
+
+## A first day
+
+The game needs a UTF-8 terminal of at least 80 by 24. Build it, and start café no. 1:
+
+    stet build
+    tmp/main --seed 1
+
+1. Press Space three times, to pass the three pages of help.
+2. Type `jjhh` to move to the Sofa at 15:00.
+3. Type `1f` to seat Old Wang there, and put down a fish.
+4. Press Enter to open the café, and Enter again to skip to closing time.
+
+Ah-Ma comes for the fish, and the day is won:
 
 ```text
+ Where the Cats Settle   Day 1 of 12 · Clear skies · 1 try                ★ 3
               11:00      12:00      13:00      14:00      15:00      16:00
   Window   │☼         │          │          │          │          │          │
            │^.^ Ah-Ma │          │^.^ Oolong│^.^ Oolong│          │          │
   Bookcase │          │☼         │          │          │     1    │     1    │
            │          │^.^ Ah-Ma │          │          │          │          │
-  Sofa     │ ≈≈≈      │          │☼         │          ┏ ><> Wang♥┓     1    │
-           │^.^ Oolong│          │^.^ Ah-Ma │          ┗^o^ Ah-Ma ┛-.- Ah-Ma │
+  Sofa     │          │          │☼         │          ┏ ><> Wang♥┓     1    │
+           │^.^ Taro  │          │^.^ Ah-Ma │          ┗^o^ Ah-Ma ┛-.- Ah-Ma │
+  Tatami   │          │          │          │☼         │          │          │
+           │          │          │          │^.^ Ah-Ma │          │          │
+  Counter  │          │          │          │          │☼         │          │
+           │          │          │          │          │^.^ Oolong│          │
+  Balcony  │          │          │          │          │          │☼         │
+           │          │          │          │          │          │^.^ Oolong│
+  Loft     │  O       │  O T     │    T     │    T     │    T     │    T     │
+
+ c ≈≈≈ cushion ×1   f ><> fish ×0   m \_/ cream ×1
+ 1 Old Wang   wants Ah-Ma's company             Bookcase/Sofa    15:00-17:00  ♥
+
+
+
+ ★★★ You've pleased every guest. Press n to close for the night.
+ 15:00  Ah-Ma pads over to the sofa, and tucks in.
+ c f m supply  1-4 guest  Enter open  b notebook  Tab forecast  ? help  q quit
 ```
 
-## Playing
+Press `n` for day 2, or `q` and then `y` to quit. Without `--seed`, you get a random café. The game
+saves only if you name a file, as in `tmp/main season.cats`, and it carries on from that file the
+next time.
 
-It needs a UTF-8 terminal of at least 80 by 24.
+## How to play
 
-    stet build              # writes tmp/main
-    tmp/main                # a new café, which isn't saved
-    tmp/main season.cats    # saves as you play, and carries on if the file is there
-    tmp/main --seed 1       # café no. 1, which is the one above
+The table has a row for each spot, and a column for each hour. Every hour, the cats choose their
+spots in order of seniority, so one moved cushion can unseat them all.
 
-The game opens with its rules, and `?` shows them again. Fewer tries earn more stars, and only a new
-plan counts as a try. Opening with one that you've already tried that day is free.
+- Each cat loves three of these, in its own order: sun, cushion, fish, cream and a guest's lap. It
+  ranks the free spots by those loves, then by its haunt, and then by which is higher in the table.
+- A shy cat won't settle by a guest, and a cat with a rival won't settle next to it.
+- If no spot is left that has one of its loves or is its haunt, the cat goes to the loft.
+- A cat eats a snack that it loves, and then sleeps there for an hour or two. Nobody can move it.
+
+The day is solved when one plan grants every wish. That earns three stars within two tries, two
+within four, and otherwise one. Only a new plan counts as a try, so opening with one that you've
+already tried that day is free.
+
+Every choice that a cat makes goes into your notebook. Write your guesses there, and it marks what
+they can't explain. The forecast shows how your plan would go if those guesses were right.
 
 | Key | What it does |
 |-|-|
@@ -40,7 +81,8 @@ plan counts as a try. Opening with one that you've already tried that day is fre
 | Tab | Forecast the plan from your guesses |
 | `o` | Ask the owner for a plan that works, for no stars |
 | `n` | Go on to the next day, once every guest is pleased |
-| `q` | Quit |
+| `?` | Read the help again |
+| `q` | Save, if there's a file, and quit |
 | Ctrl-Z | Save, if there's a file, and suspend the game until `fg` |
 
 ## Asking why
@@ -65,7 +107,7 @@ The answer is about the first hour that went wrong, and gives the first of these
    rival, its shyness or a lack of anything that it likes kept it away.
 
 When a cat in a forecast passes a spot over, you're told where it would go, and each of these that's
-true of your guesses:
+true of your guesses, in this order:
 - Shyness and rivals aside, it ranks that place above the guest's spot, for a love, as its haunt, or
   by a tie. If it would go to the loft, the guest's spot isn't to its liking, which means that it
   has nothing that the cat loves, and isn't its haunt.
@@ -110,136 +152,41 @@ With or without a reading, the ending marks a wrong guess with ? if it was still
 
 ## What's proved
 
-The rules below are proved. Unless a rule says otherwise, three things around them are only tested:
-- that each key is read from the terminal, and does its own job and nothing else;
-- that the screen shows the results;
-- that a saved season comes back as it was, with its tried plans, stars, notebook and reading.
+`stet prove` shows that these hold for every café and every plan. They're about the game's rules,
+and the next section has the work around them that's only tested.
 
-**The cats**
-- Every cat has exactly one place at each hour, no two cats share a spot, and nobody moves a
-  sleeping cat.
-- A cat that's awake only settles by something that it loves, or in its haunt, and never by a guest
-  that it's shy of, or next to a rival that was there first. If that leaves nothing, it goes to the
-  loft.
-- It ranks the spots by its loves in order, then by its haunt, and then by which is higher in the
-  table. It misses a spot that it ranks higher only if such a guest or rival keeps it away, or a
-  senior or a sleeping cat has it.
-- It eats exactly when it's awake by a snack that it loves. It then sleeps there for as long as its
-  naps last, and it sleeps at no other time.
-- The cats' tastes never change during a season, and every day is played by them.
-
-**Plans**
-- A plan is accepted exactly when it keeps to the day's stock, every guest in it has booked and
-  keeps to their spots and hours, and no two guests share a cell.
-- Putting down a supply changes no cell but the one under the cursor, and seating a guest moves no
-  other. An empty cell takes a supply that's in stock, and a guest who isn't seated yet sits down at
-  the cursor if their visit fits there.
-- Clearing the table empties it, and clearing a cell takes no supply or guest from anywhere else.
-  That it empties the cell is only tested, as are picking up and moving.
-- At each hour, the cats find in each cell just the supply and the guest that the plan has there.
-- A wish is granted exactly when the right cat is in the guest's spot at the right hours, asleep or
-  eating if that was asked for. A wish for no cat is granted exactly when none is there.
-
-**Every day can be won**
-- Each day has all its guests, and the owner has a plan that's accepted and grants all their wishes.
-- Any plan that would be accepted can be keyed in from the table. Keying in the owner's and opening
-  the café solves the day.
-- No seed makes dealing panic, and no file's contents make loading it panic. That a deal comes to an
-  end is only tested, since it draws cells at random until it has enough.
-
-**The notebook**
-- Each try adds only what happened in it, with the right day, hour, scene, choice, meal and nap.
-- Every choice that a cat has made is there, once, or twice if the second time showed the nap's
-  length. Nothing is rubbed out.
-- The real tastes explain every sighting. A guess explains one exactly when a cat with that taste
-  would have done the same.
-- A cat's page has all its sightings, the unexplained ones first. The count of those, and the "Taken
-  when free" counts, are exact.
-
-**Stars**
-- Until the day is solved, each new plan that you open with costs exactly one try. A plan with the
-  same supply and guest in every cell as one that you've tried that day plays out as before, and
-  changes nothing. Each day starts with no plan tried.
-- The day is solved when a plan that you open with grants every wish. That earns three stars within
-  two tries, two within four and otherwise one, or none if the owner was asked. If a star is owed
-  for a reading, three become two, and two become one.
-- Stars are never taken back, and no day is skipped or scored twice.
-
-**Readings**
-- A reading finds exactly the tastes that are possible by the rules above, and so exactly the
-  possible entries for each blank. It calls a blank settled exactly when there's one.
-- Every cat is dealt a taste that keeps to those rules. A reading never rules out any part of it,
-  and an entry that it calls settled is the real one.
-- Filling in a page writes its settled entries, and leaves its open blanks and the other cats
-  alone. Outside a reading it changes no guess.
-- A reading starts only at a `y` to its offer. Taking one changes no try, star or guess, and taking
-  another while it lasts changes nothing.
-- The next day to be solved pays for it, and nothing is owed after that. It lasts until you leave
-  that day, and is free exactly when day 12 is solved already.
-
-**Asking why**
-- A reason is found for exactly the guests whose wishes weren't granted, in the order of their
-  numbers.
-- The reason is the first of the six above that applies, and is true of the first hour that went
-  wrong: the cats that it names were where it says, and doing what it says.
-- If a cat in a try passes over a free spot, no cause is given, true or false. Besides where it
-  went, you're told only what that place had or what it ate there, and for the loft, nothing. If
-  it's said to have eaten a snack, it did, the place had nothing else, and the guest's spot didn't
-  have that snack. It may still have liked the guest's spot better, and been kept away.
-- If a cat in a forecast passes over a free spot, the reasons are exactly those above that are true
-  of your guesses about it, and there's always one. If only its shyness or its rival is named, then
-  without them it would take the guest's spot, unless that opens up another that it likes better.
-  If more is named, it would stay away even without them.
-- `w` changes no plan, try, star or guess.
-- Putting the answer together is only tested: that it's about the try or forecast that's showing,
-  that each guest gets their own reason, and its wording.
-
-**The secret**
-- The real tastes are given out only once all twelve days are solved.
-- A season starts with an empty table and a blank notebook. A try, the owner's plan and a new day
-  change none of your guesses.
-- Two games that differ only in the real tastes and the owner's plan give the same forecast, refuse
-  the same plans for the same reasons, and draw the same screens, apart from the ending. That's
-  proved of the 80 by 24 page, with or without a reading or an answer to `w`. Placing it in the
-  terminal, and the pace of a try, are only tested.
-- If the cats of two such games are seen to do the same in a try, both games get the same notebook
-  and the same stars.
-- During play, only Enter opens the café, only a `y` to the offer gets the owner's plan, and only
-  `n` starts the next day. Those three are meant to tell you something about the cats, since even a
-  day's wishes are drawn from what the real cats do.
-- Two things here are only tested: that no other key gives a hint of the real tastes, and that the
-  last try doesn't show how long a cat would have slept on after closing time.
-- The café's number decides the tastes, so anyone with this code can work them out. The limits in
-  package.stet keep the screens from dealing them again.
-
-**Starting and quitting**
-- The season is saved only once play has begun. Before that, the game checks that it could save.
-  That this check leaves every file as it was is only tested.
-- Until the season is over, `q` quits only straight after a save that succeeded, or once you've
-  answered "Quit?" with `y`.
+- **The cats.** Every cat has one place at each hour, and no two share a spot. They choose, eat and
+  sleep by the rules above, and their tastes never change.
+- **Plans.** A plan is accepted exactly when it keeps to the stock and the bookings, and has no two
+  guests in one cell. The cats find just what it put there, and a wish is granted exactly when it
+  came true.
+- **Every day can be won.** Each day that's dealt has a plan that grants every wish, and that plan
+  can be keyed in.
+- **The notebook.** It has every choice that a cat made in a try and nothing else, and the real
+  tastes explain it all.
+- **Stars.** Until a day is solved, a new plan costs one try, and a repeat costs none. A day earns
+  the stars given above, and they're never taken back. A reading is charged to one day at most.
+- **Readings.** A reading finds exactly the possible entries, and never rules out a real one.
+- **Asking why.** It's free, and a reason is found for exactly the guests who went without. It's the
+  first of the six that applies. If a cat passed the spot over, a try adds only what could be seen,
+  and a forecast adds exactly the guesses that are in the way.
+- **The secret.** Two games that differ only in the real tastes and the owner's plan draw the same
+  pages, apart from the ending. If their cats are seen to do the same in a try, they get the same
+  notebook and stars.
+- **Safety.** No file's contents make loading panic. Until the season is over, `q` quits only after
+  a save that succeeded, or once you've answered `y`.
 
 ## What's only tested
 
-- Where the sun falls in each weather, and which of the possible tastes are dealt.
-- That a day has its spare supplies, and, for one café, that its days need supplies.
-- That the screens show what the proofs are about. The tests read a season's tables and notebook
-  back from the screen, cell by cell. They also check that the screens fit 80 by 24, and that the
-  notebook's counts and the number of tries are shown in full at every length that they can reach.
-- That the notebook's newest sightings come first, the telling of a day, and the ending's score.
-- That a page shows what the reading says and marks the guesses that it rules out, that any other
-  key declines the offer, what the offer and the table say about the price, and the ending's three
-  kinds of blank.
-- That the line under the guests agrees with their marks, even on a solved day, and that the help
-  promises no more shy cats or rivals than 1,000 cafés have.
-- That `w` goes round the guests, that another key takes its answer away, what it says a place had,
-  and that the longest answers fit, even while saving fails.
-- That the words of an answer about a try say only what could be seen, which is tried with random
-  plans, tastes and guesses.
-- Saving: that a season reads back as it was, that a failing disk or a second run doesn't spoil it,
-  that every screen reports a failing save, and that five seasons from earlier releases open with
-  the same tries, stars and notebooks.
-- That Ctrl-Z saves every move before it suspends the game, on every screen, and suspends it even if
-  that fails.
-- That a FILE that isn't an ordinary file, or a link to one, is refused at once.
-- That the game stands still while the terminal is too small.
-- That nothing panics in the rest of the interface, which is tried with random keys.
+`stet test --scripts` tries these, with examples and with random play.
+
+- Each key is read from the terminal and does its own job, gives no hint that it shouldn't, and
+  doesn't make the game panic.
+- The screens show what the rules worked out, in the right words and in full. That includes putting
+  each answer to `w` together, and the ending's score.
+- The last try doesn't give away how long a cat would have slept on after closing time.
+- Dealing a day comes to an end, and the day has its spare supplies and the sun of its weather.
+- A season comes back from its file as it was, as do five from earlier releases. A failing disk, a
+  second run or a failed start doesn't spoil the file, and Ctrl-Z saves before it suspends.
+
+The café's number decides the tastes, so anyone with this code can work them out.

@@ -35,6 +35,16 @@ fn launch(arguments: Str, expected: Str) -> HostProcess {
   program
 }
 
+const readme: [u8] = embed "../README.md"
+
+test "the README's first day gives the screen that it shows" with scenarios {
+  scenarios.run(main, autostart: false, () => {
+    program = launch("--seed 1", "Café no. 1")
+    press(program, "   jjhh1f\r\r", "★★★")
+    expect readme.contains("```text\n{screen(program).trim_end()}\n```")
+  })
+}
+
 test "with no file, quitting needs a y, and Ctrl-C isn't a success" with scenarios {
   scenarios.run(main, autostart: false, () => {
     (keys, code) = each(("y", 0), ("\x03", 130))
