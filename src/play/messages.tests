@@ -26,7 +26,7 @@ test "at the table, a key with Shift or Ctrl leaves a question standing" {
   expect shows(player.press("y\r\r"), "☆☆☆")
 }
 
-test "it leaves a warning standing too, until an answer takes its place" {
+test "at the table, a key with Shift leaves a warning standing, and an answer replaces it" {
   var player = first_day()
   expect status_on(player.press("clc{shift_down}"))
     == "There's no cushion left. To move one, clear its cell first with x."
